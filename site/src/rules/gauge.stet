@@ -1,5 +1,5 @@
 // Measuring a wobble from nothing but the finger's bend, a tick at a time.
-import ./blueprint { tick_seconds }
+import ./blueprint { tick_seconds, ticks_a_second }
 
 // A wobble that's faster or slower than this isn't the finger's own.
 pub type HalfPeriod = Int where 20 <= it <= 400
@@ -27,22 +27,29 @@ pub type Gauge {
   pub readonly turns: List<Turn> = [],
   last_bend: F64 = 0.0,
   last_change: F64 = 0.0,
+  travel: F64 = 0.0,
 }
 
 pub fn Gauge.new() -> Gauge { Gauge {} }
 
 // Takes the next tick's reading, and returns the wobble once it has seen three good swings.
 pub fn Gauge.record(edit self, bend: F64) -> Wobble? {
+  claim result is none or result == wobble_of(@turns)
+
   change = if @ticks == 0 { 0.0 } else { bend - @last_bend }
   has_turned = change * @last_change < 0.0
   if has_turned { @turns.push(Turn { tick: @ticks - 1, bend: @last_bend }) }
   if @turns.size > turns_needed { _ = @turns.remove(0) }
   if change != 0.0 { @last_change = change }
   @last_bend = bend
+  @travel += change.abs()
   @ticks += 1
 
   if has_turned { wobble_of(@turns) } else { none }
 }
+
+// Whether it has watched for half a second, and seen nothing worth measuring.
+pub fn Gauge.is_flat(self) -> Bool { @ticks > ticks_a_second / 2 and @travel < faintest_swing }
 
 // A free wobble keeps time and fades steadily. Swings that don't were knocked or reweighted
 // partway through, and would teach the wrong timing.

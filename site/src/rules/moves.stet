@@ -88,12 +88,12 @@ pub fn plan(style: Style, from: F64, goal: F64) -> Move {
 pub fn Move.ticks(self) -> Int { (@pushes.last()?.start else 0) + push_ticks }
 
 pub fn Move.angle_at(self, tick: Int) -> F64 {
-  done = @pushes.sum(push => F64(push.share) * eased(tick - push.start))
+  done = @pushes.sum(push => F64(push.share) * eased(tick - push.start, push_ticks))
   @from + (@to - @from) * done / F64(whole)
 }
 
-// How much of a push is done after this many ticks.
-fn eased(ticks: Int) -> F64 {
-  part = (F64(ticks) / F64(push_ticks)).clamp(0.0, 1.0)
+// Goes smoothly from 0 to 1 as `ticks` goes from 0 to `duration`.
+pub fn eased(ticks: Int, duration: Int) -> F64 {
+  part = (F64(ticks) / F64(duration)).clamp(0.0, 1.0)
   part * part * (3.0 - 2.0 * part)
 }

@@ -1,0 +1,198 @@
+// The machine's controller. All that it knows of the world comes in through `Senses`, so this file
+// imports neither the finger nor the weights.
+import ./blueprint { Pose, jab_reach, ready_reach, switch_angle, ticks_a_second, tucked_reach }
+import ./gauge { Gauge, Wobble, wobble_of }
+import ./memory { Lesson, Memory }
+import ./moves { Move, eased, plan }
+import ./switches { Switch }
+
+const jabs_a_try = 3
+const jab_ticks = 52
+const recoil_ticks = 44
+const duck_ticks = 190
+const linger_ticks = 2 * ticks_a_second
+const longest_watch = 4 * ticks_a_second
+
+// A fingertip that stays within this angle of its switch is steady enough to carry on with.
+pub const steady_angle = 0.04
+
+pub data Senses {
+  // The switch that has been on for longest.
+  next: Switch?,
+  bend: F64,
+  reach: F64,
+  is_held: Bool,
+}
+
+// One swing at a switch, and the jabs that follow. `stray` is the furthest the tip was off its
+// mark.
+pub data Try {
+  switch: Switch,
+  pushes: Int,
+  misses: Int = 0,
+  stray: F64 = 0.0,
+  is_done: Bool = false,
+}
+
+pub type Phase =
+  | resting
+  | rising
+  | ready
+  | swinging(Switch, Move)
+  | jabbing(Try)
+  | recoiling(Try)
+  | watching
+  | ducking(from: F64)
+  | struggling
+
+pub type Thought = pushed | missed(Try) | tried(Try) | measured(Wobble, Lesson)
+
+pub type Brain {
+  pub readonly phase: Phase = :resting,
+  pub readonly pose: Pose = Pose {},
+  pub readonly memory: Memory = Memory(),
+  pub readonly gauge: Gauge = Gauge(),
+  // How long it has been in this phase.
+  ticks: Int = 0,
+}
+
+pub fn Brain.new() -> Brain { Brain {} }
+
+pub fn Brain.forget(edit self) { @memory = Memory() }
+
+// Decides what the motors do in this tick.
+pub fn Brain.think(edit self, senses: Senses) -> Thought? {
+  // It only ever sets off for the switch that has waited longest, with pushes timed from memory.
+  claim if @phase is :swinging(switch, move) and old @phase is not :swinging(_, _) {
+    senses.next == switch and move.pushes == @memory.style().pushes()
+  }
+
+  claim if @phase is :jabbing(attempt) { senses.next == attempt.switch }
+
+  // It only learns what its gauge has just measured, while nobody was holding the finger.
+  claim @memory == old @memory
+    or (old @phase is :watching
+      and not senses.is_held
+      and @memory.wobble == wobble_of(@gauge.turns))
+
+  @ticks += 1
+  if senses.is_held {
+    @struggle(senses.next)
+    return none
+  }
+
+  match copy @phase {
+    :resting => if senses.next is not none { @begin(:rising) }
+    :rising => @rise(senses)
+    :ready => @choose(senses.next)
+    :swinging(switch, move) => return @swing(switch, move, senses.next)
+    :jabbing(attempt) => return @jab(@tracked(attempt, senses.bend), senses.next)
+    :recoiling(attempt) => return @recoil(@tracked(attempt, senses.bend), senses.next)
+    :watching => return @watch(senses)
+    :ducking(from) => @duck(from)
+    :struggling => @begin_watching()
+  }
+
+  none
+}
+
+fn Brain.begin(edit self, take phase: Phase) {
+  @phase = phase
+  @ticks = 0
+}
+
+fn Brain.begin_watching(edit self) {
+  @gauge = Gauge()
+  @begin(:watching)
+}
+
+fn Brain.rise(edit self, senses: Senses) {
+  @pose.reach = ready_reach
+  if is_out(senses) { @begin(:ready) }
+}
+
+fn is_out(senses: Senses) -> Bool { (senses.reach - ready_reach).abs() < 1.0 }
+
+fn Brain.choose(edit self, next: Switch?) {
+  if next is some(switch) {
+    @begin(:swinging(switch, plan(@memory.style(), @pose.angle, switch_angle(switch))))
+  } else if @ticks >= linger_ticks {
+    @begin(:ducking(@pose.angle))
+  }
+}
+
+// A swing is finished even if its switch has gone off, since half of one would leave a wobble.
+fn Brain.swing(edit self, switch: Switch, move: Move, next: Switch?) -> Thought? {
+  @pose.angle = move.angle_at(@ticks)
+  if move.pushes.any(push => push.start == @ticks - 1) { return :pushed }
+  if @ticks < move.ticks() { return none }
+
+  attempt = Try { switch, pushes: move.pushes.size }
+  @begin(if next == switch { :jabbing(attempt) } else { :recoiling(attempt.done()) })
+  none
+}
+
+fn Try.done(self) -> Try { Try { ..self, is_done: true } }
+
+fn Brain.tracked(self, attempt: Try, bend: F64) -> Try {
+  off_mark = (@pose.angle + bend - switch_angle(attempt.switch)).abs()
+  Try { ..attempt, stray: max(attempt.stray, off_mark) }
+}
+
+fn Brain.jab(edit self, attempt: Try, next: Switch?) -> Thought? {
+  if next != attempt.switch {
+    @begin(:recoiling(attempt.done()))
+    return none
+  }
+
+  if @ticks >= jab_ticks {
+    missed = Try { ..attempt, misses: attempt.misses + 1 }
+    @begin(:recoiling(missed))
+    return :missed(missed)
+  }
+
+  @pose.reach = min(@pose.reach + 1.6, jab_reach)
+  @phase = :jabbing(attempt)
+  none
+}
+
+fn Brain.recoil(edit self, attempt: Try, next: Switch?) -> Thought? {
+  @pose.reach = ready_reach
+  @phase = :recoiling(attempt)
+  if @ticks < recoil_ticks { return none }
+
+  if not attempt.is_done and next == attempt.switch and attempt.misses < jabs_a_try {
+    @begin(:jabbing(attempt))
+    return none
+  }
+
+  if attempt.is_done and attempt.stray <= steady_angle { @begin(:ready) } else { @begin_watching() }
+  :tried(attempt)
+}
+
+// It holds its root still, so that all the gauge sees is the finger's own wobble.
+fn Brain.watch(edit self, senses: Senses) -> Thought? {
+  @pose.reach = ready_reach
+  if is_out(senses) and @gauge.record(senses.bend) is some(wobble) {
+    lesson = @memory.learn(wobble)
+    @begin(:ducking(@pose.angle))
+    return :measured(wobble, lesson)
+  }
+
+  if @ticks >= longest_watch or @gauge.is_flat() { @begin(:ducking(@pose.angle)) }
+  none
+}
+
+// Timed pushes can't cancel a wobble that's already there, so it lets the sleeve stop that one.
+fn Brain.duck(edit self, from: F64) {
+  @pose = Pose { angle: from * (1.0 - eased(@ticks - 50, 80)), reach: tucked_reach }
+  if @ticks >= duck_ticks { @begin(:resting) }
+}
+
+// It tugs toward the switch that it wants, or just squirms if there's none.
+fn Brain.struggle(edit self, next: Switch?) {
+  if @phase is not :struggling { @begin(:struggling) }
+  tug = (F64(@ticks) / 14.0).sin()
+  goal = if next is some(switch) { switch_angle(switch) + 0.2 * tug } else { 0.05 * tug }
+  @pose.angle += (goal - @pose.angle).clamp(-0.012, 0.012)
+}
