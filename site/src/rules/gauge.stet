@@ -57,14 +57,14 @@ pub fn wobble_of(turns: [Turn]) -> Wobble? {
   claim if result is some(wobble) {
     turns.size == turns_needed
       and (every i in 1..turns_needed {
-        (turns[i].tick - turns[i - 1].tick - wobble.half_period).abs() <= 2
+        (turns[i].tick - turns[i - 1].tick - wobble.half_period).abs() <= 1
       })
   }
 
   [a, b, c, d] = turns else return none
   half_period = try HalfPeriod.of((d.tick - a.tick + 1) / 3)
   gaps = [b.tick - a.tick, c.tick - b.tick, d.tick - c.tick]
-  if gaps.any(gap => (gap - half_period).abs() > 2) { return none }
+  if gaps.any(gap => (gap - half_period).abs() > 1) { return none }
 
   // Measuring from peak to peak leaves out the droop, which shifts every peak alike.
   (first, second, third) = (swing(a, b), swing(b, c), swing(c, d))

@@ -1,0 +1,99 @@
+// The whole machine: a brain, a finger and a panel of switches, which meet only here.
+import ./brain { Brain, Senses, Thought }
+import ./contact
+import ./finger { Finger, Grip }
+import ./switches { Panel, Switch }
+import ./weights { Weight, total_grams }
+
+// What was pushing the finger when it flipped a switch.
+pub type Cause = aim | accident | player
+
+pub type Event = pushed_over(Switch, Cause) | thought(Thought)
+
+pub type Machine {
+  pub readonly panel: Panel = Panel(),
+  pub readonly finger: Finger = Finger(),
+  pub readonly brain: Brain = Brain(),
+  pub readonly weights: List<Weight> = [],
+}
+
+pub fn Machine.new() -> Machine { Machine {} }
+
+// Whether nothing more will happen until the player does something.
+pub fn Machine.is_asleep(self) -> Bool {
+  @brain.phase is :resting
+    and @panel.waiting.is_empty()
+    and @panel.is_still()
+    and @finger.is_still()
+}
+
+pub fn Machine.flip(edit self, switch: Switch) { @panel.flip(switch) }
+
+pub fn Machine.forget(edit self) { @brain.forget() }
+
+// Clips a weight to the fingertip or takes it off, without the machine being told.
+pub fn Machine.set_clipped(edit self, weight: Weight, is_clipped: Bool) {
+  claim identical(self, Machine { ..old self, weights: @weights })
+  claim every other: Weight {
+    @weights.has(other) == if other == weight { is_clipped } else { old @weights.has(other) }
+  }
+
+  @weights.retain(other => other != weight)
+  if is_clipped { @weights.push(weight) }
+}
+
+// Moves everything on by a tick, while the player holds the finger by `grip`, or doesn't.
+pub fn Machine.advance(edit self, grip: Grip?) -> List<Event> {
+  // A switch changes only by going off, and only while the fingertip is touching its knob.
+  spec touched = contact.touched(old @finger.tip(), old @panel)
+  claim every switch: Switch {
+    @panel.is_on(switch) == old @panel.is_on(switch)
+      or (not @panel.is_on(switch) and touched == switch)
+  }
+
+  // The switches that are still on keep their places in the line.
+  claim @panel.waiting == (old @panel.waiting).filter(switch => @panel.is_on(switch))
+
+  // It never jabs at a switch while another has waited longer.
+  claim if @brain.phase is :jabbing(attempt) { @panel.waiting.first() == attempt.switch }
+
+  var events = List<Event>()
+  touch = contact.find(@finger.tip(), @panel)
+  if @panel.advance(touch?.press) is some(switch) {
+    events.push(:pushed_over(switch, @cause_of(switch)))
+  }
+
+  senses = Senses {
+    next: @panel.waiting.first(),
+    bend: @finger.bend(),
+    reach: @finger.root.reach,
+    is_held: grip is not none,
+  }
+
+  if @brain.think(senses) is some(thought) { events.push(:thought(thought)) }
+  @finger.nudge(touch?.skid else 0.0)
+  @finger.advance(@brain.pose, total_grams(@weights), grip)
+  events
+}
+
+fn Machine.cause_of(self, switch: Switch) -> Cause {
+  match @brain.phase {
+    :jabbing(attempt) | :recoiling(attempt) => if attempt.switch == switch {
+      :aim
+    } else {
+      :accident
+    }
+    else => :player
+  }
+}
+
+// Whatever is clipped to the finger, the brain does the same. A weight can only reach it later, by
+// how it makes the finger bend.
+pub proof fn weights_are_hidden(machine: Machine, weights: List<Weight>, grip: Grip?) {
+  claim identical(brain_after(machine, grip), brain_after(Machine { ..machine, weights }, grip))
+}
+
+fn brain_after(take machine: Machine, grip: Grip?) -> Brain {
+  _ = machine.advance(grip)
+  machine.brain
+}

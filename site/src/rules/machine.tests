@@ -1,0 +1,131 @@
+import ./blueprint { ticks_a_second }
+import ./brain { Try, steady_angle }
+import ./contact { knob }
+import ./finger { wobble_seconds }
+import ./switches { switch_count }
+import ./vector { Vector }
+
+fn run(edit machine: Machine, ticks: Int, grip: Grip? = none) -> List<Event> {
+  var events = List<Event>()
+  for _ in 0..ticks { events.append(machine.advance(grip)) }
+  events
+}
+
+// Leaves the machine alone until it's asleep, which has to be within a minute.
+fn settle(edit machine: Machine) -> List<Event> {
+  var events = List<Event>()
+  for _ in 0..60 * ticks_a_second {
+    events.append(machine.advance(none))
+    if machine.is_asleep() { return events }
+  }
+
+  panic("the machine never got back to sleep")
+}
+
+fn pester(edit machine: Machine, switches: [Switch]) -> List<Event> {
+  for switch in switches { machine.flip(switch) }
+  settle(edit machine)
+}
+
+fn tries(events: [Event]) -> List<Try> {
+  events.filter_map(event => if event is :thought(:tried(attempt)) { attempt } else { none })
+}
+
+fn aimed_hits(events: [Event]) -> List<Switch> {
+  events.filter_map(event => if event is :pushed_over(switch, :aim) { switch } else { none })
+}
+
+fn carrying(load: Int) -> Machine {
+  var machine = Machine()
+  for i, weight in Weight.all { machine.set_clipped(weight, (load >> i) % 2 == 1) }
+  machine
+}
+
+test "with any load, one wobbly try teaches it the true wobble" {
+  var machine = carrying(each(0..8))
+  first = tries(pester(edit machine, [each(0..switch_count)]))[0]
+  expect first.pushes == 1 and first.stray > steady_angle
+
+  wobble = machine.brain.memory.wobble else panic("it learned nothing")
+  expect wobble.seconds().is_near(wobble_seconds(total_grams(machine.weights)), 0.012)
+}
+
+test "an untaught machine misses most of its jabs" {
+  var misses = 0, hits = 0
+  for switch in 0..switch_count {
+    var machine = Machine()
+    first = tries(pester(edit machine, [switch]))[0]
+    misses += first.misses
+    if first.is_done { hits += 1 }
+  }
+
+  expect misses >= 12 and hits <= 3
+}
+
+test "once taught, it turns off every switch in order without a miss" {
+  var machine = carrying(each(0..8))
+  order: List<Switch> = each([0, 5, 1, 4, 2, 3], [3, 2, 5, 4, 0, 1])
+  _ = pester(edit machine, [5])
+  events = pester(edit machine, order)
+  expect aimed_hits(events) == order
+  expect tries(events).all(attempt => attempt.misses == 0 and attempt.pushes == 2)
+}
+
+test "a new weight goes unnoticed until it spoils a swing, and is then learned" {
+  var machine = Machine()
+  _ = pester(edit machine, [5])
+  before = machine.brain.memory
+  machine.set_clipped(each(Weight.all), true)
+  _ = run(edit machine, 1000)
+  expect machine.brain.memory == before
+
+  events = pester(edit machine, [0])
+  expect tries(events)[0].stray > 0.15
+  expect events.any(event => event is :thought(:measured(_, :slower)))
+  expect tries(pester(edit machine, [5])) is [Try { misses: 0, .. }]
+}
+
+test "a twang teaches it, with no switch on" {
+  var machine = Machine()
+  _ = run(edit machine, 200, grip: Grip { from_tip: 0.0, at: Vector { x: 120.0, y: -200.0 } })
+  expect machine.brain.memory.wobble is none
+  _ = settle(edit machine)
+  expect machine.brain.memory.wobble?.half_period == 70
+}
+
+test "a switch stays on for as long as the finger is held away from it" {
+  var machine = Machine()
+  machine.flip(5)
+  _ = run(edit machine, 3000, grip: Grip { from_tip: 0.0, at: Vector { x: 0.0, y: -200.0 } })
+  expect machine.panel.waiting == [5]
+  expect aimed_hits(settle(edit machine)) == [5]
+}
+
+test "the player can push a switch over with the machine's own finger" {
+  var machine = Machine()
+  machine.flip(3)
+  _ = run(edit machine, 200, grip: Grip { from_tip: 0.0, at: knob(3, 0) * 0.7 })
+  events = run(edit machine, 200, grip: Grip { from_tip: 0.0, at: knob(3, 0) })
+  expect events == [:pushed_over(3, :player)]
+}
+
+type Prank = flip(Switch) | clip(Weight, Bool) | pull(i8, i8, u8) | pause(u8) | wipe
+
+test "after any pranks, it turns everything off and goes back to sleep" (pranks: List<Prank>) {
+  var machine = Machine()
+  for prank in pranks {
+    match prank {
+      :flip(switch) => machine.flip(switch)
+      :clip(weight, is_clipped) => machine.set_clipped(weight, is_clipped)
+      :pull(x, y, ticks) => {
+        grip = machine.finger.grip_at(Vector { x: F64(x), y: F64(y) } * 3.0)
+        _ = run(edit machine, ticks, grip: grip)
+      }
+      :pause(ticks) => _ = run(edit machine, Int(ticks) * 2)
+      :wipe => machine.forget()
+    }
+  }
+
+  _ = settle(edit machine)
+  expect machine.panel.waiting == []
+}
