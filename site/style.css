@@ -14,8 +14,8 @@
   --cream: #f7ecd0;
   --brass: #d9a847;
   --teal: #17474a;
-  --rubber: #f7a08f;
-  --rubber-dark: #b8503f;
+  --rubber: #ffd43b;
+  --rubber-dark: #a86a00;
   --lamp: #ff5a36;
 
   /* The charts' colors. */
@@ -23,4 +23,4 @@
   --root: light-dark(#1f6b66, #6fd0c6);
 }
 
-body { background: var(--wall) }
+html, body { background: var(--wall) }

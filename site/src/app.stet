@@ -1,3 +1,4 @@
+import ./views/desk { Desk }
 import ./views/scene { Scene }
 
 view Page() {
@@ -8,6 +9,7 @@ view Page() {
     </header>
     <section class="stage" aria-label="The machine">
       <Scene/>
+      <Desk/>
     </section>
   </main>
 }

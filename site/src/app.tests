@@ -1,20 +1,7 @@
-import test_tabs { BrowserTab, becomes_true, css, open_tab, wait }
+import test_tabs { becomes_true, css, open_tab, wait }
+import ./helpers { drawn_tip, is_held, number_in, picture, tip_is_near, waiting }
 
 with test_tabs
-
-fn waiting(tab: BrowserTab) -> List<Text> { tab.texts(css(".waiting .numeral")) }
-
-fn number_in(tab: BrowserTab, selector: Str, attribute: Str) -> F64 {
-  (tab.attribute(css(selector), attribute) else "").to_float() else panic("it isn't a number")
-}
-
-// Where the fingernail is drawn. Its transform begins "translate(X Y)".
-fn drawn_tip(tab: BrowserTab) -> (F64, F64) {
-  transform = tab.attribute(css(".nail"), "transform") else panic("the nail has no transform")
-  (place, _) = transform["translate(".size..].cut(')')
-  (x, some(y)) = place.cut(' ') else panic("the nail's transform has another form")
-  (x.to_float() else panic("x isn't a number"), y.to_float() else panic("y isn't a number"))
-}
 
 test "the finger comes out, pushes the switch off with its tip, and goes back in" {
   tab = open_tab("/")
@@ -53,4 +40,47 @@ test "a switch flips once for a key, a tap or a screen reader's click" {
   tab.fire_event("Switch 3", "click")
   tab.tap("Switch 4")
   expect waiting(tab) == ["1", "2", "3", "4"]
+}
+
+test "the fingertip can be pulled out and bent, and springs across when it's let go" {
+  tab = open_tab("/")
+  tab.point_at(picture, 0.0, -62.0)
+  tab.pointer_down()
+  tab.point_at(picture, 150.0, -170.0)
+  wait(1s)
+  expect is_held(tab) and tip_is_near(tab, 150.0, -170.0)
+  tab.pointer_up()
+  wait(300ms)
+  expect not is_held(tab) and drawn_tip(tab).0 < -80.0
+}
+
+test "one touch holds the finger while another flips a switch, until the touch is interrupted" {
+  tab = open_tab("/")
+  tab.finger_down(picture, 0.0, -62.0)
+  tab.finger_down(picture, 270.0, -189.0, finger: 2)
+  tab.finger_up(finger: 2)
+  wait(2s)
+  expect is_held(tab) and waiting(tab) == ["6"]
+  tab.cancel_touch()
+  expect not is_held(tab)
+}
+
+test "Hold it keeps the finger from its switch until it's pressed again" {
+  tab = open_tab("/")
+  tab.click("Hold it")
+  tab.click("Switch 2")
+  wait(15s)
+  expect tab.is_checked("Switch 2") and tab.attribute("Hold it", "aria-pressed") == "true"
+  tab.click("Hold it")
+  expect becomes_true(15s, () => not tab.is_checked("Switch 2"))
+}
+
+test "Twang it takes over from Hold it, and lets go by itself" {
+  tab = open_tab("/")
+  tab.click("Hold it")
+  tab.click("Twang it")
+  wait(400ms)
+  expect tab.attribute("Hold it", "aria-pressed") == "false" and tip_is_near(tab, -158.0, -170.0)
+  wait(200ms)
+  expect not is_held(tab)
 }

@@ -1,17 +1,26 @@
 // The page's state, and the loop that keeps the machine running.
 import ./rules/blueprint { tick_seconds }
+import ./rules/hand { Hand }
 import ./rules/machine { Machine }
 import ./rules/switches { Switch }
+import ./rules/vector { Vector }
 
 // A hidden tab gets no frames, so a long gap counts as a short one.
 const longest_frame_ms = 100.0
 
 pub var toy = Machine()
+pub var hand = Hand()
 
 pub fn flip(switch: Switch) { @toy.flip(switch) }
 
+pub fn grab(pointer: Int, at: Vector) { @hand.grab(pointer, @toy.finger, at) }
+pub fn drag(pointer: Int, at: Vector) { @hand.drag(pointer, at) }
+pub fn release(pointer: Int) { @hand.release(pointer) }
+pub fn toggle_pin() { @hand.toggle_pin(@toy.finger) }
+pub fn twang() { @hand.twang(@toy.finger) }
+
 task run_machine {
-  run while not @toy.is_asleep()
+  run while not @toy.is_asleep() or @hand.grip is not none
 
   var last_frame = await Window.next_frame(), owed = 0.0
   loop {
@@ -25,4 +34,7 @@ task run_machine {
   }
 }
 
-fn tick() { _ = @toy.advance(none) }
+fn tick() {
+  _ = @toy.advance(@hand.grip)
+  @hand.advance()
+}

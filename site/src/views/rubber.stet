@@ -1,6 +1,6 @@
 // The finger, drawn through the same joints that push the switches.
 import ../rules/contact { tip_radius }
-import ../rules/finger { Finger, joint_count }
+import ../rules/finger { Finger, Grip, joint_count }
 import ./drawing { moved, points, rotated }
 
 // Which joints have a knuckle's creases.
@@ -30,4 +30,12 @@ pub view RubberFinger(finger: Finger) {
       d="M -8.5 -2 a 8.5 8.5 0 0 1 17 0 v 11 q -8.5 7 -17 0 Z"
     />
   </g>
+}
+
+// A ring around the part of the finger that's being held.
+pub view Pinch(finger: Finger, grip: Grip) {
+  live along = 1.0 - grip.from_tip / finger.root.reach
+  live joint = (@along * F64(joint_count)).round().to_int_clamped(0, joint_count)
+
+  <circle class="pinch" r="27" transform={moved(finger.joints()[@joint])}/>
 }

@@ -1,8 +1,11 @@
 // The picture of the machine, whose origin is the finger's pivot.
+import page
 import ../play
 import ../rules/switches { switch_count }
+import ../rules/vector { Vector }
 import ./cabinet { Arch, Base, Turret, WaitingLine }
-import ./rubber { RubberFinger }
+import ./drawing { points }
+import ./rubber { Pinch, RubberFinger }
 import ./toggle { Toggle }
 
 const left = -440.0
@@ -10,15 +13,38 @@ const top = -434.0
 const width = 880.0
 const height = 620.0
 
+// Where in the picture a pointer is, whichever element heard it.
+pub fn point_of(event: PointerEvent) -> Vector {
+  box = page.rect("#scene") else panic("the scene isn't drawn")
+  scale = width / box.width
+  Vector { x: left + (event.client_x - box.x) * scale, y: top + (event.client_y - box.y) * scale }
+}
+
 pub view Scene() {
   <svg id="scene" viewBox="{left} {top} {width} {height}" role="group" aria-label="The box">
     <Arch/>
+    <Handle/>
     for switch in 0..switch_count {
       <Toggle switch={switch} lever={play.toy.panel.levers[switch]} on.flip={play.flip(switch)}/>
     }
     <RubberFinger finger={play.toy.finger}/>
     <Turret angle={play.toy.finger.root.angle}/>
     <Base/>
+    if play.hand.grip is some(grip) { <Pinch finger={play.toy.finger} grip={grip}/> }
     <WaitingLine waiting={play.toy.panel.waiting}/>
   </svg>
+}
+
+// An unseen, fatter finger that's easier to catch. It lies under the switches, so that it never
+// takes a press that was meant for one.
+view Handle() {
+  <polyline
+    class="handle"
+    class.held={play.hand.grip is not none}
+    points={points(play.toy.finger.joints())}
+    on.pointerdown={if event.button == 0 { play.grab(event.id, point_of(event)) }}
+    on.pointermove={play.drag(event.id, point_of(event))}
+    on.pointerup={play.release(event.id)}
+    on.pointercancel={play.release(event.id)}
+  />
 }

@@ -1,0 +1,25 @@
+// Ways to read the page back, for the page tests.
+import test_tabs { BrowserTab, css }
+
+pub fn waiting(tab: BrowserTab) -> List<Text> { tab.texts(css(".waiting .numeral")) }
+
+pub fn number_in(tab: BrowserTab, selector: Str, attribute: Str) -> F64 {
+  (tab.attribute(css(selector), attribute) else "").to_float() else panic("it isn't a number")
+}
+
+// Where the fingernail is drawn. Its transform begins "translate(X Y)".
+pub fn drawn_tip(tab: BrowserTab) -> (F64, F64) {
+  transform = tab.attribute(css(".nail"), "transform") else panic("the nail has no transform")
+  (place, _) = transform["translate(".size..].cut(')')
+  (x, some(y)) = place.cut(' ') else panic("the nail's transform has another form")
+  (x.to_float() else panic("x isn't a number"), y.to_float() else panic("y isn't a number"))
+}
+
+pub const picture = css("#scene")
+
+pub fn is_held(tab: BrowserTab) -> Bool { tab.count(css(".pinch")) == 1 }
+
+pub fn tip_is_near(tab: BrowserTab, x: F64, y: F64) -> Bool {
+  tip = drawn_tip(tab)
+  (tip.0 - x).hypot(tip.1 - y) < 15.0
+}

@@ -1,0 +1,56 @@
+// The player's hold on the finger, whether it's by a pointer or by one of the buttons.
+import ./finger { Finger, Grip }
+import ./vector { Vector, polar }
+
+const twang_ticks = 110
+const twang_angle = 0.75
+
+pub type Hand {
+  pub readonly grip: Grip? = none,
+  // While this is true, the finger stays held wherever the pointer leaves it.
+  pub readonly is_pinning: Bool = false,
+  pointer: Int? = none,
+  twang_left: Int = 0,
+}
+  // The finger is held exactly while something is holding it.
+  claim (@grip is not none) == (@is_pinning or @pointer is not none or @twang_left > 0)
+
+pub fn Hand.new() -> Hand { Hand {} }
+
+// The first pointer to take hold keeps it.
+pub fn Hand.grab(edit self, pointer: Int, finger: Finger, at: Vector) {
+  if @pointer is not none and @pointer != pointer { return }
+  self = Hand { grip: finger.grip_at(at), pointer, is_pinning: @is_pinning }
+}
+
+pub fn Hand.drag(edit self, pointer: Int, at: Vector) {
+  if @pointer == pointer and @grip is some(grip) { @grip = Grip { ..grip, at } }
+}
+
+pub fn Hand.release(edit self, pointer: Int) {
+  if @pointer != pointer { return }
+  @pointer = none
+  if not @is_pinning and @twang_left <= 0 { @grip = none }
+}
+
+pub fn Hand.toggle_pin(edit self, finger: Finger) {
+  self = if @pointer is not none {
+    Hand { ..self, is_pinning: not @is_pinning }
+  } else if @is_pinning {
+    Hand {}
+  } else {
+    Hand { grip: Grip { from_tip: 0.0, at: finger.tip() }, is_pinning: true }
+  }
+}
+
+// Pulls the tip across the middle of the box, and lets go a moment later.
+pub fn Hand.twang(edit self, finger: Finger) {
+  at = polar(finger.root.angle - twang_angle.copysign(finger.root.angle), 232.0)
+  self = Hand { grip: Grip { from_tip: 0.0, at }, twang_left: twang_ticks }
+}
+
+pub fn Hand.advance(edit self) {
+  if @twang_left <= 0 { return }
+  @twang_left -= 1
+  if @twang_left == 0 and not @is_pinning and @pointer is none { @grip = none }
+}

@@ -1,0 +1,20 @@
+.desk {
+  display: flex;
+  flex-wrap: wrap;
+  align-items: center;
+  justify-content: space-between;
+  gap: 0.75rem 1rem;
+  margin-top: -10px;
+  padding: 1.25rem 1rem 0.9rem;
+  border-radius: 14px;
+  background: var(--desk);
+  box-shadow: inset 0 -6px 0 rgb(0 0 0 / 0.14);
+}
+
+.tools { display: grid; grid-template-columns: 1fr 1fr; gap: 0.4rem }
+.tools button { background: var(--paper); justify-content: start }
+.tools button[aria-pressed="true"] { background: var(--teal); color: white }
+
+@media (max-width: 44rem) {
+  .desk > * { flex: 1 1 100% }
+}
