@@ -4,12 +4,19 @@ import ./rules/hand { Hand }
 import ./rules/machine { Machine }
 import ./rules/switches { Switch }
 import ./rules/vector { Vector }
+import ./rules/weights { Weight }
 
 // A hidden tab gets no frames, so a long gap counts as a short one.
 const longest_frame_ms = 100.0
 
+// A weight that's dropped this near any part of the finger is clipped to its tip.
+const clip_range = 80.0
+
 pub var toy = Machine()
 pub var hand = Hand()
+
+// The weights that are being dragged, and where they are.
+pub var carried = Map<Weight, Vector>()
 
 pub fn flip(switch: Switch) { @toy.flip(switch) }
 
@@ -18,6 +25,24 @@ pub fn drag(pointer: Int, at: Vector) { @hand.drag(pointer, at) }
 pub fn release(pointer: Int) { @hand.release(pointer) }
 pub fn toggle_pin() { @hand.toggle_pin(@toy.finger) }
 pub fn twang() { @hand.twang(@toy.finger) }
+
+pub fn toggle_weight(weight: Weight) { @toy.set_clipped(weight, not @toy.weights.has(weight)) }
+
+pub fn carry(weight: Weight, at: Vector) {
+  @toy.set_clipped(weight, false)
+  @carried[weight] = at
+}
+
+pub fn drop(weight: Weight) {
+  at = @carried.swap_remove(weight) else return
+  @toy.set_clipped(weight, is_near_finger(at))
+}
+
+pub fn put_back(weight: Weight) { _ = @carried.swap_remove(weight) }
+
+pub fn is_near_finger(at: Vector) -> Bool {
+  @toy.finger.joints().any(joint => (joint - at).length() < clip_range)
+}
 
 task run_machine {
   run while not @toy.is_asleep() or @hand.grip is not none

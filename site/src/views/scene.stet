@@ -4,9 +4,10 @@ import ../play
 import ../rules/switches { switch_count }
 import ../rules/vector { Vector }
 import ./cabinet { Arch, Base, Turret, WaitingLine }
-import ./drawing { points }
+import ./drawing { moved, points }
 import ./rubber { Pinch, RubberFinger }
 import ./toggle { Toggle }
+import ./trinkets { Clipped, Trinket }
 
 const left = -440.0
 const top = -434.0
@@ -32,6 +33,16 @@ pub view Scene() {
     <Base/>
     if play.hand.grip is some(grip) { <Pinch finger={play.toy.finger} grip={grip}/> }
     <WaitingLine waiting={play.toy.panel.waiting}/>
+    <Clipped finger={play.toy.finger} weights={play.toy.weights}/>
+    for weight, at in play.carried {
+      <circle
+        class="drop-here"
+        class.near={play.is_near_finger(at)}
+        r="42"
+        transform={moved(play.toy.finger.tip())}
+      />
+      <g transform="{moved(at)} translate(0 -30)"><Trinket weight={weight}/></g>
+    }
   </svg>
 }
 

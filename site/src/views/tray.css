@@ -1,0 +1,28 @@
+.tray { display: grid; flex: 1 1 24rem; grid-template-columns: repeat(3, 1fr); gap: 0.4rem }
+
+button {
+  display: flex;
+  align-items: center;
+  justify-content: center;
+  gap: 0.3rem;
+  padding: 0.5rem 0.4rem;
+  border: 2px solid transparent;
+  border-radius: var(--radius);
+  background: light-dark(rgb(255 251 241 / 0.55), rgb(255 251 241 / 0.12));
+  cursor: grab;
+  touch-action: none;
+  user-select: none;
+}
+
+button:hover { background: light-dark(rgb(255 251 241 / 0.85), rgb(255 251 241 / 0.2)) }
+button[aria-pressed="true"] { border: 2px dashed currentColor; background: none }
+button[aria-pressed="true"] svg { opacity: 0.25 }
+
+svg { flex: none; width: 3.2rem; height: 3.4rem }
+span { display: grid; text-align: start; white-space: nowrap }
+small { color: inherit }
+
+@media (max-width: 72rem) {
+  button { flex-direction: column }
+  span { text-align: center }
+}

@@ -1,0 +1,48 @@
+import test_tabs { BrowserTab, css, open_tab }
+import ../helpers { picture }
+
+with test_tabs
+
+const peg = "Clothes peg, 15 g"
+const padlock = "Padlock, 50 g"
+
+fn clipped(tab: BrowserTab) -> List<Str> {
+  Weight.all.map(weight => weight.name).filter(name => tab.count(css(".clipped .{name}")) > 0)
+}
+
+fn drag_to(tab: BrowserTab, weight: Str, x: F64, y: F64) {
+  tab.hover(weight)
+  tab.pointer_down()
+  tab.point_at(picture, x, y)
+  tab.pointer_up()
+}
+
+test "pressing a weight clips it on, and pressing it again takes it off" {
+  tab = open_tab("/")
+  tab.click(padlock)
+  tab.press_in(peg, "enter")
+  expect clipped(tab) == ["peg", "padlock"]
+  expect tab.texts(css(".tray small")) == ["Take off", "Clip on 30 g", "Take off"]
+  tab.click(padlock)
+  expect clipped(tab) == ["peg"]
+}
+
+test "a dragged weight clips on only if it's dropped on the finger" {
+  tab = open_tab("/")
+  drag_to(tab, peg, 250.0, -200.0)
+  drag_to(tab, padlock, 10.0, -70.0)
+  expect clipped(tab) == ["padlock"] and tab.count(css(".drop-here")) == 0
+  tab.press_in(peg, "space")
+  expect clipped(tab) == ["peg", "padlock"]
+}
+
+test "a drag that's interrupted puts the weight back" {
+  tab = open_tab("/")
+  tab.finger_down(peg, 20.0, 20.0)
+  tab.finger_move(picture, 0.0, -62.0)
+  expect tab.count(css(".drop-here.near")) == 1
+  tab.cancel_touch()
+  expect clipped(tab) == [] and tab.count(css(".drop-here")) == 0
+  tab.tap(peg)
+  expect clipped(tab) == ["peg"]
+}
