@@ -10,6 +10,7 @@
   --paper: light-dark(#fffbf1, #2e2824);
   --rule: light-dark(#e3d5b8, #483f37);
   --desk: light-dark(#d9b583, #4a3626);
+  --mat: light-dark(#eedcc0, #5f4a39);
   --ink: #33211a;
   --cream: #f7ecd0;
   --brass: #d9a847;
@@ -24,3 +25,17 @@
 }
 
 html, body { background: var(--wall) }
+
+/* A sheet from the machine's notebook. */
+.sheet {
+  display: grid;
+  gap: 0.45rem;
+  padding: 0.7rem 1rem 0.8rem;
+  border: 1px solid var(--rule);
+  border-radius: var(--radius);
+  background: var(--paper);
+}
+
+.sheet > header { display: flex; flex-wrap: wrap; align-items: baseline; justify-content: space-between; gap: 0 0.75rem }
+.sheet h2 { font-size: 1.1rem }
+.sheet > header p, .note { color: var(--muted-foreground); font-size: 0.8rem }

@@ -15,6 +15,9 @@ header p { color: var(--muted-foreground) }
 /* The stage is narrowed on a short screen, so that the desk stays in sight. */
 .stage { width: 100%; max-width: max(36rem, (100dvh - 13rem) * 1.42); justify-self: center }
 
+.notebook, .below { display: grid; gap: 0.75rem }
+.below { grid-column: 1 / -1; margin-top: 0.5rem }
+
 @media (max-width: 60rem) {
   main { grid-template-columns: minmax(0, 1fr); padding: 0.75rem 0.5rem 2rem }
   header { justify-content: center }

@@ -1,5 +1,7 @@
+import ./play
 import ./views/desk { Desk }
 import ./views/scene { Scene }
+import ./views/score { MischiefList, Swings }
 
 view Page() {
   <main>
@@ -11,5 +13,11 @@ view Page() {
       <Scene/>
       <Desk/>
     </section>
+    <div class="notebook">
+      <Swings diary={play.notes}/>
+    </div>
+    <div class="below">
+      <MischiefList diary={play.notes}/>
+    </div>
   </main>
 }

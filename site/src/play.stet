@@ -1,5 +1,6 @@
 // The page's state, and the loop that keeps the machine running.
 import ./rules/blueprint { tick_seconds }
+import ./rules/diary { Diary }
 import ./rules/hand { Hand }
 import ./rules/machine { Machine }
 import ./rules/switches { Switch }
@@ -14,6 +15,7 @@ const clip_range = 80.0
 
 pub var toy = Machine()
 pub var hand = Hand()
+pub var notes = Diary()
 
 // The weights that are being dragged, and where they are.
 pub var carried = Map<Weight, Vector>()
@@ -60,6 +62,7 @@ task run_machine {
 }
 
 fn tick() {
-  _ = @toy.advance(@hand.grip)
+  events = @toy.advance(@hand.grip)
   @hand.advance()
+  @notes.record(events, @toy)
 }

@@ -8,13 +8,13 @@ button {
   padding: 0.5rem 0.4rem;
   border: 2px solid transparent;
   border-radius: var(--radius);
-  background: light-dark(rgb(255 251 241 / 0.55), rgb(255 251 241 / 0.12));
+  background: var(--mat);
   cursor: grab;
   touch-action: none;
   user-select: none;
 }
 
-button:hover { background: light-dark(rgb(255 251 241 / 0.85), rgb(255 251 241 / 0.2)) }
+button:hover { background: var(--paper) }
 button[aria-pressed="true"] { border: 2px dashed currentColor; background: none }
 button[aria-pressed="true"] svg { opacity: 0.25 }
 

@@ -1,0 +1,86 @@
+// The score, and the mischief that the player has managed. The machine never reads any of this.
+import ./brain { Thought, steady_angle }
+import ./machine { Event, Machine }
+import ./switches { Switch, switch_count }
+
+pub table Mischief | label: Str {
+  miss             | "Make it miss"
+  steady           | "Let it land a steady swing"
+  fooled           | "Spoil its timing with a weight"
+  twanged          | "Teach it its wobble with a twang"
+  all_on           | "Get all six switches on at once"
+  wary             | "Fool it until it needs three pushes"
+  puppet           | "Push a switch off with its own finger"
+  accident         | "Make it flip the wrong switch"
+}
+
+pub const swings_kept = 12
+
+// How one swing went. `stray` is the furthest that the tip was off its mark afterward.
+pub data Swing { key number: Int, switch: Switch, pushes: Int, stray: F64, is_hit: Bool }
+
+pub fn Swing.is_steady(self) -> Bool { @stray <= steady_angle }
+
+pub type Diary {
+  pub readonly switched_off: Int = 0,
+  pub readonly misses: Int = 0,
+  pub readonly swings: List<Swing> = [],
+  pub readonly managed: Set<Mischief> = Set(),
+  // These two are about the time since the machine last set off.
+  has_hit: Bool = false,
+  was_held: Bool = false,
+}
+
+pub fn Diary.new() -> Diary { Diary {} }
+
+pub fn Diary.next_mischief(self) -> Mischief? {
+  Mischief.all.first_where(mischief => not @managed.has(mischief))
+}
+
+// Notes what happened in the tick that the machine has just had.
+pub fn Diary.record(edit self, events: [Event], machine: Machine) {
+  if machine.panel.waiting.size == switch_count { @managed.add(:all_on) }
+  if machine.brain.memory.style() is :three_pushes(_) { @managed.add(:wary) }
+  if machine.brain.phase is :struggling { @was_held = true }
+
+  for event in events {
+    match event {
+      :pushed_over(_, :player) => @managed.add(:puppet)
+      :pushed_over(_, :accident) => {
+        @switched_off += 1
+        @managed.add(:accident)
+      }
+      :pushed_over(_, :aim) => {
+        @switched_off += 1
+        @has_hit = true
+      }
+      :thought(thought) => @record_thought(thought)
+    }
+  }
+}
+
+fn Diary.record_thought(edit self, thought: Thought) {
+  match thought {
+    :pushed => (@has_hit, @was_held) = (false, false)
+    :missed(_) => {
+      @misses += 1
+      @managed.add(:miss)
+    }
+    :tried(attempt) => {
+      number = (@swings.last()?.number else 0) + 1
+      (switch, pushes, stray) = (attempt.switch, attempt.pushes, attempt.stray)
+      @add(Swing { number, switch, pushes, stray, is_hit: @has_hit })
+    }
+    :measured(_, lesson) => if @was_held {
+      @managed.add(:twanged)
+    } else if lesson is :slower | :quicker {
+      @managed.add(:fooled)
+    }
+  }
+}
+
+fn Diary.add(edit self, swing: Swing) {
+  if swing.is_hit and swing.is_steady() { @managed.add(:steady) }
+  @swings.push(swing)
+  if @swings.size > swings_kept { _ = @swings.remove(0) }
+}
