@@ -15,6 +15,43 @@ header p { color: var(--muted-foreground) }
 /* The stage is narrowed on a short screen, so that the desk stays in sight. */
 .stage { width: 100%; max-width: max(36rem, (100dvh - 13rem) * 1.42); justify-self: center }
 
+.machine { position: relative; container-type: inline-size }
+
+/* The bubble lies on the front of the box, and scales with it. */
+.speech {
+  position: absolute;
+  inset: 80.4% 4.5% 5% 63.5%;
+  display: grid;
+  place-items: center;
+  padding: 0 1.6cqw;
+  border: 3px solid var(--ink);
+  border-radius: 2cqw;
+  background: #fffaf0;
+  color: var(--ink);
+  font: italic 600 2.2cqw / 1.15 var(--font-heading);
+  text-align: center;
+  text-wrap: balance;
+}
+
+.speech::before {
+  content: "";
+  position: absolute;
+  bottom: 22%;
+  left: -10px;
+  width: 16px;
+  height: 16px;
+  border: solid var(--ink);
+  border-width: 0 0 3px 3px;
+  background: inherit;
+  rotate: 45deg;
+}
+
+/* On a phone that would be too small to read, so it hangs below the face. */
+@media (max-width: 40rem) {
+  .speech { position: relative; inset: auto; height: 3.6rem; margin: 0.25rem 0.5rem 0; border-radius: 12px; font-size: 1.05rem }
+  .speech::before { inset: -10px auto auto calc(50% - 8px); rotate: 135deg }
+}
+
 .notebook, .below { display: grid; gap: 0.75rem }
 .below { grid-column: 1 / -1; margin-top: 0.5rem }
 

@@ -10,7 +10,10 @@ view Page() {
       <p>"It wants only to be left off. Don't let it."</p>
     </header>
     <section class="stage" aria-label="The machine">
-      <Scene/>
+      <div class="machine">
+        <Scene/>
+        <p class="speech" role="status">{play.speech.words}</p>
+      </div>
       <Desk/>
     </section>
     <div class="notebook">

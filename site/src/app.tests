@@ -1,4 +1,4 @@
-import test_tabs { becomes_true, css, open_tab, wait }
+import test_tabs { BrowserTab, becomes_true, css, open_tab, wait }
 import ./helpers { drawn_tip, is_held, number_in, picture, tip_is_near, waiting }
 
 with test_tabs
@@ -83,4 +83,43 @@ test "Twang it takes over from Hold it, and lets go by itself" {
   expect tab.attribute("Hold it", "aria-pressed") == "false" and tip_is_near(tab, -158.0, -170.0)
   wait(200ms)
   expect not is_held(tab)
+}
+
+// Everything that the machine says over the next while, without repeats.
+fn overheard(tab: BrowserTab, seconds: Int) -> List<Text> {
+  var remarks = List<Text>()
+  for _ in 0..seconds * 10 {
+    wait(100ms)
+    words = tab.texts(css(".speech"))[0]
+    if remarks.last() != words { remarks.push(words) }
+  }
+
+  remarks
+}
+
+test "the machine talks through its first switch, and then hints at the weights" {
+  tab = open_tab("/")
+  expect tab.is_visible("I'm off, and I like it. Please don't flip my switches.")
+  tab.click("Switch 1")
+  expect overheard(tab, 12) == [
+    "Oh, come on.",
+    "Missed.",
+    "Missed again.",
+    "Oh, bother.",
+    "Wait. Let me time this wobble.",
+    "One wobble takes 0.58 s. Now I know when to push.",
+    "Not a quiver.",
+    "Whatever you do, don't clip a weight on me and then flip a switch.",
+  ]
+  expect tab.count(css(".face.asleep")) == 1
+}
+
+test "it says nothing about a weight until it has felt the difference" {
+  tab = open_tab("/")
+  tab.click("Twang it")
+  wait(6s)
+  tab.click("Padlock, 50 g")
+  expect overheard(tab, 2) == ["I'm off, and I like it. Please don't flip my switches."]
+  tab.click("Twang it")
+  expect overheard(tab, 5).has("1.10 s? That's slower. Who's been hanging things on me?")
 }

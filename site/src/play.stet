@@ -5,6 +5,7 @@ import ./rules/hand { Hand }
 import ./rules/machine { Machine }
 import ./rules/switches { Switch }
 import ./rules/vector { Vector }
+import ./rules/voice { Voice }
 import ./rules/weights { Weight }
 
 // A hidden tab gets no frames, so a long gap counts as a short one.
@@ -16,9 +17,12 @@ const clip_range = 80.0
 pub var toy = Machine()
 pub var hand = Hand()
 pub var notes = Diary()
+pub var speech = Voice()
 
 // The weights that are being dragged, and where they are.
 pub var carried = Map<Weight, Vector>()
+
+live is_quiet = @toy.is_asleep() and @hand.grip is none
 
 pub fn flip(switch: Switch) { @toy.flip(switch) }
 
@@ -47,7 +51,7 @@ pub fn is_near_finger(at: Vector) -> Bool {
 }
 
 task run_machine {
-  run while not @toy.is_asleep() or @hand.grip is not none
+  run while not @is_quiet
 
   var last_frame = await Window.next_frame(), owed = 0.0
   loop {
@@ -61,8 +65,18 @@ task run_machine {
   }
 }
 
+// It waits a little before it dozes off, so that there's time to read its last remark.
+task doze {
+  run while @is_quiet
+
+  await sleep(2s)
+  @speech.doze(@notes)
+}
+
 fn tick() {
+  before = copy @toy.brain.phase
   events = @toy.advance(@hand.grip)
   @hand.advance()
   @notes.record(events, @toy)
+  @speech.react(before, @toy.brain.phase, events, @notes)
 }

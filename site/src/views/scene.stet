@@ -5,6 +5,7 @@ import ../rules/switches { switch_count }
 import ../rules/vector { Vector }
 import ./cabinet { Arch, Base, Turret, WaitingLine }
 import ./drawing { moved, points }
+import ./face { Face }
 import ./rubber { Pinch, RubberFinger }
 import ./toggle { Toggle }
 import ./trinkets { Clipped, Trinket }
@@ -31,6 +32,7 @@ pub view Scene() {
     <RubberFinger finger={play.toy.finger}/>
     <Turret angle={play.toy.finger.root.angle}/>
     <Base/>
+    <Face mood={play.speech.mood} looking_at={play.toy.finger.tip()}/>
     if play.hand.grip is some(grip) { <Pinch finger={play.toy.finger} grip={grip}/> }
     <WaitingLine waiting={play.toy.panel.waiting}/>
     <Clipped finger={play.toy.finger} weights={play.toy.weights}/>
