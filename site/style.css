@@ -39,3 +39,8 @@ html, body { background: var(--wall) }
 .sheet > header { display: flex; flex-wrap: wrap; align-items: baseline; justify-content: space-between; gap: 0 0.75rem }
 .sheet h2 { font-size: 1.1rem }
 .sheet > header p, .note { color: var(--muted-foreground); font-size: 0.8rem }
+
+.legend { display: flex; flex-wrap: wrap; gap: 0 0.8rem; margin: 0; padding: 0; list-style: none }
+.legend li { margin: 0; color: var(--muted-foreground); font-size: 0.8rem }
+.legend li::before { content: ""; display: inline-block; width: 0.6rem; height: 0.6rem; margin-right: 0.3rem; border-radius: 2px; background: var(--color) }
+.legend .dot::before { width: 6px; height: 6px; border-radius: 50%; background: var(--foreground); vertical-align: middle }

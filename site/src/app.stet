@@ -1,5 +1,6 @@
 import ./play
 import ./views/desk { Desk }
+import ./views/recorder { Recorder }
 import ./views/scene { Scene }
 import ./views/score { MischiefList, Swings }
 
@@ -17,6 +18,7 @@ view Page() {
       <Desk/>
     </section>
     <div class="notebook">
+      <Recorder tape={play.chart}/>
       <Swings diary={play.notes}/>
     </div>
     <div class="below">

@@ -23,3 +23,12 @@ pub fn tip_is_near(tab: BrowserTab, x: F64, y: F64) -> Bool {
   tip = drawn_tip(tab)
   (tip.0 - x).hypot(tip.1 - y) < 15.0
 }
+
+// The points of a polyline.
+pub fn line(tab: BrowserTab, selector: Str) -> List<(F64, F64)> {
+  text = tab.attribute(css(selector), "points") else panic("it has no points")
+  text.words().list().map(point => {
+    (x, some(y)) = point.cut(',') else panic("a point has another form")
+    (x.to_float() else panic("x isn't a number"), y.to_float() else panic("y isn't a number"))
+  })
+}

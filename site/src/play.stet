@@ -4,6 +4,7 @@ import ./rules/diary { Diary }
 import ./rules/hand { Hand }
 import ./rules/machine { Machine }
 import ./rules/switches { Switch }
+import ./rules/tape { Tape }
 import ./rules/vector { Vector }
 import ./rules/voice { Voice }
 import ./rules/weights { Weight }
@@ -18,6 +19,7 @@ pub var toy = Machine()
 pub var hand = Hand()
 pub var notes = Diary()
 pub var speech = Voice()
+pub var chart = Tape()
 
 // The weights that are being dragged, and where they are.
 pub var carried = Map<Weight, Vector>()
@@ -78,5 +80,6 @@ fn tick() {
   events = @toy.advance(@hand.grip)
   @hand.advance()
   @notes.record(events, @toy)
+  @chart.record(@toy)
   @speech.react(before, @toy.brain.phase, events, @notes)
 }

@@ -48,6 +48,9 @@ pub fn Gauge.record(edit self, bend: F64) -> Wobble? {
   if has_turned { wobble_of(@turns) } else { none }
 }
 
+// A turn shows one reading late, when the bend starts back the other way.
+pub fn Gauge.has_just_turned(self) -> Bool { @turns.last()?.tick == @ticks - 2 }
+
 // Whether it has watched for half a second, and seen nothing worth measuring.
 pub fn Gauge.is_flat(self) -> Bool { @ticks > ticks_a_second / 2 and @travel < faintest_swing }
 

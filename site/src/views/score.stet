@@ -20,14 +20,11 @@ pub view Swings(diary: Diary) {
         for swing in diary.swings { <Bar swing={swing}/> }
       </ol>
     }
-    <p class="note" aria-hidden="true">
-      <i class="key hit"></i>
-      "Hit"
-      <i class="key"></i>
-      "No hit"
-      <i class="key dot"></i>
-      "One dot for each push"
-    </p>
+    <ul class="legend">
+      <li style.--color="var(--root)">"Hit"</li>
+      <li style.--color="var(--tip)">"No hit"</li>
+      <li class="dot">"One dot for each push"</li>
+    </ul>
   </section>
 }
 

@@ -20,4 +20,4 @@
 
 text { fill: var(--ink); text-anchor: middle; font-weight: 700 }
 .digit { font: 700 27px var(--font-heading) }
-.legend { font-size: 12px; opacity: 0.7 }
+.setting { font-size: 12px; opacity: 0.7 }

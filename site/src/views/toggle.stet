@@ -34,8 +34,8 @@ pub view Toggle(switch: Switch, lever: Position, on.flip) {
     <circle class="lamp" cy="-58" r="12"/>
     <circle class="glint" cx="-4" cy="-62" r="3"/>
     <text class="digit" x="-38" y="-48">{switch + 1}</text>
-    <text class="legend" x="39" y="-18">"OFF"</text>
-    <text class="legend" x="37" y="26">"ON"</text>
+    <text class="setting" x="39" y="-18">"OFF"</text>
+    <text class="setting" x="37" y="26">"ON"</text>
     <rect class="plate" x="-21" y="-37" width="42" height="74" rx="12"/>
     <circle class="nut" r="13"/>
     <circle class="hole" r="7"/>
