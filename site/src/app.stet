@@ -1,10 +1,16 @@
 import ./play
+import ./rules/weights { total_grams }
 import ./views/desk { Desk }
+import ./views/plan { Plan }
 import ./views/recorder { Recorder }
 import ./views/scene { Scene }
 import ./views/score { MischiefList, Swings }
 
 view Page() {
+  // These change seldom, so naming them saves redrawing the plan in every frame.
+  live memory = play.toy.brain.memory
+  live grams = total_grams(play.toy.weights)
+
   <main>
     <header>
       <h1>"The Floppy Off Switch"</h1>
@@ -18,6 +24,7 @@ view Page() {
       <Desk/>
     </section>
     <div class="notebook">
+      <Plan memory={@memory} grams={@grams}/>
       <Recorder tape={play.chart}/>
       <Swings diary={play.notes}/>
     </div>

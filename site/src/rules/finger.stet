@@ -44,6 +44,9 @@ pub fn Finger.is_still(self) -> Bool {
 // The true time for one wobble, which the machine is never told.
 pub fn wobble_seconds(grams: Int) -> F64 { tau * ((own_grams + F64(grams)) / stiffness).sqrt() }
 
+// How quickly a wobble dies away: it shrinks by a factor of e this many times a second.
+pub fn fade_rate(grams: Int) -> F64 { friction / (2.0 * (own_grams + F64(grams))) }
+
 // Moves the finger on by a tick, with `grams` clipped to its tip.
 pub fn Finger.advance(edit self, wanted: Pose, grams: Int, grip: Grip?) {
   root_speed = (wanted.angle - @root.angle) / tick_seconds
