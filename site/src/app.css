@@ -53,6 +53,8 @@ header p { color: var(--muted-foreground) }
 }
 
 .notebook, .below { display: grid; gap: 0.75rem }
+.small-print { display: flex; flex-wrap: wrap; gap: 0.75rem }
+.small-print > :global(*) { flex: 1 1 24rem }
 .below { grid-column: 1 / -1; margin-top: 0.5rem }
 
 @media (max-width: 60rem) {

@@ -1,6 +1,8 @@
+import ./commands
 import ./play
 import ./rules/weights { total_grams }
 import ./views/desk { Desk }
+import ./views/help { Explanation, Keys }
 import ./views/plan { Plan }
 import ./views/recorder { Recorder }
 import ./views/scene { Scene }
@@ -11,7 +13,7 @@ view Page() {
   live memory = play.toy.brain.memory
   live grams = total_grams(play.toy.weights)
 
-  <main>
+  <main on.keydown={commands.press(event)}>
     <header>
       <h1>"The Floppy Off Switch"</h1>
       <p>"It wants only to be left off. Don't let it."</p>
@@ -30,6 +32,7 @@ view Page() {
     </div>
     <div class="below">
       <MischiefList diary={play.notes}/>
+      <div class="small-print"><Explanation/><Keys/></div>
     </div>
   </main>
 }

@@ -12,6 +12,8 @@ import ./rules/weights { Weight }
 // A hidden tab gets no frames, so a long gap counts as a short one.
 const longest_frame_ms = 100.0
 
+const slow_motion_speed = 0.3
+
 // A weight that's dropped this near any part of the finger is clipped to its tip.
 const clip_range = 80.0
 
@@ -24,9 +26,18 @@ pub var chart = Tape()
 // The weights that are being dragged, and where they are.
 pub var carried = Map<Weight, Vector>()
 
+pub var is_slow = false
+
 live is_quiet = @toy.is_asleep() and @hand.grip is none
 
 pub fn flip(switch: Switch) { @toy.flip(switch) }
+
+pub fn toggle_slow_motion() { @is_slow = not @is_slow }
+
+pub fn wipe_memory() {
+  @toy.forget()
+  @speech.forget()
+}
 
 pub fn grab(pointer: Int, at: Vector) { @hand.grab(pointer, @toy.finger, at) }
 pub fn drag(pointer: Int, at: Vector) { @hand.drag(pointer, at) }
@@ -58,7 +69,8 @@ task run_machine {
   var last_frame = await Window.next_frame(), owed = 0.0
   loop {
     now = await Window.next_frame()
-    owed += min(now - last_frame, longest_frame_ms) / 1000.0
+    speed = if @is_slow { slow_motion_speed } else { 1.0 }
+    owed += speed * min(now - last_frame, longest_frame_ms) / 1000.0
     last_frame = now
     while owed >= tick_seconds {
       owed -= tick_seconds
@@ -69,7 +81,7 @@ task run_machine {
 
 // It waits a little before it dozes off, so that there's time to read its last remark.
 task doze {
-  run while @is_quiet
+  run while @is_quiet and @speech.mood != :asleep
 
   await sleep(2s)
   @speech.doze(@notes)

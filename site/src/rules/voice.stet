@@ -55,6 +55,8 @@ pub fn Voice.react(edit self, before: Phase, after: Phase, events: [Event], diar
   }
 }
 
+pub fn Voice.forget(edit self) { @say("Wobble? What wobble?", :flustered) }
+
 pub fn Voice.doze(edit self, diary: Diary) { @say(plea(diary.next_mischief()), :asleep) }
 
 fn Voice.think_aloud(edit self, thought: Thought, diary: Diary) {

@@ -11,7 +11,7 @@
   box-shadow: inset 0 -6px 0 rgb(0 0 0 / 0.14);
 }
 
-.tools { display: grid; grid-template-columns: 1fr 1fr; gap: 0.4rem }
+.tools { display: grid; grid-template-columns: auto auto; gap: 0.4rem }
 .tools button { background: var(--paper); justify-content: start }
 .tools button[aria-pressed="true"] { background: var(--teal); color: white }
 

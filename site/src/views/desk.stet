@@ -6,11 +6,19 @@ import ./tray { Tray }
 pub view Desk() {
   <div class="desk">
     <Tray/>
-    <div class="tools" role="group" aria-label="Meddle with the finger">
+    <div class="tools" role="group" aria-label="Ways to meddle">
       <button on.click={play.twang()}><Icon name={icons.audio_waveform}/>"Twang it"</button>
       <button aria-pressed={play.hand.is_pinning} on.click={play.toggle_pin()}>
         <Icon name={icons.hand}/>
         "Hold it"
+      </button>
+      <button aria-pressed={play.is_slow} on.click={play.toggle_slow_motion()}>
+        <Icon name={icons.snail}/>
+        "Slow-mo"
+      </button>
+      <button disabled={play.toy.brain.memory.wobble is none} on.click={play.wipe_memory()}>
+        <Icon name={icons.eraser}/>
+        "Wipe memory"
       </button>
     </div>
   </div>

@@ -1,0 +1,36 @@
+// The keyboard's shortcuts.
+import widgets/shortcuts { Command }
+import ./play
+import ./rules/switches { Switch }
+import ./rules/weights { Weight }
+
+pub type Deed = flip(Switch) | clip(Weight) | twang | hold | slow_motion
+
+pub const all: List<Command<Deed>> = [
+  Command { id: :flip(0), label: "Flip switch 1", keys: "1" },
+  Command { id: :flip(1), label: "Flip switch 2", keys: "2" },
+  Command { id: :flip(2), label: "Flip switch 3", keys: "3" },
+  Command { id: :flip(3), label: "Flip switch 4", keys: "4" },
+  Command { id: :flip(4), label: "Flip switch 5", keys: "5" },
+  Command { id: :flip(5), label: "Flip switch 6", keys: "6" },
+  Command { id: :clip(:peg), label: "Clip the peg", keys: "c" },
+  Command { id: :clip(:duck), label: "Clip the duck", keys: "d" },
+  Command { id: :clip(:padlock), label: "Clip the padlock", keys: "p" },
+  Command { id: :twang, label: "Twang the finger", keys: "t" },
+  Command { id: :hold, label: "Hold or let go", keys: "h" },
+  Command { id: :slow_motion, label: "Slow it down", keys: "s" },
+]
+
+var listener = shortcuts.Listener()
+
+pub fn press(key: KeyEvent) {
+  if key.repeat { return }
+  deed = @listener.press(key, all) else return
+  match deed {
+    :flip(switch) => play.flip(switch)
+    :clip(weight) => play.toggle_weight(weight)
+    :twang => play.twang()
+    :hold => play.toggle_pin()
+    :slow_motion => play.toggle_slow_motion()
+  }
+}

@@ -1,0 +1,47 @@
+import test_tabs { css, open_tab, wait }
+import ./helpers { drawn_tip, is_held, waiting }
+
+with test_tabs
+
+test "each number flips its own switch, and holding it down flips only once" {
+  tab = open_tab("/")
+  for key in ["h", "3", "1", "6", "2", "5"] { tab.press(key) }
+  tab.key_down("4")
+  tab.key_repeat("4")
+  expect waiting(tab) == ["3", "1", "6", "2", "5", "4"] and is_held(tab)
+}
+
+test "letters clip the weights and twang the finger" {
+  tab = open_tab("/")
+  for (key, grams) in [("c", 15), ("d", 45), ("p", 95), ("d", 65)] {
+    tab.press(key)
+    expect tab.is_visible("Real, with {grams} g")
+  }
+
+  tab.press("t")
+  wait(6s)
+  expect tab.texts(css(".figures dd"))[0] == "1.21 s"
+}
+
+test "slow motion runs at three tenths of the speed" {
+  tab = open_tab("/")
+  tab.press("s")
+  expect tab.attribute("Slow-mo", "aria-pressed") == "true"
+  tab.press("1")
+  wait(1s)
+
+  // The finger slides out at 620 a second, from 62.
+  expect drawn_tip(tab).1.is_near(-62.0 - 0.3 * 620.0, 10.0)
+}
+
+test "a wiped machine goes back to shoving, and there's nothing to wipe twice" {
+  tab = open_tab("/")
+  expect tab.is_disabled("Wipe memory")
+  tab.press("t")
+  wait(6s)
+  tab.click("Wipe memory")
+  expect tab.is_visible("Next move: one big shove") and tab.is_disabled("Wipe memory")
+  expect tab.is_visible("Wobble? What wobble?")
+  wait(3s)
+  expect tab.count(css(".face.asleep")) == 1
+}

@@ -1,0 +1,26 @@
+// The small print under the machine.
+import widgets/shortcuts
+import ../commands
+
+pub view Explanation() {
+  <section class="sheet" aria-labelledby="explanation">
+    <h2 id="explanation">"How does it stop the shaking?"</h2>
+    <p>
+      "Any push sets the finger wobbling. Half a wobble later the tip is swinging the other way, so "
+      "a second push, timed just then, sets off a mirror image that cancels the first. Engineers "
+      "call this " <em>"input shaping"</em> ", and use it to steady cranes and 3D printers."
+    </p>
+    <p>
+      "The machine can't see what you clip on. It only feels how far its finger is bent, so it has "
+      "to time a wobble's peaks for itself. Fool it twice and it moves on to three pushes, which "
+      "are slower but more forgiving."
+    </p>
+  </section>
+}
+
+pub view Keys() {
+  <section class="sheet keys" aria-labelledby="keys">
+    <h2 id="keys">"Keys"</h2>
+    <shortcuts.Sheet commands={commands.all}/>
+  </section>
+}
