@@ -8,7 +8,8 @@ main {
   padding: 1rem 1.5rem 3rem;
 }
 
-header { grid-column: 1 / -1; display: flex; flex-wrap: wrap; align-items: baseline; gap: 0 1rem }
+header { position: relative; grid-column: 1 / -1; display: flex; flex-wrap: wrap; align-items: baseline; gap: 0 1rem; padding-right: 2.75rem }
+header button { position: absolute; top: 0; right: 0 }
 h1 { font-size: 1.9rem; letter-spacing: -0.01em }
 header p { color: var(--muted-foreground) }
 
@@ -59,6 +60,6 @@ header p { color: var(--muted-foreground) }
 
 @media (max-width: 60rem) {
   main { grid-template-columns: minmax(0, 1fr); padding: 0.75rem 0.5rem 2rem }
-  header { justify-content: center }
+  header { padding-left: 0.5rem }
   h1 { font-size: 1.5rem }
 }

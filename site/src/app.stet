@@ -1,6 +1,8 @@
+import icons { Icon }
 import ./commands
 import ./play
 import ./rules/weights { total_grams }
+import ./sound
 import ./views/desk { Desk }
 import ./views/help { Explanation, Keys }
 import ./views/plan { Plan }
@@ -17,6 +19,14 @@ view Page() {
     <header>
       <h1>"The Floppy Off Switch"</h1>
       <p>"It wants only to be left off. Don't let it."</p>
+      <button
+        class="ghost icon"
+        aria-label="Sound"
+        aria-pressed={sound.is_on}
+        on.click={sound.toggle()}
+      >
+        <Icon name={if sound.is_on { icons.volume_2 } else { icons.volume_x }}/>
+      </button>
     </header>
     <section class="stage" aria-label="The machine">
       <div class="machine">

@@ -1,10 +1,10 @@
-import test_tabs { BrowserTab, becomes_true, css, open_tab, wait }
-import ./helpers { drawn_tip, is_held, number_in, picture, tip_is_near, waiting }
+import test_tabs { BrowserTab, becomes_true, css, wait }
+import ./helpers { drawn_tip, is_held, number_in, open_muted, picture, tip_is_near, waiting }
 
 with test_tabs
 
 test "the finger comes out, pushes the switch off with its tip, and goes back in" {
-  tab = open_tab("/")
+  tab = open_muted()
   expect drawn_tip(tab) == (0.0, -62.0) and tab.is_visible("ALL OFF. THANK YOU.")
   tab.click("Switch 6")
   expect tab.is_checked("Switch 6") and not tab.is_visible("ALL OFF. THANK YOU.")
@@ -24,7 +24,7 @@ test "the finger comes out, pushes the switch off with its tip, and goes back in
 }
 
 test "the box lists the switches in the order they were turned on, and works through them" {
-  tab = open_tab("/")
+  tab = open_muted()
   for number in [5, 1, 6, 2] { tab.click("Switch {number}") }
   tab.click("Switch 1")
   expect waiting(tab) == ["5", "6", "2"]
@@ -34,7 +34,7 @@ test "the box lists the switches in the order they were turned on, and works thr
 }
 
 test "a switch flips once for a key, a tap or a screen reader's click" {
-  tab = open_tab("/")
+  tab = open_muted()
   tab.press_in("Switch 1", "space")
   tab.press_in("Switch 2", "enter")
   tab.fire_event("Switch 3", "click")
@@ -43,7 +43,7 @@ test "a switch flips once for a key, a tap or a screen reader's click" {
 }
 
 test "the fingertip can be pulled out and bent, and springs across when it's let go" {
-  tab = open_tab("/")
+  tab = open_muted()
   tab.point_at(picture, 0.0, -62.0)
   tab.pointer_down()
   tab.point_at(picture, 150.0, -170.0)
@@ -55,7 +55,7 @@ test "the fingertip can be pulled out and bent, and springs across when it's let
 }
 
 test "one touch holds the finger while another flips a switch, until the touch is interrupted" {
-  tab = open_tab("/")
+  tab = open_muted()
   tab.finger_down(picture, 0.0, -62.0)
   tab.finger_down(picture, 270.0, -189.0, finger: 2)
   tab.finger_up(finger: 2)
@@ -66,7 +66,7 @@ test "one touch holds the finger while another flips a switch, until the touch i
 }
 
 test "Hold it keeps the finger from its switch until it's pressed again" {
-  tab = open_tab("/")
+  tab = open_muted()
   tab.click("Hold it")
   tab.click("Switch 2")
   wait(15s)
@@ -76,7 +76,7 @@ test "Hold it keeps the finger from its switch until it's pressed again" {
 }
 
 test "Twang it takes over from Hold it, and lets go by itself" {
-  tab = open_tab("/")
+  tab = open_muted()
   tab.click("Hold it")
   tab.click("Twang it")
   wait(400ms)
@@ -98,7 +98,7 @@ fn overheard(tab: BrowserTab, seconds: Int) -> List<Text> {
 }
 
 test "the machine talks through its first switch, and then hints at the weights" {
-  tab = open_tab("/")
+  tab = open_muted()
   expect tab.is_visible("I'm off, and I like it. Please don't flip my switches.")
   tab.click("Switch 1")
   expect overheard(tab, 12) == [
@@ -115,7 +115,7 @@ test "the machine talks through its first switch, and then hints at the weights"
 }
 
 test "it says nothing about a weight until it has felt the difference" {
-  tab = open_tab("/")
+  tab = open_muted()
   tab.click("Twang it")
   wait(6s)
   tab.click("Padlock, 50 g")

@@ -1,10 +1,10 @@
-import test_tabs { css, open_tab, wait }
-import ./helpers { drawn_tip, is_held, waiting }
+import test_tabs { css, wait }
+import ./helpers { drawn_tip, is_held, open_muted, waiting }
 
 with test_tabs
 
 test "each number flips its own switch, and holding it down flips only once" {
-  tab = open_tab("/")
+  tab = open_muted()
   for key in ["h", "3", "1", "6", "2", "5"] { tab.press(key) }
   tab.key_down("4")
   tab.key_repeat("4")
@@ -12,7 +12,7 @@ test "each number flips its own switch, and holding it down flips only once" {
 }
 
 test "letters clip the weights and twang the finger" {
-  tab = open_tab("/")
+  tab = open_muted()
   for (key, grams) in [("c", 15), ("d", 45), ("p", 95), ("d", 65)] {
     tab.press(key)
     expect tab.is_visible("Real, with {grams} g")
@@ -24,7 +24,7 @@ test "letters clip the weights and twang the finger" {
 }
 
 test "slow motion runs at three tenths of the speed" {
-  tab = open_tab("/")
+  tab = open_muted()
   tab.press("s")
   expect tab.attribute("Slow-mo", "aria-pressed") == "true"
   tab.press("1")
@@ -35,7 +35,7 @@ test "slow motion runs at three tenths of the speed" {
 }
 
 test "a wiped machine goes back to shoving, and there's nothing to wipe twice" {
-  tab = open_tab("/")
+  tab = open_muted()
   expect tab.is_disabled("Wipe memory")
   tab.press("t")
   wait(6s)

@@ -1,5 +1,12 @@
 // Ways to read the page back, for the page tests.
-import test_tabs { BrowserTab, css }
+import test_tabs { BrowserTab, css, open_tab }
+
+// The simulated browser has no audio, and a test that made a noise would move to a slower one.
+pub fn open_muted() -> BrowserTab {
+  tab = open_tab("/")
+  tab.click("Sound")
+  tab
+}
 
 pub fn waiting(tab: BrowserTab) -> List<Text> { tab.texts(css(".waiting .numeral")) }
 

@@ -8,6 +8,7 @@ import ./rules/tape { Tape }
 import ./rules/vector { Vector }
 import ./rules/voice { Voice }
 import ./rules/weights { Weight }
+import ./sound
 
 // A hidden tab gets no frames, so a long gap counts as a short one.
 const longest_frame_ms = 100.0
@@ -30,7 +31,10 @@ pub var is_slow = false
 
 live is_quiet = @toy.is_asleep() and @hand.grip is none
 
-pub fn flip(switch: Switch) { @toy.flip(switch) }
+pub fn flip(switch: Switch) {
+  @toy.flip(switch)
+  sound.make(:click)
+}
 
 pub fn toggle_slow_motion() { @is_slow = not @is_slow }
 
@@ -45,7 +49,10 @@ pub fn release(pointer: Int) { @hand.release(pointer) }
 pub fn toggle_pin() { @hand.toggle_pin(@toy.finger) }
 pub fn twang() { @hand.twang(@toy.finger) }
 
-pub fn toggle_weight(weight: Weight) { @toy.set_clipped(weight, not @toy.weights.has(weight)) }
+pub fn toggle_weight(weight: Weight) {
+  @toy.set_clipped(weight, not @toy.weights.has(weight))
+  sound.make(:clink)
+}
 
 pub fn carry(weight: Weight, at: Vector) {
   @toy.set_clipped(weight, false)
@@ -55,6 +62,7 @@ pub fn carry(weight: Weight, at: Vector) {
 pub fn drop(weight: Weight) {
   at = @carried.swap_remove(weight) else return
   @toy.set_clipped(weight, is_near_finger(at))
+  sound.make(:clink)
 }
 
 pub fn put_back(weight: Weight) { _ = @carried.swap_remove(weight) }
@@ -94,4 +102,5 @@ fn tick() {
   @notes.record(events, @toy)
   @chart.record(@toy)
   @speech.react(before, @toy.brain.phase, events, @notes)
+  for noise in events.filter_map(sound.noise_of) { sound.make(noise) }
 }

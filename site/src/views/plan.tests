@@ -1,5 +1,5 @@
-import test_tabs { BrowserTab, css, open_tab, wait }
-import ../helpers { line }
+import test_tabs { BrowserTab, css, wait }
+import ../helpers { line, open_muted }
 
 with test_tabs
 
@@ -16,13 +16,13 @@ fn twang(tab: BrowserTab) {
 }
 
 test "an untaught machine plans one shove" {
-  tab = open_tab("/")
+  tab = open_muted()
   expect tab.is_visible("Next move: one big shove")
   expect figures(tab) == ["Not yet", "0.59 s", "100%"] and late_wobble(tab) > 15.0
 }
 
 test "a taught machine plans two pushes half a wobble apart, which cancel" {
-  tab = open_tab("/")
+  tab = open_muted()
   twang(tab)
   expect tab.is_visible("Next move: two timed pushes")
   expect figures(tab) == ["0.58 s", "0.59 s", "1%"] and late_wobble(tab) < 0.3
@@ -31,7 +31,7 @@ test "a taught machine plans two pushes half a wobble apart, which cancel" {
 }
 
 test "a weight changes the real wobble at once, and the plan only once it's measured" {
-  tab = open_tab("/")
+  tab = open_muted()
   twang(tab)
   tab.click("Clothes peg, 15 g")
   tab.click("Padlock, 50 g")

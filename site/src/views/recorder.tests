@@ -1,10 +1,10 @@
-import test_tabs { css, open_tab, wait }
-import ../helpers { line, number_in }
+import test_tabs { css, wait }
+import ../helpers { line, number_in, open_muted }
 
 with test_tabs
 
 test "the chart shows the motor stop at switch 6, the tip overshoot it, and four timed peaks" {
-  tab = open_tab("/")
+  tab = open_muted()
   expect line(tab, ".tip-line") == []
   tab.click("Switch 6")
   wait(3s)
@@ -21,7 +21,7 @@ test "the chart shows the motor stop at switch 6, the tip overshoot it, and four
 }
 
 test "the tape keeps only its last eight seconds" {
-  tab = open_tab("/")
+  tab = open_muted()
   tab.click("Twang it")
   wait(3s)
   tab.click("Hold it")

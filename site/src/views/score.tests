@@ -1,9 +1,10 @@
-import test_tabs { css, open_tab, wait }
+import test_tabs { css, wait }
+import ../helpers { open_muted }
 
 with test_tabs
 
 test "the score shows a wild swing and then a steady one" {
-  tab = open_tab("/")
+  tab = open_muted()
   expect tab.texts(css(".tally")) == ["0 switched off, 0 jabs missed"]
   expect tab.count(css(".no-swings")) == 1 and tab.texts(css(".managed")) == ["0 of 8"]
 

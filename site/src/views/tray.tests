@@ -1,5 +1,5 @@
-import test_tabs { BrowserTab, css, open_tab }
-import ../helpers { picture }
+import test_tabs { BrowserTab, css }
+import ../helpers { open_muted, picture }
 
 with test_tabs
 
@@ -18,7 +18,7 @@ fn drag_to(tab: BrowserTab, weight: Str, x: F64, y: F64) {
 }
 
 test "pressing a weight clips it on, and pressing it again takes it off" {
-  tab = open_tab("/")
+  tab = open_muted()
   tab.click(padlock)
   tab.press_in(peg, "enter")
   expect clipped(tab) == ["peg", "padlock"]
@@ -28,7 +28,7 @@ test "pressing a weight clips it on, and pressing it again takes it off" {
 }
 
 test "a dragged weight clips on only if it's dropped on the finger" {
-  tab = open_tab("/")
+  tab = open_muted()
   drag_to(tab, peg, 250.0, -200.0)
   drag_to(tab, padlock, 10.0, -70.0)
   expect clipped(tab) == ["padlock"] and tab.count(css(".drop-here")) == 0
@@ -37,7 +37,7 @@ test "a dragged weight clips on only if it's dropped on the finger" {
 }
 
 test "a drag that's interrupted puts the weight back" {
-  tab = open_tab("/")
+  tab = open_muted()
   tab.finger_down(peg, 20.0, 20.0)
   tab.finger_move(picture, 0.0, -62.0)
   expect tab.count(css(".drop-here.near")) == 1
