@@ -123,3 +123,24 @@ test "it says nothing about a weight until it has felt the difference" {
   tab.click("Twang it")
   expect overheard(tab, 5).has("1.10 s? That's slower. Who's been hanging things on me?")
 }
+
+test "the invitation goes once the machine wakes" {
+  tab = open_muted()
+  expect tab.is_visible("Flip a switch. Go on.")
+  tab.click("Switch 2")
+  wait(100ms)
+  expect not tab.is_visible("Flip a switch. Go on.")
+}
+
+test "the page fits a phone, with the weights on the first screen" {
+  tab = open_muted()
+  tab.resize(360, 740)
+  expect not tab.overflows_horizontally(css("html"))
+  desk = tab.bounding_box(css(".desk"))
+  expect desk.y + desk.height < 740.0
+}
+
+test "random use never breaks the page" {
+  set_time_limit(120s)
+  open_muted().run_random_steps(40)
+}

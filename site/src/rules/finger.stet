@@ -1,6 +1,6 @@
 // The rubber finger. It's a mass on a spring, whose root is turned and pushed out by motors.
 import math { tau }
-import ./blueprint { Pose, gravity, tick_seconds, tucked_reach }
+import ./blueprint { Pose, gravity, jab_reach, ready_reach, tick_seconds, tucked_reach }
 import ./vector { Vector, polar }
 
 const own_grams = 20.0
@@ -60,7 +60,7 @@ pub fn Finger.advance(edit self, wanted: Pose, grams: Int, grip: Grip?) {
 
   @lean.angle += @lean.speed * tick_seconds
   @bounce_off_limits()
-  @shiver(root_speed)
+  @shiver(root_speed, if grip is none { @hang() } else { 0.0 })
 }
 
 // Something hits the tip sideways, and changes how fast it's swinging.
@@ -105,9 +105,14 @@ fn Finger.bounce_off_limits(edit self) {
   @lean.angle = allowed
 }
 
-// The end of the finger hangs over a little, and whips about whenever the finger flexes.
-fn Finger.shiver(edit self, root_speed: F64) {
-  hang = 0.45 * @lean.angle.sin() * (1.0 - @tuck())
+// How far the end of the finger flops over, which is less while a jab is straightening it.
+fn Finger.hang(self) -> F64 {
+  limpness = ((jab_reach - @root.reach) / (jab_reach - ready_reach)).clamp(0.3, 1.0)
+  0.8 * (3.5 * @lean.angle).tanh() * limpness * (1.0 - @tuck())
+}
+
+// The end of the finger whips about whenever the finger flexes, and settles at `hang`.
+fn Finger.shiver(edit self, root_speed: F64, hang: F64) {
   whip = -60.0 * (@lean.speed - root_speed)
   pull = 700.0 * (hang - @ripple.angle) + whip - 7.0 * @ripple.speed
   @ripple.speed += pull * tick_seconds

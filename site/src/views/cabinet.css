@@ -1,8 +1,9 @@
-.outlined, .dial, .brass, .plate, .screw { stroke: var(--ink); stroke-width: 3; stroke-linejoin: round }
+.outlined, .dial, .steel, .plate, .screw { stroke: var(--ink); stroke-width: 3; stroke-linejoin: round }
 .dial { fill: var(--cream) }
 .lid { fill: #b06c3c }
 .foot { fill: var(--ink) }
-.brass, .plate { fill: var(--brass) }
+.steel { fill: #b4c0c2 }
+.plate { fill: var(--brass) }
 .brass-rim { stroke: var(--brass); stroke-width: 7 }
 .screw { fill: #ecd08f; stroke-width: 2 }
 .slot { stroke: var(--ink); stroke-width: 2.5; stroke-linecap: round }

@@ -44,13 +44,13 @@ pub view Arch() {
 pub view Turret(angle: F64) {
   <g class="turret" aria-hidden="true">
     <g transform={rotated(angle)}>
-      <rect class="brass" x="-22" y="-40" width="44" height="40"/>
-      <rect class="brass" x="-27" y="-45" width="54" height="11" rx="4"/>
-      <circle class="brass" r="29"/>
+      <rect class="steel" x="-22" y="-40" width="44" height="40"/>
+      <rect class="steel" x="-27" y="-45" width="54" height="11" rx="4"/>
+      <circle class="steel" r="29"/>
       <circle class="screw" r="10"/>
       <path class="slot" d="M 0 -7 V 7"/>
     </g>
-    <path class="brass" d="M -52 30 Q -46 14 -28 14 H 28 Q 46 14 52 30 Z"/>
+    <path class="steel" d="M -52 30 Q -46 14 -28 14 H 28 Q 46 14 52 30 Z"/>
   </g>
 }
 

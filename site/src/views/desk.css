@@ -15,6 +15,6 @@
 .tools button { background: var(--paper); justify-content: start }
 .tools button[aria-pressed="true"] { background: var(--teal); color: white }
 
-@media (max-width: 44rem) {
-  .desk > * { flex: 1 1 100% }
+@media (max-width: 72rem) {
+  .tools { flex: 1 1 100%; grid-template-columns: repeat(auto-fit, minmax(7.8rem, 1fr)) }
 }

@@ -8,7 +8,7 @@
 .cross { --lid: -9px; --brow: -33px; --slant: 16deg }
 .flustered { --lid: -22px; --brow: -38px; --slant: -14deg }
 .thoughtful { --lid: -14px; --brow: -37px; --slant: 4deg }
-.smug { --lid: -4px; --brow: -39px; --slant: -5deg }
+.smug { --lid: -7px; --brow: -39px; --slant: -5deg }
 .alarmed { --lid: -36px; --brow: -43px; --slant: -8deg }
 
 .eyelid { fill: #c58049; stroke: var(--ink); stroke-width: 3; transform: translateY(var(--lid)) rotate(var(--slant)) }

@@ -15,7 +15,7 @@ table mouth(mood: Mood) -> Str {
 }
 
 pub view Face(mood: Mood, looking_at: Vector) {
-  live gaze = (looking_at - center) / 30.0
+  live gaze = Vector { x: looking_at.x / 22.0, y: (looking_at.y - center.y) / 55.0 }
 
   <g class="face {mood.name}" transform={moved(center)} aria-hidden="true">
     <clipPath id="eyeball"><circle r="29"/></clipPath>

@@ -42,6 +42,9 @@ pub view Recorder(tape: Tape) {
         <path class="rule" d="M 0 {y} H {width}"/>
         <text x={width + 12.0} y={y + 4.0}>{switch + 1}</text>
       }
+      if tape.samples.is_empty() {
+        <text class="idle" x={width / 2.0} y="-48">"The pen starts when the machine wakes."</text>
+      }
       <path class="goal" d={goal_path(tape)}/>
       <polyline class="tip-line" points={points(@tips)}/>
       <polyline class="root-line" points={points(@roots)}/>

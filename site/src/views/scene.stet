@@ -25,6 +25,7 @@ pub fn point_of(event: PointerEvent) -> Vector {
 pub view Scene() {
   <svg id="scene" viewBox="{left} {top} {width} {height}" role="group" aria-label="The box">
     <Arch/>
+    if play.chart.now == 0 { <Invitation/> }
     <Handle/>
     for switch in 0..switch_count {
       <Toggle switch={switch} lever={play.toy.panel.levers[switch]} on.flip={play.flip(switch)}/>
@@ -60,4 +61,13 @@ view Handle() {
     on.pointerup={play.release(event.id)}
     on.pointercancel={play.release(event.id)}
   />
+}
+
+// This shows until the machine first wakes.
+view Invitation() {
+  <g class="invitation">
+    <text class="large" y="-168">"Flip a switch. Go on."</text>
+    <text y="-128">"Or give that fingertip a pull."</text>
+    <path d="M 22 -208 Q 46 -222 50 -256 m -11 11 l 11 -12 l 9 14"/>
+  </g>
 }
