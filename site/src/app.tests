@@ -144,3 +144,13 @@ test "random use never breaks the page" {
   set_time_limit(120s)
   open_muted().run_random_steps(40)
 }
+
+test "the sleeve points at the switch, and a weight rides on the fingertip" {
+  tab = open_muted()
+  tab.click("Rubber duck, 30 g")
+  tab.click("Switch 6")
+  wait(1s)
+  (x, y) = drawn_tip(tab)
+  expect tab.attribute(css(".turret > g"), "transform") == "rotate(55.0)"
+  expect tab.attribute(css(".clipped"), "transform") == "translate({x.to_fixed(1)} {y.to_fixed(1)})"
+}

@@ -1,4 +1,4 @@
-import ./blueprint { ticks_a_second }
+import ./blueprint { Pose, ticks_a_second }
 import ./brain { Try, steady_angle }
 import ./contact { knob }
 import ./finger { wobble_seconds }
@@ -128,4 +128,19 @@ test "after any pranks, it turns everything off and goes back to sleep" (pranks:
 
   _ = settle(edit machine)
   expect machine.panel.waiting == []
+}
+
+test "a knob knocks aside a fingertip that meets it off center" {
+  var free = Machine()
+  for _ in 0..600 {
+    free.finger.advance(Pose { angle: 0.192 + 0.06, reach: 300.0 }, 0, none)
+  }
+
+  var blocked = copy free
+  blocked.flip(3)
+  for _ in 0..20 { _ = blocked.panel.advance(none) }
+
+  _ = free.advance(none)
+  _ = blocked.advance(none)
+  expect blocked.finger.bend() > free.finger.bend()
 }

@@ -40,7 +40,7 @@ pub view Recorder(tape: Tape) {
       for switch in 0..switch_count {
         y = y_of(switch_angle(switch))
         <path class="rule" d="M 0 {y} H {width}"/>
-        <text x={width + 12.0} y={y + 4.0}>{switch + 1}</text>
+        <text class="row-label" x={width + 12.0} y={y + 4.0}>{switch + 1}</text>
       }
       if tape.samples.is_empty() {
         <text class="idle" x={width / 2.0} y="-48">"The pen starts when the machine wakes."</text>

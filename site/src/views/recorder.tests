@@ -14,6 +14,13 @@ test "the chart shows the motor stop at switch 6, the tip overshoot it, and four
   expect line(tab, ".tip-line").any(point => point.1 < -60.0)
   expect (tab.attribute(css(".goal"), "d") else "").ends_with(" -38.4h-1.2")
 
+  expect tab.texts(css("svg text.row-label")) == ["1", "2", "3", "4", "5", "6"]
+  expect number_in(tab, "text.row-label:last-of-type", "y").is_near(-38.4 + 4.0, 0.01)
+
+  // The peaks lie on both sides of the motor's line.
+  heights = [1, 2].map(nth => number_in(tab, ".mark:nth-of-type({nth})", "cy") + 38.4)
+  expect heights[0] * heights[1] < -100.0
+
   // Half a wobble takes 0.293 s, and 8 s are 330 wide.
   expect tab.count(css(".mark")) == 4
   first = number_in(tab, ".mark:nth-of-type(1)", "cx")
