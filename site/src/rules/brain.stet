@@ -58,7 +58,11 @@ pub type Brain {
 
 pub fn Brain.new() -> Brain { Brain {} }
 
-pub fn Brain.forget(edit self) { @memory = Memory() }
+pub fn Brain.forget(edit self) {
+  claim identical(self, Brain { ..old self, memory: Memory() })
+
+  @memory = Memory()
+}
 
 // Decides what the motors do in this tick.
 pub fn Brain.think(edit self, senses: Senses) -> Thought? {

@@ -2,6 +2,7 @@
 import ./brain { Brain, Senses, Thought }
 import ./contact
 import ./finger { Finger, Grip }
+import ./memory { Memory }
 import ./switches { Panel, Switch }
 import ./weights { Weight, total_grams }
 
@@ -16,20 +17,53 @@ pub type Machine {
   pub readonly brain: Brain = Brain(),
   pub readonly weights: List<Weight> = [],
 }
+  // Each part has only these ways to change, whatever methods are added later.
+  claim every method except [flip, advance] { identical(@panel, old @panel) }
+  claim every method except [advance] { identical(@finger, old @finger) }
+  claim every method except [forget, advance] { identical(@brain, old @brain) }
+  claim every method except [set_clipped] { @weights == old @weights }
 
-pub fn Machine.new() -> Machine { Machine {} }
+pub fn Machine.new() -> Machine {
+  claim result.panel.waiting.is_empty() and result.brain.memory.wobble is none
+
+  Machine {}
+}
 
 // Whether nothing more will happen until the player does something.
 pub fn Machine.is_asleep(self) -> Bool {
+  // The page stops its clock while this is true, so a switch that's on would never be tried.
+  claim if result {
+    every switch: Switch { not @panel.is_on(switch) }
+  }
+
   @brain.phase is :resting
     and @panel.waiting.is_empty()
     and @panel.is_still()
     and @finger.is_still()
 }
 
-pub fn Machine.flip(edit self, switch: Switch) { @panel.flip(switch) }
+pub fn Machine.flip(edit self, switch: Switch) {
+  // That switch changes, and no other lever even moves.
+  claim @panel.is_on(switch) != old @panel.is_on(switch)
+  claim every other: Switch {
+    other == switch or @panel.levers[other] == old @panel.levers[other]
+  }
 
-pub fn Machine.forget(edit self) { @brain.forget() }
+  // It joins the line at the back, or leaves it, and the others keep their places.
+  claim if @panel.is_on(switch) {
+    @panel.waiting == old @panel.waiting + [switch]
+  } else {
+    @panel.waiting == (old @panel.waiting).filter(other => other != switch)
+  }
+
+  @panel.flip(switch)
+}
+
+pub fn Machine.forget(edit self) {
+  claim @brain.memory == Memory()
+
+  @brain.forget()
+}
 
 // Clips a weight to the fingertip or takes it off, without the machine being told.
 pub fn Machine.set_clipped(edit self, weight: Weight, is_clipped: Bool) {
@@ -37,6 +71,9 @@ pub fn Machine.set_clipped(edit self, weight: Weight, is_clipped: Bool) {
   claim every other: Weight {
     @weights.has(other) == if other == weight { is_clipped } else { old @weights.has(other) }
   }
+
+  // Clipping it on twice doesn't double it.
+  claim @weights.count(other => other == weight) <= 1
 
   @weights.retain(other => other != weight)
   if is_clipped { @weights.push(weight) }

@@ -33,6 +33,7 @@ pub fn Panel.is_still(self) -> Bool { @levers.all(lever => lever.abs() == throw)
 // The player pushes a lever just past its middle, and its spring does the rest.
 pub fn Panel.flip(edit self, switch: Switch) {
   claim every other: Switch { (@is_on(other) != old @is_on(other)) == (other == switch) }
+  claim every other: Switch { other == switch or @levers[other] == old @levers[other] }
   claim if @is_on(switch) {
     @waiting == old @waiting + [switch]
   } else {
