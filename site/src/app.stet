@@ -1,14 +1,23 @@
 import icons { Icon }
 import ./commands
 import ./play
+import ./rules/machine { Machine }
 import ./rules/weights { total_grams }
 import ./sound
 import ./views/desk { Desk }
 import ./views/help { Explanation, Keys }
 import ./views/plan { Plan }
 import ./views/recorder { Recorder }
-import ./views/scene { Scene }
+import ./views/scene { Scene, Switches }
 import ./views/score { MischiefList, Swings }
+
+// These hold for every handler and task, including those that are added later. A switch changes
+// only by its own toggle, by its key, or in a tick of the page's clock.
+claim never uses Machine.flip except [play.flip]
+claim never uses play.flip except [Switches, commands.press]
+claim never uses Machine.advance except [play.advance_machine]
+claim never uses play.advance_machine except [play.run_machine]
+claim never uses Machine.new except [play.first_machine]
 
 view Page() {
   // These change seldom, so naming them saves redrawing the plan in every frame.

@@ -42,6 +42,38 @@ test "a switch flips once for a key, a tap or a screen reader's click" {
   expect waiting(tab) == ["1", "2", "3", "4"]
 }
 
+test "a switch doesn't flip for a hover, the focus, a right click or another key" {
+  tab = open_muted()
+  tab.press("h")
+  tab.click("Switch 2")
+  for switch in ["Switch 2", "Switch 5"] {
+    tab.hover(switch)
+    expect waiting(tab) == ["2"]
+    tab.right_click(switch)
+    expect waiting(tab) == ["2"]
+    for key in ["escape", "up", "7", "tab"] {
+      tab.press_in(switch, key)
+      expect waiting(tab) == ["2"]
+    }
+  }
+}
+
+test "no other button or key changes the switches, or their line" {
+  tab = open_muted()
+  tab.press("t")
+  wait(6s)
+  for number in [5, 1, 6] { tab.click("Switch {number}") }
+  for button in ["Hold it", "Twang it", "Slow-mo", "Padlock, 50 g", "Wipe memory"] {
+    tab.click(button)
+    expect waiting(tab) == ["5", "1", "6"]
+  }
+
+  for key in ["c", "d", "p", "t", "h", "s"] {
+    tab.press(key)
+    expect waiting(tab) == ["5", "1", "6"]
+  }
+}
+
 test "the fingertip can be pulled out and bent, and springs across when it's let go" {
   tab = open_muted()
   tab.point_at(picture, 0.0, -62.0)

@@ -23,7 +23,15 @@ pub const all: List<Command<Deed>> = [
 
 var listener = shortcuts.Listener()
 
+// Only a switch's own number stands for flipping it.
+claim every command in all {
+  if command.id is :flip(switch) { command.keys == "{switch + 1}" }
+}
+
 pub fn press(key: KeyEvent) {
+  claim before play.flip(switch) { shortcuts.Listener.press<Deed> returned :flip(switch) }
+  claim play.flip.calls.size <= 1
+
   if key.repeat { return }
   deed = @listener.press(key, all) else return
   match deed {

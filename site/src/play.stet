@@ -2,7 +2,7 @@
 import ./rules/blueprint { tick_seconds }
 import ./rules/diary { Diary }
 import ./rules/hand { Hand }
-import ./rules/machine { Machine }
+import ./rules/machine { Event, Machine }
 import ./rules/switches { Switch }
 import ./rules/tape { Tape }
 import ./rules/vector { Vector }
@@ -18,7 +18,7 @@ const slow_motion_speed = 0.3
 // A weight that's dropped this near any part of the finger is clipped to its tip.
 const clip_range = 80.0
 
-pub var toy = Machine()
+pub var toy = first_machine()
 pub var hand = Hand()
 pub var notes = Diary()
 pub var speech = Voice()
@@ -31,7 +31,13 @@ pub var is_slow = false
 
 live is_quiet = @toy.is_asleep() and @hand.grip is none
 
+// This is only for the page's start. A new machine later on would lose the switches that are on.
+fn first_machine() -> Machine { Machine() }
+
 pub fn flip(switch: Switch) {
+  claim before Machine.flip(_, flipped) { flipped == switch }
+  claim Machine.flip.calls.size == 1
+
   @toy.flip(switch)
   sound.make(:click)
 }
@@ -39,6 +45,8 @@ pub fn flip(switch: Switch) {
 pub fn toggle_slow_motion() { @is_slow = not @is_slow }
 
 pub fn wipe_memory() {
+  claim identical(@toy.panel, old @toy.panel) and @toy.brain.memory.wobble is none
+
   @toy.forget()
   @speech.forget()
 }
@@ -97,10 +105,17 @@ task doze {
 
 fn tick() {
   before = copy @toy.brain.phase
-  events = @toy.advance(@hand.grip)
+  events = advance_machine()
   @hand.advance()
   @notes.record(events, @toy)
   @chart.record(@toy)
   @speech.react(before, @toy.brain.phase, events, @notes)
   for noise in events.filter_map(sound.noise_of) { sound.make(noise) }
+}
+
+fn advance_machine() -> List<Event> {
+  // It has exactly one tick, with the grip that the player really has.
+  claim identical(@toy, (old @toy).advanced(@hand.grip))
+
+  @toy.advance(@hand.grip)
 }

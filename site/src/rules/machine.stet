@@ -127,10 +127,12 @@ fn Machine.cause_of(self, switch: Switch) -> Cause {
 // Whatever is clipped to the finger, the brain does the same. A weight can only reach it later, by
 // how it makes the finger bend.
 pub proof fn weights_are_hidden(machine: Machine, weights: List<Weight>, grip: Grip?) {
-  claim identical(brain_after(machine, grip), brain_after(Machine { ..machine, weights }, grip))
+  claim identical(machine.advanced(grip).brain, Machine { ..machine, weights }.advanced(grip).brain)
 }
 
-fn brain_after(take machine: Machine, grip: Grip?) -> Brain {
+// The machine a tick later. This is for claims, which can't call a method that edits.
+pub fn Machine.advanced(self, grip: Grip?) -> Machine {
+  var machine = copy self
   _ = machine.advance(grip)
-  machine.brain
+  machine
 }

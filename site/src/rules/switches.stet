@@ -17,7 +17,7 @@ pub data Press { switch: Switch, to: Int }
 pub type Panel { pub readonly levers: List<Position>, pub readonly waiting: List<Switch> }
   claim @levers.size == switch_count
   // Every switch that's on is in the line just once, and no other is.
-  claim every switch: Switch { @waiting.has(switch) == (@levers[switch] < 0) }
+  claim every switch in 0..switch_count { @waiting.has(switch) == (@levers[switch] < 0) }
   claim every later in 0..@waiting.size {
     every earlier in 0..later { @waiting[earlier] != @waiting[later] }
   }

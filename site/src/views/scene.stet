@@ -27,9 +27,7 @@ pub view Scene() {
     <Arch/>
     if play.chart.now == 0 { <Invitation/> }
     <Handle/>
-    for switch in 0..switch_count {
-      <Toggle switch={switch} lever={play.toy.panel.levers[switch]} on.flip={play.flip(switch)}/>
-    }
+    <Switches/>
     <RubberFinger finger={play.toy.finger}/>
     <Turret angle={play.toy.finger.root.angle}/>
     <Base/>
@@ -47,6 +45,13 @@ pub view Scene() {
       <g transform="{moved(at)} translate(0 -30)"><Trinket weight={weight}/></g>
     }
   </svg>
+}
+
+// This is the only view that may flip a switch (see app.stet), so it draws nothing else.
+pub view Switches() {
+  for switch in 0..switch_count {
+    <Toggle switch={switch} lever={play.toy.panel.levers[switch]} on.flip={play.flip(switch)}/>
+  }
 }
 
 // An unseen, fatter finger that's easier to catch. It lies under the switches, so that it never
