@@ -1,14 +1,15 @@
 import icons { Icon }
 import ./commands
 import ./play
+import ./rules/hand { Hand }
 import ./rules/machine { Machine }
 import ./rules/weights { total_grams }
 import ./sound
-import ./views/desk { Desk }
+import ./views/desk { Desk, HandButtons, WipeButton }
 import ./views/help { Explanation, Keys }
 import ./views/plan { Plan }
 import ./views/recorder { Recorder }
-import ./views/scene { Scene, Switches }
+import ./views/scene { Handle, Scene, Switches }
 import ./views/score { MischiefList, Swings }
 
 // These hold for every handler and task, including those that are added later. A switch changes
@@ -18,6 +19,15 @@ claim never uses play.flip except [Switches, commands.press]
 claim never uses Machine.advance except [play.advance_machine]
 claim never uses play.advance_machine except [play.run_machine]
 claim never uses Machine.new except [play.first_machine]
+
+// The machine's memory is wiped only by the button for that, so nothing else can tip it off.
+claim never uses Machine.forget except [play.wipe_memory]
+claim never uses play.wipe_memory except [WipeButton]
+
+// Nor can handling a weight take hold of the finger, which would set the machine timing it again.
+claim never uses Hand.grab except [Handle]
+claim never uses Hand.twang except [HandButtons, commands.press]
+claim never uses Hand.toggle_pin except [HandButtons, commands.press]
 
 view Page() {
   // These change seldom, so naming them saves redrawing the plan in every frame.

@@ -56,7 +56,7 @@ pub view Switches() {
 
 // An unseen, fatter finger that's easier to catch. It lies under the switches, so that it never
 // takes a press that was meant for one.
-view Handle() {
+pub view Handle() {
   <polyline
     class="handle"
     class.held={play.hand.grip is not none}

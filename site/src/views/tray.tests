@@ -1,4 +1,4 @@
-import test_tabs { BrowserTab, css }
+import test_tabs { BrowserTab, css, wait }
 import ../helpers { open_muted, picture }
 
 with test_tabs
@@ -45,4 +45,33 @@ test "a drag that's interrupted puts the weight back" {
   expect clipped(tab) == [] and tab.count(css(".drop-here")) == 0
   tab.tap(peg)
   expect clipped(tab) == ["peg"]
+}
+
+// What the machine has timed, and what it's saying.
+fn mind(tab: BrowserTab) -> List<Text> {
+  [tab.texts(css(".figures dd"))[0], tab.texts(css(".speech"))[0]]
+}
+
+test "a sleeping machine doesn't notice a weight, however it comes or goes" {
+  tab = open_muted()
+  tab.click("Twang it")
+  wait(8s)
+  before = mind(tab)
+  expect before[0] == "0.58 s"
+
+  drag_to(tab, padlock, 10.0, -70.0)
+  tab.click(peg)
+  tab.press("d")
+  wait(100ms)
+  expect clipped(tab) == ["peg", "duck", "padlock"]
+  expect mind(tab) == before and tab.count(css(".face.asleep")) == 1
+
+  drag_to(tab, padlock, 250.0, -200.0)
+  tab.press("c")
+  tab.finger_down("Rubber duck, 30 g", 20.0, 20.0)
+  tab.finger_move(picture, 0.0, -62.0)
+  tab.cancel_touch()
+  wait(100ms)
+  expect clipped(tab) == []
+  expect mind(tab) == before and tab.count(css(".face.asleep")) == 1
 }
