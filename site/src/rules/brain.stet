@@ -73,6 +73,9 @@ pub fn Brain.think(edit self, senses: Senses) -> Thought? {
 
   claim if @phase is :jabbing(attempt) { senses.next == attempt.switch }
 
+  claim (@phase is :struggling) == senses.is_held
+  claim if senses.is_held { identical(@gauge, old @gauge) }
+
   // It only learns what its gauge has just measured, while nobody was holding the finger.
   claim @memory == old @memory
     or (old @phase is :watching
@@ -199,4 +202,11 @@ fn Brain.struggle(edit self, next: Switch?) {
   tug = (F64(@ticks) / 14.0).sin()
   goal = if next is some(switch) { switch_angle(switch) + 0.2 * tug } else { 0.05 * tug }
   @pose.angle += (goal - @pose.angle).clamp(-0.012, 0.012)
+}
+
+// The brain a tick later. This is for claims, which can't call a method that edits.
+pub fn Brain.after(self, senses: Senses) -> Brain {
+  var brain = copy self
+  _ = brain.think(senses)
+  brain
 }

@@ -49,6 +49,9 @@ pub fn fade_rate(grams: Int) -> F64 { friction / (2.0 * (own_grams + F64(grams))
 
 // Moves the finger on by a tick, with `grams` clipped to its tip.
 pub fn Finger.advance(edit self, wanted: Pose, grams: Int, grip: Grip?) {
+  // The root points just where it's told to, so the pushes arrive as they were timed.
+  claim identical(@root.angle, wanted.angle)
+
   root_speed = (wanted.angle - @root.angle) / tick_seconds
   @root.angle = wanted.angle
   if grip is some(held) {
@@ -148,4 +151,26 @@ pub fn Finger.grip_at(self, at: Vector) -> Grip {
   }
 
   Grip { from_tip: @root.reach * F64(joint_count - nearest) / F64(joint_count), at }
+}
+
+// The finger keeps no record of its load, and its motors don't feel it. All that a load can change
+// is how it swings, and while it's held, not even that.
+pub proof fn a_load_only_changes_the_swing(finger: Finger, wanted: Pose, grams: Int, grip: Grip?) {
+  spec loaded = finger.advanced(wanted, grams, grip)
+  spec bare = finger.advanced(wanted, 0, grip)
+  claim identical(loaded, Finger { ..bare, lean: loaded.lean, ripple: loaded.ripple })
+  claim if grip is not none { identical(loaded, bare) }
+}
+
+// These two are for claims, which can't call a method that edits.
+pub fn Finger.advanced(self, wanted: Pose, grams: Int, grip: Grip?) -> Finger {
+  var finger = copy self
+  finger.advance(wanted, grams, grip)
+  finger
+}
+
+pub fn Finger.nudged(self, speed: F64) -> Finger {
+  var finger = copy self
+  finger.nudge(speed)
+  finger
 }

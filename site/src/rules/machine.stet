@@ -94,6 +94,28 @@ pub fn Machine.advance(edit self, grip: Grip?) -> List<Event> {
   // It never jabs at a switch while another has waited longer.
   claim if @brain.phase is :jabbing(attempt) { @panel.waiting.first() == attempt.switch }
 
+  // The brain has one thought, and all that it's told is the front of the line, the finger's real
+  // bend and reach, and whether the player really has hold.
+  claim identical(@brain, (old @brain).after(Senses {
+    next: @panel.waiting.first(),
+    bend: old @finger.bend(),
+    reach: old @finger.root.reach,
+    is_held: grip is not none,
+  }))
+
+  // A finger that's held is never timed.
+  claim (@brain.phase is :struggling) == (grip is not none)
+  claim if grip is not none {
+    @brain.memory == old @brain.memory and identical(@brain.gauge, old @brain.gauge)
+  }
+
+  // The finger moves only by its own physics, under the brain's pose and the real load.
+  spec skid = contact.find(old @finger.tip(), old @panel)?.skid else 0.0
+  claim identical(
+    @finger,
+    (old @finger).nudged(skid).advanced(@brain.pose, total_grams(@weights), grip),
+  )
+
   var events = List<Event>()
   touch = contact.find(@finger.tip(), @panel)
   if @panel.advance(touch?.press) is some(switch) {
@@ -124,10 +146,12 @@ fn Machine.cause_of(self, switch: Switch) -> Cause {
   }
 }
 
-// Whatever is clipped to the finger, the brain does the same. A weight can only reach it later, by
-// how it makes the finger bend.
+// Whatever is clipped to the finger, the brain and the switches do the same. A weight can only
+// reach them later, by how it makes the finger swing (see `a_load_only_changes_the_swing`).
 pub proof fn weights_are_hidden(machine: Machine, weights: List<Weight>, grip: Grip?) {
-  claim identical(machine.advanced(grip).brain, Machine { ..machine, weights }.advanced(grip).brain)
+  spec one = machine.advanced(grip)
+  spec other = Machine { ..machine, weights }.advanced(grip)
+  claim identical(one.brain, other.brain) and identical(one.panel, other.panel)
 }
 
 // The machine a tick later. This is for claims, which can't call a method that edits.

@@ -1,9 +1,10 @@
+import math { pi }
 import ./blueprint { Pose, ticks_a_second }
 import ./brain { Try, steady_angle }
 import ./contact { knob }
 import ./finger { wobble_seconds }
 import ./switches { switch_count }
-import ./vector { Vector }
+import ./vector { Vector, polar }
 
 fn run(edit machine: Machine, ticks: Int, grip: Grip? = none) -> List<Event> {
   var events = List<Event>()
@@ -88,6 +89,22 @@ test "a new weight goes unnoticed until it spoils a swing, and is then learned" 
 test "a twang teaches it, with no switch on" {
   var machine = Machine()
   _ = run(edit machine, 200, grip: Grip { from_tip: 0.0, at: Vector { x: 120.0, y: -200.0 } })
+  expect machine.brain.memory.wobble is none
+  _ = settle(edit machine)
+  expect machine.brain.memory.wobble?.half_period == 70
+}
+
+test "a finger that's caught while it's being timed, and shaken by hand, teaches it nothing" {
+  var machine = Machine()
+  machine.flip(5)
+  while machine.brain.gauge.turns.size < 3 { _ = machine.advance(none) }
+
+  // A gauge that was still reading would take this for a wobble of 0.83 s.
+  for tick in 0..1000 {
+    angle = 0.4 * (-F64(tick) / 1000.0).exp() * (F64(tick) * pi / 100.0).cos()
+    _ = machine.advance(Grip { from_tip: 0.0, at: polar(angle, 200.0) })
+  }
+
   expect machine.brain.memory.wobble is none
   _ = settle(edit machine)
   expect machine.brain.memory.wobble?.half_period == 70
