@@ -80,7 +80,20 @@ pub fn Brain.think(edit self, senses: Senses) -> Thought? {
   claim @memory == old @memory
     or (old @phase is :watching
       and not senses.is_held
-      and @memory.wobble == wobble_of(@gauge.turns))
+      and wobble_of(@gauge.turns) is some(wobble)
+      and @memory.wobble == wobble
+      and @memory == (old @memory).taught(wobble))
+
+  // Each watch starts with an empty gauge, which then gets the real bend, while the root is still.
+  claim if old @phase is :watching and not senses.is_held {
+    identical(@pose.angle, old @pose.angle)
+      and identical(
+        @gauge,
+        if is_out(senses) { (old @gauge).after(senses.bend) } else { old @gauge },
+      )
+  } else {
+    identical(@gauge, if @phase is :watching { Gauge() } else { old @gauge })
+  }
 
   @ticks += 1
   if senses.is_held {

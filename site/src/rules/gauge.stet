@@ -29,12 +29,27 @@ pub type Gauge {
   last_change: F64 = 0.0,
   travel: F64 = 0.0,
 }
+  claim @turns.size <= turns_needed
 
 pub fn Gauge.new() -> Gauge { Gauge {} }
 
 // Takes the next tick's reading, and returns the wobble once it has seen three good swings.
 pub fn Gauge.record(edit self, bend: F64) -> Wobble? {
   claim result is none or result == wobble_of(@turns)
+  claim @ticks == old @ticks + 1 and identical(@last_bend, bend)
+
+  // It knows which way the bend last moved.
+  claim if old @ticks > 0 and bend > old @last_bend { @last_change > 0.0 }
+  claim if old @ticks > 0 and bend < old @last_bend { @last_change < 0.0 }
+
+  // It notes a turn only at the last reading, if the bend was going one way and has now started
+  // back. Only the oldest turn is dropped to make room.
+  spec peak = Turn { tick: old @ticks - 1, bend: old @last_bend }
+  spec has_reversed = (old @last_change > 0.0 and bend < old @last_bend)
+    or (old @last_change < 0.0 and bend > old @last_bend)
+  claim identical(@turns, old @turns)
+    or (has_reversed
+      and identical(@turns[..], (old @turns + [peak])[max(old @turns.size - 3, 0)..]))
 
   change = if @ticks == 0 { 0.0 } else { bend - @last_bend }
   has_turned = change * @last_change < 0.0
@@ -46,6 +61,13 @@ pub fn Gauge.record(edit self, bend: F64) -> Wobble? {
   @ticks += 1
 
   if has_turned { wobble_of(@turns) } else { none }
+}
+
+// The gauge a reading later. This is for claims, which can't call a method that edits.
+pub fn Gauge.after(self, bend: F64) -> Gauge {
+  var gauge = copy self
+  _ = gauge.record(bend)
+  gauge
 }
 
 // A turn shows one reading late, when the bend starts back the other way.

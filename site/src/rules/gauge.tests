@@ -36,3 +36,22 @@ test "when the wobble changes partway through, it reports the new one and not a 
   late = List.filled_by(900, tick => wave(tick, 120, 0.85) * 0.85 * 0.85)
   expect first_reading(early + late)?.half_period == 120
 }
+
+test "it reports how much of each swing is left, and notes the peaks themselves" {
+  carry = each(550, 700, 900, 990)
+  var gauge = Gauge(), tick = 0
+  while gauge.record(wave(tick, 100, F64(carry) / 1000.0)) is none { tick += 1 }
+  expect wobble_of(gauge.turns) == Wobble { half_period: 100, carry }
+  for turn in gauge.turns {
+    [before, peak, after] = [-1, 0, 1].map(step => wave(turn.tick + step, 100, F64(carry) / 1000.0))
+      else panic("there are three")
+    expect turn.bend == peak and peak.abs() > max(before.abs(), after.abs())
+  }
+}
+
+test "swings that keep time but don't fade steadily were knocked, and give no reading" {
+  turns = [(0, 0.5), (70, -0.4), (140, 0.32)].map(((tick, bend)) => Turn { tick, bend })
+  expect wobble_of(turns + [Turn { tick: 210, bend: -0.256 }])
+    == Wobble { half_period: 70, carry: 800 }
+  expect wobble_of(turns + [Turn { tick: 210, bend: -0.2 }]) is none
+}

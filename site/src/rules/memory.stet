@@ -15,6 +15,12 @@ pub fn Memory.new() -> Memory { Memory {} }
 pub fn Memory.learn(edit self, wobble: Wobble) -> Lesson {
   claim @wobble == wobble
 
+  // It has been fooled when the new timing is more than a sixteenth away from the old one.
+  spec is_fooled = old @wobble is some(known)
+    and 16 * (wobble.half_period - known.half_period).abs() > known.half_period
+  claim (result is :slower | :quicker) == is_fooled
+  claim @times_fooled == if is_fooled { min(old @times_fooled + 1, 2) } else { old @times_fooled }
+
   lesson: Lesson = match @wobble {
     none => :first
     some(known) if known.is_like(wobble) => :same
@@ -27,12 +33,21 @@ pub fn Memory.learn(edit self, wobble: Wobble) -> Lesson {
   lesson
 }
 
+// This is for claims, which can't call a method that edits.
+pub fn Memory.taught(self, wobble: Wobble) -> Memory {
+  var memory = copy self
+  _ = memory.learn(wobble)
+  memory
+}
+
 // How it will make its next move.
 pub fn Memory.style(self) -> Style {
   claim match result {
     :one_shove => @wobble is none
     :two_pushes(wobble) | :three_pushes(wobble) => @wobble == wobble
   }
+
+  claim (result is :three_pushes(_)) == (@wobble is not none and @times_fooled >= 2)
 
   wobble = @wobble else return :one_shove
   if @times_fooled < patience { :two_pushes(wobble) } else { :three_pushes(wobble) }
