@@ -73,6 +73,15 @@ pub fn Brain.think(edit self, senses: Senses) -> Thought? {
 
   claim if @phase is :jabbing(attempt) { senses.next == attempt.switch }
 
+  // It goes on to the next switch only after a steady try, and otherwise stops to time the wobble.
+  claim if result is some(:tried(attempt)) {
+    if attempt.is_done and attempt.stray <= steady_angle {
+      @phase is :ready
+    } else {
+      @phase is :watching
+    }
+  }
+
   claim (@phase is :struggling) == senses.is_held
   claim if senses.is_held { identical(@gauge, old @gauge) }
 
@@ -222,4 +231,47 @@ pub fn Brain.after(self, senses: Senses) -> Brain {
   var brain = copy self
   _ = brain.think(senses)
   brain
+}
+
+// A brain that's ready sets off at once, from where it's pointing, for the switch that's next.
+pub proof fn it_sets_off_for_the_next_switch(brain: Brain, senses: Senses) {
+  spec later = brain.after(senses)
+  claim (later.phase is :swinging(_, _) and brain.phase is not :swinging(_, _))
+    == (brain.phase is :ready and senses.next is not none and not senses.is_held)
+  claim if brain.phase is :ready and later.phase is :swinging(switch, move) {
+    later.ticks == 0
+      and identical(move, plan(brain.memory.style(), brain.pose.angle, switch_angle(switch)))
+  }
+}
+
+// Unless the finger is held, the motor follows the planned move a tick at a time, and never
+// leaves it early.
+pub proof fn a_swing_plays_out(brain: Brain, senses: Senses) {
+  require not senses.is_held, brain.ticks < Int.max_value()
+
+  spec later = brain.after(senses)
+  claim if brain.phase is :swinging(_, move) {
+    identical(later.pose, Pose { ..brain.pose, angle: move.angle_at(brain.ticks + 1) })
+      and if later.phase is :swinging(_, _) {
+        identical(later.phase, brain.phase) and later.ticks == brain.ticks + 1
+      } else {
+        brain.ticks + 1 >= move.ticks()
+      }
+  }
+}
+
+// The finger is sent out toward the switches only in a jab, and that goes where the swing went.
+pub proof fn it_jabs_where_it_swung(brain: Brain, senses: Senses) {
+  spec later = brain.after(senses)
+  claim later.phase is :jabbing(_)
+    or later.pose.reach <= ready_reach
+    or identical(later.pose.reach, brain.pose.reach)
+  claim if later.phase is :jabbing(attempt) | :recoiling(attempt) {
+    match brain.phase {
+      :swinging(switch, _) => switch == attempt.switch
+      :jabbing(earlier) | :recoiling(earlier) =>
+        earlier.switch == attempt.switch and identical(later.pose.angle, brain.pose.angle)
+      else => false
+    }
+  }
 }
