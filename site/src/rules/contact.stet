@@ -21,10 +21,15 @@ pub fn knob(switch: Switch, lever: Position) -> Vector {
   polar(switch_angle(switch), switch_radius + F64(lever) / lever_scale)
 }
 
+pub spec fn overlaps(tip: Vector, panel: Panel, switch: Switch) -> Bool {
+  (tip - knob(switch, panel.levers[switch])).length() < tip_radius + knob_radius
+}
+
 // The switch whose knob the fingertip is touching. They're too far apart for it to touch two.
 pub fn touched(tip: Vector, panel: Panel) -> Switch? {
-  claim if result is some(switch) {
-    (tip - knob(switch, panel.levers[switch])).length() < tip_radius + knob_radius
+  claim match result {
+    some(switch) => overlaps(tip, panel, switch)
+    none => every switch in 0..switch_count { not overlaps(tip, panel, switch) }
   }
 
   for switch in 0..switch_count {
@@ -35,6 +40,8 @@ pub fn touched(tip: Vector, panel: Panel) -> Switch? {
 }
 
 pub fn find(tip: Vector, panel: Panel) -> Contact? {
+  claim if result is some(contact) { touched(tip, panel) == contact.press.switch }
+
   switch = try touched(tip, panel)
   against(tip, switch, panel.levers[switch])
 }

@@ -19,6 +19,8 @@ pub fn Hand.new() -> Hand { Hand {} }
 
 // The first pointer to take hold keeps it.
 pub fn Hand.grab(edit self, pointer: Int, finger: Finger, at: Vector) {
+  claim @pointer == (old @pointer else pointer) and @is_pinning == old @is_pinning
+
   if @pointer is not none and @pointer != pointer { return }
   self = Hand { grip: finger.grip_at(at), pointer, is_pinning: @is_pinning }
 }
@@ -28,12 +30,17 @@ pub fn Hand.drag(edit self, pointer: Int, at: Vector) {
 }
 
 pub fn Hand.release(edit self, pointer: Int) {
+  claim if old @pointer == pointer { @pointer is none } else { identical(self, old self) }
+  claim @is_pinning == old @is_pinning
+
   if @pointer != pointer { return }
   @pointer = none
   if not @is_pinning and @twang_left <= 0 { @grip = none }
 }
 
 pub fn Hand.toggle_pin(edit self, finger: Finger) {
+  claim @is_pinning != old @is_pinning and @pointer == old @pointer
+
   self = if @pointer is not none {
     Hand { ..self, is_pinning: not @is_pinning }
   } else if @is_pinning {
@@ -50,6 +57,10 @@ pub fn Hand.twang(edit self, finger: Finger) {
 }
 
 pub fn Hand.advance(edit self) {
+  // Only a twang runs out.
+  claim @is_pinning == old @is_pinning and @pointer == old @pointer
+  claim if old @twang_left > 0 { @twang_left == old @twang_left - 1 }
+
   if @twang_left <= 0 { return }
   @twang_left -= 1
   if @twang_left == 0 and not @is_pinning and @pointer is none { @grip = none }

@@ -88,6 +88,17 @@ pub fn Machine.advance(edit self, grip: Grip?) -> List<Event> {
       or (not @panel.is_on(switch) and touched == switch)
   }
 
+  // The lever has to be pushed all the way. It moves toward its middle only under the fingertip,
+  // and goes over exactly when it's a step from there and is pressed that far.
+  spec press = contact.find(old @finger.tip(), old @panel)?.press
+  claim every switch: Switch {
+    (was, now) = (old @panel.levers[switch], @panel.levers[switch])
+    is_pressed_over = press is some(it) and it.switch == switch and it.to >= 0
+    (now - was).abs() <= 14
+      and (was >= 0 or now <= was or contact.overlaps(old @finger.tip(), old @panel, switch))
+      and (was < 0 and now >= 0) == (-14 <= was < 0 and is_pressed_over)
+  }
+
   // The switches that are still on keep their places in the line.
   claim @panel.waiting == (old @panel.waiting).filter(switch => @panel.is_on(switch))
 

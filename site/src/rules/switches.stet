@@ -60,6 +60,18 @@ pub fn Panel.advance(edit self, press: Press?) -> Switch? {
     none => @waiting == old @waiting
   }
 
+  // No lever jumps, and one that's on moves toward its middle only as far as it's pressed.
+  claim every switch: Switch {
+    (was, now) = (old @levers[switch], @levers[switch])
+    (now - was).abs() <= 14
+      and (was >= 0 or now <= was or (press is some(it) and it.switch == switch and now <= it.to))
+  }
+
+  // A press that does take a lever to its middle always flips it.
+  claim if press is some(it) and it.to >= 0 and -14 <= old @levers[it.switch] < 0 {
+    result == it.switch
+  }
+
   before = copy @levers
   @levers = before.map(sprung)
   Press { switch, to } = press else return none
