@@ -36,10 +36,38 @@ fn aimed_hits(events: [Event]) -> List<Switch> {
   events.filter_map(event => if event is :pushed_over(switch, :aim) { switch } else { none })
 }
 
+// The eight loads are numbered from 0, with a bit for each weight.
+fn put_on(edit machine: Machine, load: Int) {
+  for i, weight in Weight.all { machine.set_clipped(weight, (load >> i) % 2 == 1) }
+}
+
 fn carrying(load: Int) -> Machine {
   var machine = Machine()
-  for i, weight in Weight.all { machine.set_clipped(weight, (load >> i) % 2 == 1) }
+  put_on(edit machine, load)
   machine
+}
+
+// A machine that has timed this load, and has been fooled twice first if it's to use three pushes.
+fn taught(load: Int, pushes: Int) -> Machine {
+  loads: List<Int> = if pushes == 3 { [0, 7, 0, load] } else { [load] }
+  var machine = Machine()
+  for next in loads {
+    put_on(edit machine, next)
+    _ = run(edit machine, 200, grip: Grip { from_tip: 0.0, at: Vector { x: 120.0, y: -200.0 } })
+    _ = settle(edit machine)
+  }
+
+  machine
+}
+
+// Turns these switches on, and expects one steady swing and one jab for each, in order.
+fn expect_clean_run(edit machine: Machine, order: [Switch], pushes: Int) {
+  events = pester(edit machine, order)
+  expect aimed_hits(events) == order
+  expect tries(events).map(attempt => attempt.switch) == order
+  for attempt in tries(events) {
+    expect attempt.misses == 0 and attempt.pushes == pushes and attempt.stray <= 0.025
+  }
 }
 
 test "with any load, one wobbly try teaches it the true wobble" {
@@ -70,6 +98,34 @@ test "once taught, it turns off every switch in order without a miss" {
   events = pester(edit machine, order)
   expect aimed_hits(events) == order
   expect tries(events).all(attempt => attempt.misses == 0 and attempt.pushes == 2)
+}
+
+test "with two pushes or three, and any load, it swings cleanly from any switch to any other" {
+  (load, pushes) = (each(0..8), each(2, 3))
+  fresh = taught(load, pushes)
+  for from in 0..switch_count {
+    for to in 0..switch_count {
+      if from == to { continue }
+      var machine = copy fresh
+      expect_clean_run(edit machine, [from, to], pushes)
+    }
+  }
+}
+
+test "after any change of load, one shaky try is all that it needs to swing cleanly again" {
+  (before, after, pushes) = (each(0..8), each(0..8), each(2, 3))
+  var machine = taught(before, pushes)
+  put_on(edit machine, after)
+  attempts = tries(pester(edit machine, [5, 0, 3, 1, 4, 2]))
+
+  // Three pushes forgive the 5 g between loads 3 and 4. Every other change has to show.
+  is_forgiven = before == after or (pushes == 3 and (before, after) is (3, 4) | (4, 3))
+  shaky = attempts.count(attempt => attempt.stray > steady_angle)
+  expect shaky == if is_forgiven { 0 } else { 1 }
+
+  attempts_after = tries(pester(edit machine, [0, 5, 1, 4, 2, 3]))
+  expect attempts_after.map(attempt => attempt.switch) == [0, 5, 1, 4, 2, 3]
+  expect attempts_after.all(attempt => attempt.misses == 0 and attempt.stray <= steady_angle)
 }
 
 test "a new weight goes unnoticed until it spoils a swing, and is then learned" {
