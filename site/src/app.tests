@@ -23,6 +23,38 @@ test "the finger comes out, pushes the switch off with its tip, and goes back in
   expect drawn_tip(tab).0.abs() < 0.1 and drawn_tip(tab).1 == -62.0
 }
 
+// Where a switch's knob is drawn, worked out from its "rotate(A) translate(0 -R)" and its height.
+fn drawn_knob(tab: BrowserTab, number: Int) -> (F64, F64) {
+  toggle = ".toggle[aria-label='Switch {number}']"
+  transform = tab.attribute(css(toggle), "transform") else panic("the switch has no transform")
+  parts = transform.replace("(", " ").replace(")", " ").words().list()
+  ["rotate", degrees, "translate", "0", shift] = parts else panic("it has another form")
+  angle = (degrees.to_float() else panic("the angle isn't a number")).to_radians()
+  y = (shift.to_float() else panic("the shift isn't a number"))
+    + number_in(tab, "{toggle} .knob", "cy")
+  (-y * angle.sin(), y * angle.cos())
+}
+
+test "each switch is drawn where the fingertip is seen to push it" {
+  tab = open_muted()
+  tab.press("t")
+  wait(5s)
+  expect number_in(tab, ".skin", "stroke-width") == 30.0
+  for number in 1..=6 {
+    tab.click("Switch {number}")
+    expect number_in(tab, ".toggle.on .knob", "r") == 11.0
+    var gap = 999.0
+    while tab.is_checked("Switch {number}") {
+      (tip, knob) = (drawn_tip(tab), drawn_knob(tab, number))
+      gap = (tip.0 - knob.0).hypot(tip.1 - knob.1)
+      wait(16ms)
+    }
+
+    // They touch at 26, and the drawing is rounded to a tenth of a degree.
+    expect gap < 26.5
+  }
+}
+
 test "the box lists the switches in the order they were turned on, and works through them" {
   tab = open_muted()
   for number in [5, 1, 6, 2] { tab.click("Switch {number}") }
