@@ -74,6 +74,18 @@ test "a switch flips once for a key, a tap or a screen reader's click" {
   expect waiting(tab) == ["1", "2", "3", "4"]
 }
 
+test "a key that's held down on a switch flips it only once" {
+  tab = open_muted()
+  for (switch, key) in [("Switch 1", "space"), ("Switch 2", "enter")] {
+    tab.focus(switch)
+    tab.key_down(key)
+    tab.key_repeat(key)
+    tab.key_up(key)
+  }
+
+  expect waiting(tab) == ["1", "2"]
+}
+
 test "a switch doesn't flip for a hover, the focus, a right click or another key" {
   tab = open_muted()
   tab.press("h")
@@ -137,6 +149,18 @@ test "Hold it keeps the finger from its switch until it's pressed again" {
   expect tab.is_checked("Switch 2") and tab.attribute("Hold it", "aria-pressed") == "true"
   tab.click("Hold it")
   expect becomes_true(15s, () => not tab.is_checked("Switch 2"))
+}
+
+test "Hold it keeps hold while the player uses the weights, the switches and the other buttons" {
+  tab = open_muted()
+  tab.press("t")
+  wait(6s)
+  tab.click("Hold it")
+  for control in ["Padlock, 50 g", "Switch 3", "Slow-mo", "Wipe memory", "Padlock, 50 g"] {
+    tab.click(control)
+    wait(100ms)
+    expect is_held(tab)
+  }
 }
 
 test "Twang it takes over from Hold it, and lets go by itself" {

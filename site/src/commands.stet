@@ -31,6 +31,8 @@ claim every command in all {
 pub fn press(key: KeyEvent) {
   claim before play.flip(switch) { shortcuts.Listener.press<Deed> returned :flip(switch) }
   claim play.flip.calls.size <= 1
+  claim before play.twang() { shortcuts.Listener.press<Deed> returned :twang }
+  claim before play.toggle_pin() { shortcuts.Listener.press<Deed> returned :hold }
 
   if key.repeat { return }
   deed = @listener.press(key, all) else return
