@@ -41,6 +41,9 @@ pub fn Gauge.record(edit self, bend: F64) -> Wobble? {
   // It knows which way the bend last moved.
   claim if old @ticks > 0 and bend > old @last_bend { @last_change > 0.0 }
   claim if old @ticks > 0 and bend < old @last_bend { @last_change < 0.0 }
+  claim if old @ticks == 0 or bend - old @last_bend == 0.0 {
+    identical(@last_change, old @last_change)
+  }
 
   // It notes a turn only at the last reading, if the bend was going one way and has now started
   // back. Only the oldest turn is dropped to make room.
