@@ -21,31 +21,51 @@ It's written in Stet, whose pages are experimental. It has been tried only in Ch
 
 **A switch flips only when something really pushes it over.**
 
-- Proved: your flip changes that one switch. In a tick of the machine, a switch changes only by going
-  off, and only while the fingertip overlaps its knob. A lever goes over only under a press that
-  reaches its middle.
-- Only tested: how deep a touch presses, that a brief or shallow one just rattles the lever, and that
-  the fingertip and the knob are drawn where the rules have them.
+- Proved: your flip changes that one switch, and nothing else that the machine does moves a lever,
+  apart from a tick. In a tick no lever jumps, and one that's on moves toward its middle only while
+  the fingertip overlaps its knob. It goes off exactly when it's pressed all the way there, and never
+  comes on by itself.
+- Proved of the page: only the six toggles and a switch's own shortcut can flip one, and only the
+  page's clock runs a tick.
+- Only tested: where the knobs are, how deep a touch presses, and that the fingertip and the knobs are
+  drawn where the rules have them. So is which presses a toggle answers, and that each toggle and key
+  reaches the right switch.
 
 **Waiting switches are tried in the order they were turned on.**
 
 - Proved: the line holds each switch that's on just once, a new one joins at the back, and the others
-  keep their places. The machine jabs only for the switch at the front. Its controller begins a swing
-  only for the switch that it's told is next.
+  keep their places. The machine begins a swing only for the switch at the front, and jabs only for
+  the one that it swung for, while that's still at the front. It isn't asleep while a switch is on.
 - Only tested: that it's aiming the right way, and that after any pranks it does get every switch off.
 
 **The machine times its pushes from wobbles that it has measured, and never reads the weights.**
 
-- Proved: clipping on a weight changes nothing else, and two machines that differ only in their
-  weights make the same next decision. In a tick, its memory changes only to what its gauge has just
-  measured, while nobody holds the finger, and that timing is within a tick of each of the last three
-  gaps between the peaks that it noted. A swing's pushes come from that memory. They add up to the
-  whole move, come half a measured wobble apart, and cancel that wobble on paper to within 0.3%.
-- Only tested: that the gauge finds the true peaks and how fast they fade, that the pushes steady the
-  simulated finger under each of the eight loads, and that a new weight spoils them.
+- Proved, of the weights: clipping one on changes nothing else in the machine. In a tick, the
+  controller is told just the front of the line, the finger's bend and reach, and whether you really
+  have hold. The finger keeps no record of its load, which changes only how it swings.
+- Proved, of the timing: its memory changes only by a wipe, or to what its gauge has just measured.
+  Each measurement starts afresh, with the root still and nobody holding the finger. The gauge notes a
+  peak only where the bend turned back, and the timing is within a tick of each of the last three gaps
+  between those peaks.
+- Proved, of the pushes: a swing's pushes come from that memory, and there are three just when it has
+  been fooled twice. They add up to the whole move, come half a measured wobble apart, and cancel that
+  wobble on paper to within 0.3%. Unless you take hold, the motor follows the planned move to its end.
+- Proved of the page: only Wipe memory wipes the memory, and only the finger's own controls take hold
+  of it, so handling a weight does neither.
+- Only tested: the finger's physics, that the gauge misses no peak and finds how fast they fade, and
+  how a move turns its pushes into angles. So is what they achieve. With two pushes or three, under
+  each of the eight loads, it swings from any switch to any other and hits at the first jab. Any
+  change of load costs it one shaky try, except that three pushes forgive the step between 45 and 50 g.
 
-It's also proved that the finger is held just while a pointer, Hold it or a twang has it. All that the
-page draws and says is only tested. A test runs the sounds, but nothing checks how they sound.
+It's also proved that your hand has a grip just while a pointer, Hold it or a twang has it, and that
+each tick gets that grip. That the page's controls start and end those holds when they should is only
+tested, as is all that the page draws and says. A test runs the sounds, but nothing checks how they
+sound. A referee with its own line and measurements checks every tick of generated play.
+
+**Where the proofs stop.** They cover calls that return, and don't show that nothing panics. Those of
+the page rest on Stet's experimental model of pages. They cover controls that are added later, but
+can't stop new code in play.stet from replacing the whole machine or hand, as by calling
+`first_machine` again. Only the page tests would notice that. No rule is left to a check at run time.
 
 ## Where the brief was silent
 
@@ -63,7 +83,7 @@ page draws and says is only tested. A test runs the sounds, but nothing checks h
 
 site/src/rules/ has no vars or views. machine.stet joins the switches, the finger and the brain, which
 measures with gauge.stet and plans with moves.stet. site/src/play.stet has the page's state and its
-loop, and site/src/views/ has the drawings.
+loop, and site/src/views/ has the drawings. The claims about the whole page are in site/src/app.stet.
 
 The page uses Stet's look, icons and shortcuts. It leaves out widgets/toasts, since the machine's
 speech bubble already reports what happens, and a toast would cover the charts or the weights.
