@@ -14,6 +14,10 @@ pub type Hand {
 }
   // The finger is held exactly while something is holding it.
   claim (@grip is not none) == (@is_pinning or @pointer is not none or @twang_left > 0)
+  // There are only three ways to take hold, and app.stet says which controls may use them.
+  claim every method except [grab, toggle_pin, twang] {
+    if old @grip is none { @grip is none }
+  }
 
 pub fn Hand.new() -> Hand { Hand {} }
 
