@@ -182,6 +182,18 @@ test "the player can push a switch over with the machine's own finger" {
   expect events == [:pushed_over(3, :player)]
 }
 
+test "a fingertip that's drawn back over a knob from behind doesn't flip it" {
+  var machine = Machine()
+  machine.flip(3)
+
+  // It goes out between two switches, across behind the knob, and back to just short of it.
+  for at in [polar(0.0, 340.0), polar(0.192, 340.0), polar(0.192, 306.0)] {
+    _ = run(edit machine, 200, grip: Grip { from_tip: 0.0, at })
+  }
+
+  expect machine.panel.waiting == [3]
+}
+
 type Prank = flip(Switch) | clip(Weight, Bool) | pull(i8, i8, u8) | pause(u8) | wipe
 
 test "after any pranks, it turns everything off and goes back to sleep" (pranks: List<Prank>) {
