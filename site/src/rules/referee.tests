@@ -127,3 +127,30 @@ test "no move breaks a rule, at whatever moment of a busy spell it comes" {
     game.settle()
   }
 }
+
+// The player holds the fingertip `radius` out toward a switch, and `aside` of that line.
+fn Game.hold_at(edit self, switch: Switch, radius: F64, aside: F64) {
+  outward = toward(switch, 1.0)
+  if @hand.grip is none { @hand.grab(1, @machine.finger, @machine.finger.tip()) }
+  @hand.drag(1, outward * radius + Vector { x: -outward.y, y: outward.x } * aside)
+}
+
+type Aside = Int where -26 <= it <= 26
+
+test "no pull away from a switch flips it" (switch: Switch, aside: Aside, pulls: List<(u8, u8)>) {
+  var game = Game {}, radius = 345.0
+  game.flip(switch)
+
+  // The fingertip goes round the side of the knob, to get behind it.
+  for (out, off_line) in [(200.0, 62.0), (radius, 62.0), (radius, F64(aside))] {
+    game.hold_at(switch, out, off_line)
+    game.run(120)
+  }
+
+  for (distance, pause) in pulls {
+    radius = max(radius - F64(distance) / 16.0, 200.0)
+    game.hold_at(switch, radius, F64(aside))
+    game.run(pause)
+    expect game.line == [switch]
+  }
+}
