@@ -39,23 +39,29 @@ pub fn touched(tip: Vector, panel: Panel) -> Switch? {
   none
 }
 
-pub fn find(tip: Vector, panel: Panel) -> Contact? {
-  claim if result is some(contact) { touched(tip, panel) == contact.press.switch }
-
-  switch = try touched(tip, panel)
-  against(tip, switch, panel.levers[switch])
+// Whether the fingertip is touching a knob from beyond it, where it can't push it outward.
+pub fn is_behind(tip: Vector, panel: Panel) -> Bool {
+  switch = touched(tip, panel) else return false
+  depth_of(tip, switch) * lever_scale > F64(panel.levers[switch])
 }
 
-fn against(tip: Vector, switch: Switch, lever: Position) -> Contact? {
+// How far the fingertip is beyond the middle of a switch.
+fn depth_of(tip: Vector, switch: Switch) -> F64 {
+  tip.dot(polar(switch_angle(switch), 1.0)) - switch_radius
+}
+
+pub fn find(tip: Vector, panel: Panel) -> Contact? {
+  claim result?.press.switch == if is_behind(tip, panel) { none } else { touched(tip, panel) }
+
+  if is_behind(tip, panel) { return none }
+  against(tip, try touched(tip, panel))
+}
+
+fn against(tip: Vector, switch: Switch) -> Contact {
   outward = polar(switch_angle(switch), 1.0)
-  depth = tip.dot(outward) - switch_radius
   aside = tip.dot(Vector { x: -outward.y, y: outward.x })
-
-  // A fingertip that's beyond the knob can't push it outward.
-  if depth * lever_scale > F64(lever) { return none }
-
   room = max(touch_distance * touch_distance - aside * aside, 0.0).sqrt()
-  to = ((depth + room) * lever_scale).floor().to_int_clamped()
+  to = ((depth_of(tip, switch) + room) * lever_scale).floor().to_int_clamped()
   skid = if aside.abs() > pad_radius { skid_speed.copysign(aside) } else { 0.0 }
   Contact { press: Press { switch, to }, skid }
 }

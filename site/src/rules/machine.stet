@@ -16,10 +16,14 @@ pub type Machine {
   pub readonly finger: Finger = Finger(),
   pub readonly brain: Brain = Brain(),
   pub readonly weights: List<Weight> = [],
+  // A fingertip that has got behind a knob rides over it, and pushes nothing until it's clear.
+  is_riding: Bool = false,
 }
   // Each part has only these ways to change, whatever methods are added later.
   claim every method except [flip, advance] { identical(@panel, old @panel) }
-  claim every method except [advance] { identical(@finger, old @finger) }
+  claim every method except [advance] {
+    identical(@finger, old @finger) and @is_riding == old @is_riding
+  }
   claim every method except [forget, advance] { identical(@brain, old @brain) }
   claim every method except [set_clipped] { @weights == old @weights }
 
@@ -88,9 +92,19 @@ pub fn Machine.advance(edit self, grip: Grip?) -> List<Event> {
       or (not @panel.is_on(switch) and touched == switch)
   }
 
+  // Pulling the fingertip back over a knob is no push. From when it's behind one until it stops
+  // touching it, no lever moves toward its middle.
+  spec rides =
+    contact.is_behind(old @finger.tip(), old @panel) or (old @is_riding and touched is not none)
+  claim @is_riding == rides
+  claim every switch: Switch {
+    if rides and old @panel.is_on(switch) { @panel.levers[switch] <= old @panel.levers[switch] }
+  }
+
   // The lever has to be pushed all the way. It moves toward its middle only under the fingertip,
   // and goes over exactly when it's a step from there and is pressed that far.
-  spec press = contact.find(old @finger.tip(), old @panel)?.press
+  spec met = if rides { none } else { contact.find(old @finger.tip(), old @panel) }
+  spec press = met?.press
   claim every switch: Switch {
     (was, now) = (old @panel.levers[switch], @panel.levers[switch])
     is_pressed_over = press is some(it) and it.switch == switch and it.to >= 0
@@ -121,14 +135,18 @@ pub fn Machine.advance(edit self, grip: Grip?) -> List<Event> {
   }
 
   // The finger moves only by its own physics, under the brain's pose and the real load.
-  spec skid = contact.find(old @finger.tip(), old @panel)?.skid else 0.0
+  spec skid = met?.skid else 0.0
   claim identical(
     @finger,
     (old @finger).nudged(skid).advanced(@brain.pose, total_grams(@weights), grip),
   )
 
+  tip = @finger.tip()
+  @is_riding =
+    contact.is_behind(tip, @panel) or (@is_riding and contact.touched(tip, @panel) is not none)
+  touch = if @is_riding { none } else { contact.find(tip, @panel) }
+
   var events = List<Event>()
-  touch = contact.find(@finger.tip(), @panel)
   if @panel.advance(touch?.press) is some(switch) {
     events.push(:pushed_over(switch, @cause_of(switch)))
   }

@@ -192,6 +192,13 @@ test "a fingertip that's drawn back over a knob from behind doesn't flip it" {
   }
 
   expect machine.panel.waiting == [3]
+
+  // Once it's clear, it can push again.
+  for radius in [270.0, 310.0] {
+    _ = run(edit machine, 200, grip: Grip { from_tip: 0.0, at: polar(0.192, radius) })
+  }
+
+  expect machine.panel.waiting == []
 }
 
 type Prank = flip(Switch) | clip(Weight, Bool) | pull(i8, i8, u8) | pause(u8) | wipe
