@@ -182,6 +182,14 @@ test "the player can push a switch over with the machine's own finger" {
   expect events == [:pushed_over(3, :player)]
 }
 
+test "a quick shove by the player flips a switch, and doesn't pass through its knob" {
+  var machine = Machine()
+  machine.flip(3)
+  _ = run(edit machine, 200, grip: Grip { from_tip: 0.0, at: polar(0.192, 200.0) })
+  events = run(edit machine, 200, grip: Grip { from_tip: 0.0, at: polar(0.192, 380.0) })
+  expect events == [:pushed_over(3, :player)]
+}
+
 test "a fingertip that's drawn back over a knob from behind doesn't flip it" {
   var machine = Machine()
   machine.flip(3)
