@@ -154,3 +154,31 @@ test "no pull away from a switch flips it" (switch: Switch, aside: Aside, pulls:
     expect game.line == [switch]
   }
 }
+
+// Where a push starts and ends, which is short of the knob and past where it tips over.
+type Near = Int where 62 <= it <= 275
+type Far = Int where 320 <= it <= 500
+type Aim = Int where -14 <= it <= 14
+
+test "a push straight at a switch flips it, at any speed" (
+  switch: Switch,
+  aim: Aim,
+  from: Near,
+  to: Far,
+  ticks: u8,
+) {
+  var game = Game {}
+  game.flip(switch)
+  game.hold_at(switch, F64(from), F64(aim))
+  game.run(120)
+  expect game.line == [switch]
+
+  for tick in 0..ticks {
+    game.hold_at(switch, F64(from) + F64(to - from) * F64(tick) / F64(ticks), F64(aim))
+    game.tick()
+  }
+
+  game.hold_at(switch, F64(to), F64(aim))
+  game.run(120)
+  expect game.line == []
+}
