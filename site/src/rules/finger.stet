@@ -16,6 +16,10 @@ const sleeve_reach = 170.0
 const longest_reach = 345.0
 const slide_speed = 620.0
 
+// Past where it waits, a hand can stretch it no faster than a lever moves, or its tip would go
+// straight through a knob.
+const stretch_speed = 330.0
+
 pub const joint_count = 16
 
 // The player has hold of the finger, `from_tip` along it, and is pulling that part to `at`.
@@ -96,7 +100,8 @@ fn Finger.follow(edit self, grip: Grip) {
   arc = max(grip.at.length() * stretch, 30.0)
   reach = (arc + grip.from_tip).clamp(tucked_reach, longest_reach)
   bend = turn * max(reach / arc, 1.0)
-  @root.reach += (reach - @root.reach) * 0.12
+  furthest = max(@root.reach, ready_reach) + stretch_speed * tick_seconds
+  @root.reach = min(@root.reach + (reach - @root.reach) * 0.12, furthest)
   @lean.speed = ((bend - @bend()) * 28.0).clamp(-16.0, 16.0)
 }
 
