@@ -212,6 +212,15 @@ test "it says nothing about a weight until it has felt the difference" {
   expect overheard(tab, 5).has("1.10 s? That's slower. Who's been hanging things on me?")
 }
 
+test "it owns up to the small change from 45 to 50 g, once it has timed it" {
+  tab = open_muted()
+  for key in ["c", "d", "t"] { tab.press(key) }
+  expect overheard(tab, 6).has("One wobble takes 1.06 s. Now I know when to push.")
+  for key in ["c", "d", "p", "6"] { tab.press(key) }
+  expect overheard(tab, 8).has("1.10 s? That's slower. Who's been hanging things on me?")
+  expect tab.texts(css(".done")).has("Spoil its timing with a weight (done)")
+}
+
 test "the invitation goes once the machine wakes" {
   tab = open_muted()
   expect tab.is_visible("Flip a switch. Go on.")
