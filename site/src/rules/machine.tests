@@ -128,6 +128,19 @@ test "after any change of load, one shaky try is all that it needs to swing clea
   expect attempts_after.all(attempt => attempt.misses == 0 and attempt.stray <= steady_angle)
 }
 
+test "a new timing is slower, quicker or the same just as the load is heavier, lighter or not" {
+  var machine = taught(each(0..8), 2)
+  before = total_grams(machine.weights)
+  put_on(edit machine, each(0..8))
+  after = total_grams(machine.weights)
+
+  _ = run(edit machine, 200, grip: Grip { from_tip: 0.0, at: polar(each(-1.2, 0.2), 230.0) })
+  lessons = settle(edit machine)
+    .filter_map(event => if event is :thought(:measured(_, lesson)) { lesson } else { none })
+  expect lessons
+    == [if after > before { :slower } else if after < before { :quicker } else { :same }]
+}
+
 test "a new weight goes unnoticed until it spoils a swing, and is then learned" {
   var machine = Machine()
   _ = pester(edit machine, [5])
