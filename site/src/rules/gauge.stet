@@ -11,10 +11,8 @@ pub data Wobble { half_period: HalfPeriod, carry: Carry }
 
 pub fn Wobble.seconds(self) -> F64 { 2.0 * F64(@half_period) * tick_seconds }
 
-// Whether two wobbles' timings are within a sixteenth of each other.
-pub fn Wobble.is_like(self, other: Wobble) -> Bool {
-  (@half_period - other.half_period).abs() * 16 <= @half_period
-}
+// Whether these could be two timings of one wobble, since each may be a tick out.
+pub fn Wobble.is_like(self, other: Wobble) -> Bool { (@half_period - other.half_period).abs() <= 2 }
 
 // A moment at which the finger stopped and turned back.
 pub data Turn { tick: Int, bend: F64 }

@@ -15,9 +15,8 @@ pub fn Memory.new() -> Memory { Memory {} }
 pub fn Memory.learn(edit self, wobble: Wobble) -> Lesson {
   claim @wobble == wobble
 
-  // It has been fooled when the new timing is more than a sixteenth away from the old one.
-  spec is_fooled = old @wobble is some(known)
-    and 16 * (wobble.half_period - known.half_period).abs() > known.half_period
+  // It has been fooled when the new timing is more than two ticks away from the old one.
+  spec is_fooled = old @wobble is some(known) and (wobble.half_period - known.half_period).abs() > 2
   claim (result is :slower | :quicker) == is_fooled
   claim @times_fooled == if is_fooled { min(old @times_fooled + 1, 2) } else { old @times_fooled }
 
