@@ -74,6 +74,18 @@ test "a switch flips once for a key, a tap or a screen reader's click" {
   expect waiting(tab) == ["1", "2", "3", "4"]
 }
 
+test "a screen reader's click flips a switch that the mouse has slid off" {
+  tab = open_muted()
+  tab.press("h")
+  tab.hover("Switch 3")
+  tab.pointer_down()
+  tab.point_at(picture, 0.0, 100.0)
+  tab.pointer_up()
+  expect waiting(tab) == ["3"]
+  tab.fire_event("Switch 3", "click")
+  expect waiting(tab) == []
+}
+
 test "a key that's held down on a switch flips it only once" {
   tab = open_muted()
   for (switch, key) in [("Switch 1", "space"), ("Switch 2", "enter")] {
