@@ -1,5 +1,8 @@
 import test_tabs { BrowserTab, becomes_true, css, wait }
-import ./helpers { drawn_tip, is_held, number_in, open_muted, picture, tip_is_near, waiting }
+import ./helpers {
+  Way, drawn_tip, is_held, number_in, open_muted, picture, press_by, tip_is_near, waiting,
+  whole_presses,
+}
 
 with test_tabs
 
@@ -83,6 +86,16 @@ test "a screen reader's click flips a switch that the mouse has slid off" {
   tab.pointer_up()
   expect waiting(tab) == ["3"]
   tab.fire_event("Switch 3", "click")
+  expect waiting(tab) == []
+}
+
+test "every press flips a switch just once, even after one that had no click" {
+  set_time_limit(120s)
+  tab = open_muted()
+  tab.press("h")
+  press_by(tab, "Switch 3", each(Way.second_touch, Way.slid_off, Way.interrupted))
+  expect waiting(tab) == ["3"]
+  press_by(tab, "Switch 3", each(whole_presses))
   expect waiting(tab) == []
 }
 

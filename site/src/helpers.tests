@@ -31,6 +31,36 @@ pub fn tip_is_near(tab: BrowserTab, x: F64, y: F64) -> Bool {
   (tip.0 - x).hypot(tip.1 - y) < 15.0
 }
 
+// The ways to press a control. The last two are given up partway.
+pub type Way = mouse | touch | second_touch | space | screen_reader | slid_off | interrupted
+
+pub const whole_presses: List<Way> = [:mouse, :touch, :second_touch, :space, :screen_reader]
+
+pub fn press_by(tab: BrowserTab, control: Str, way: Way) {
+  match way {
+    :mouse => tab.click(control)
+    :touch => tab.tap(control)
+    :second_touch => {
+      tab.finger_down(picture, 0.0, 100.0)
+      tab.finger_down(control, 20.0, 20.0, finger: 2)
+      tab.finger_up(finger: 2)
+      tab.finger_up()
+    }
+    :space => tab.press_in(control, "space")
+    :screen_reader => tab.fire_event(control, "click")
+    :slid_off => {
+      tab.hover(control)
+      tab.pointer_down()
+      tab.point_at(picture, -300.0, 100.0)
+      tab.pointer_up()
+    }
+    :interrupted => {
+      tab.finger_down(control, 20.0, 20.0)
+      tab.cancel_touch()
+    }
+  }
+}
+
 // The points of a polyline.
 pub fn line(tab: BrowserTab, selector: Str) -> List<(F64, F64)> {
   text = tab.attribute(css(selector), "points") else panic("it has no points")
