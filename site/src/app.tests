@@ -95,6 +95,7 @@ test "every press flips a switch just once, even after one that had no click" {
   tab.press("h")
   press_by(tab, "Switch 3", each(Way.second_touch, Way.slid_off, Way.interrupted))
   expect waiting(tab) == ["3"]
+  wait(600ms)
   press_by(tab, "Switch 3", each(whole_presses))
   expect waiting(tab) == []
 }

@@ -3,11 +3,12 @@ import ../rules/blueprint { switch_angle, switch_radius }
 import ../rules/contact { knob_radius, lever_scale }
 import ../rules/switches { Position, Switch }
 import ./drawing { rotated }
+import ./echo { Echo }
 
 pub view Toggle(switch: Switch, lever: Position, on.flip) {
   // It flips as it's pressed, since a touch gets no click while another is holding the finger. A
   // screen reader sends only the click.
-  var was_pressed = false
+  var echo = Echo()
   live knob_y = -F64(lever) / lever_scale
 
   <g
@@ -18,14 +19,9 @@ pub view Toggle(switch: Switch, lever: Position, on.flip) {
     tabindex="0"
     aria-label="Switch {switch + 1}"
     aria-checked={lever < 0}
-    on.pointerdown={
-      @was_pressed = event.button == 0
-      if @was_pressed { on.flip() }
-    }
-    on.click={
-      if not @was_pressed { on.flip() }
-      @was_pressed = false
-    }
+    on.pointerdown={if event.button == 0 { on.flip() }}
+    on.pointerup={@echo.expect_after(event)}
+    on.click={if not @echo.absorbs(event) { on.flip() }}
     on.keydown.enter={if not event.repeat { on.flip() }}
     on.keydown.space.prevent={if not event.repeat { on.flip() }}
   >

@@ -2,6 +2,7 @@
 // onto the finger.
 import ../play
 import ../rules/weights { Weight }
+import ./echo { Echo }
 import ./scene { point_of }
 import ./trinkets { Trinket }
 
@@ -17,6 +18,7 @@ pub view Tray() {
 view WeightButton(weight: Weight) {
   var pressed_at: (F64, F64)? = none
   var was_dragged = false
+  var echo = Echo()
   live is_clipped = play.toy.weights.has(weight)
 
   fn follow(event: PointerEvent) {
@@ -36,16 +38,14 @@ view WeightButton(weight: Weight) {
     on.pointermove={follow(event)}
     on.pointerup={
       @pressed_at = none
+      if @was_dragged { @echo.expect_after(event) }
       play.drop(weight)
     }
     on.pointercancel={
       @pressed_at = none
       play.put_back(weight)
     }
-    on.click={
-      // A drag can end with a click, but a key press is never part of one.
-      if not @was_dragged or event.click_count == 0 { play.toggle_weight(weight) }
-    }
+    on.click={if not @echo.absorbs(event) { play.toggle_weight(weight) }}
   >
     <svg viewBox="-32 -3 64 68" aria-hidden="true"><Trinket weight={weight}/></svg>
     <span>

@@ -1,5 +1,5 @@
 import test_tabs { BrowserTab, css, wait }
-import ../helpers { open_muted, picture }
+import ../helpers { open_muted, picture, press_by }
 
 with test_tabs
 
@@ -44,6 +44,15 @@ test "a drag that's interrupted puts the weight back" {
   tab.cancel_touch()
   expect clipped(tab) == [] and tab.count(css(".drop-here")) == 0
   tab.tap(peg)
+  expect clipped(tab) == ["peg"]
+}
+
+test "a screen reader's click clips on a weight whose drag was interrupted" {
+  tab = open_muted()
+  tab.finger_down(peg, 20.0, 20.0)
+  tab.finger_move(picture, 0.0, -62.0)
+  tab.cancel_touch()
+  press_by(tab, peg, :screen_reader)
   expect clipped(tab) == ["peg"]
 }
 
