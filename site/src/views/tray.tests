@@ -56,6 +56,14 @@ test "a screen reader's click clips on a weight whose drag was interrupted" {
   expect clipped(tab) == ["peg"]
 }
 
+test "a weight can be tapped while another touch holds the finger" {
+  tab = open_muted()
+  tab.finger_down(picture, 0.0, -62.0)
+  tab.finger_down(padlock, 20.0, 20.0, finger: 2)
+  tab.finger_up(finger: 2)
+  expect clipped(tab) == ["padlock"]
+}
+
 // What the machine has timed, and what it's saying.
 fn mind(tab: BrowserTab) -> List<Text> {
   [tab.texts(css(".figures dd"))[0], tab.texts(css(".speech"))[0]]
