@@ -5,6 +5,7 @@ import ./rules/hand { Hand }
 import ./rules/machine { Machine }
 import ./rules/weights { total_grams }
 import ./sound
+import ./views/button { Button }
 import ./views/desk { Desk, HandButtons, WipeButton }
 import ./views/help { Explanation, Keys }
 import ./views/plan { Plan }
@@ -38,14 +39,14 @@ view Page() {
     <header>
       <h1>"The Floppy Off Switch"</h1>
       <p>"It wants only to be left off. Don't let it."</p>
-      <button
+      <Button
         class="ghost icon"
         aria-label="Sound"
         aria-pressed={sound.is_on}
-        on.click={sound.toggle()}
+        on.press={sound.toggle()}
       >
         <Icon name={if sound.is_on { icons.volume_2 } else { icons.volume_x }}/>
-      </button>
+      </Button>
     </header>
     <section class="stage" aria-label="The machine">
       <div class="machine">

@@ -12,8 +12,8 @@
 }
 
 .tools { display: grid; grid-template-columns: auto auto; gap: 0.4rem }
-.tools button { background: var(--paper); justify-content: start }
-.tools button[aria-pressed="true"] { background: var(--teal); color: white }
+.tools :global(button) { background: var(--paper); justify-content: start }
+.tools :global(button[aria-pressed="true"]) { background: var(--teal); color: white }
 
 @media (max-width: 72rem) {
   .tools { flex: 1 1 100%; grid-template-columns: repeat(auto-fit, minmax(7.8rem, 1fr)) }

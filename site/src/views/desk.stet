@@ -1,6 +1,7 @@
 // The desk under the box, with the things that the player can pester it with.
 import icons { Icon }
 import ../play
+import ./button { Button }
 import ./tray { Tray }
 
 pub view Desk() {
@@ -8,10 +9,10 @@ pub view Desk() {
     <Tray/>
     <div class="tools" role="group" aria-label="Ways to meddle">
       <HandButtons/>
-      <button aria-pressed={play.is_slow} on.click={play.toggle_slow_motion()}>
+      <Button aria-pressed={play.is_slow} on.press={play.toggle_slow_motion()}>
         <Icon name={icons.snail}/>
         "Slow-mo"
-      </button>
+      </Button>
       <WipeButton/>
     </div>
   </div>
@@ -19,16 +20,16 @@ pub view Desk() {
 
 // These two are views of their own so that the claims in app.stet can name them.
 pub view HandButtons() {
-  <button on.click={play.twang()}><Icon name={icons.audio_waveform}/>"Twang it"</button>
-  <button aria-pressed={play.hand.is_pinning} on.click={play.toggle_pin()}>
+  <Button on.press={play.twang()}><Icon name={icons.audio_waveform}/>"Twang it"</Button>
+  <Button aria-pressed={play.hand.is_pinning} on.press={play.toggle_pin()}>
     <Icon name={icons.hand}/>
     "Hold it"
-  </button>
+  </Button>
 }
 
 pub view WipeButton() {
-  <button disabled={play.toy.brain.memory.wobble is none} on.click={play.wipe_memory()}>
+  <Button disabled={play.toy.brain.memory.wobble is none} on.press={play.wipe_memory()}>
     <Icon name={icons.eraser}/>
     "Wipe memory"
-  </button>
+  </Button>
 }

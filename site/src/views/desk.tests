@@ -1,5 +1,5 @@
-import test_tabs { wait }
-import ../helpers { is_held, open_muted, press_by, whole_presses }
+import test_tabs { css, wait }
+import ../helpers { is_held, open_muted, picture, press_by, whole_presses }
 
 with test_tabs
 
@@ -21,4 +21,18 @@ test "every button answers each way of pressing it, just once" {
       expect (button, tab.attribute(button, "aria-pressed")) == (button, is_on)
     }
   }
+}
+
+test "a touch does nothing on a button that's disabled, or that it has slid off" {
+  tab = open_muted()
+  (tools, wipe) = (tab.bounding_box(css(".tools")), tab.bounding_box("Wipe memory"))
+  tab.finger_down(css(".tools"), wipe.x - tools.x + 20.0, wipe.y - tools.y + 10.0)
+  tab.finger_up()
+  expect tab.is_visible("I'm off, and I like it. Please don't flip my switches.")
+
+  tab.finger_down(picture, 0.0, 100.0)
+  tab.finger_down("Hold it", 20.0, 20.0, finger: 2)
+  tab.finger_move(picture, 200.0, 100.0, finger: 2)
+  tab.finger_up(finger: 2)
+  expect not is_held(tab)
 }

@@ -9,6 +9,8 @@ import ./trinkets { Trinket }
 // A press that moves fewer pixels than this is a click.
 const drag_threshold = 8.0
 
+data Press { pointer: Int, x: F64, y: F64 }
+
 pub view Tray() {
   <div class="tray" role="group" aria-label="Weights for the fingertip">
     for weight in Weight.all { <WeightButton weight={weight}/> }
@@ -16,35 +18,45 @@ pub view Tray() {
 }
 
 view WeightButton(weight: Weight) {
-  var pressed_at: (F64, F64)? = none
-  var was_dragged = false
+  // The first pointer to press it keeps it.
+  var press: Press? = none
   var echo = Echo()
   live is_clipped = play.toy.weights.has(weight)
+  live is_carried = play.carried.has(weight)
+
+  fn begin(event: PointerEvent) {
+    if event.button != 0 or (@press is some(first) and first.pointer != event.id) { return }
+    @press = Press { pointer: event.id, x: event.client_x, y: event.client_y }
+  }
 
   fn follow(event: PointerEvent) {
-    (x, y) = @pressed_at else return
-    if (event.client_x - x).hypot(event.client_y - y) > drag_threshold { @was_dragged = true }
-    if @was_dragged { play.carry(weight, point_of(event)) }
+    Press { pointer, x, y } = @press else return
+    has_moved = (event.client_x - x).hypot(event.client_y - y) > drag_threshold
+    if pointer == event.id and (has_moved or @is_carried) { play.carry(weight, point_of(event)) }
+  }
+
+  // This can't be left to the click, which a second touch doesn't get.
+  fn finish(event: PointerEvent) {
+    if @press?.pointer != event.id { return }
+    @press = none
+    @echo.expect_after(event)
+    if @is_carried { play.drop(weight) } else { play.toggle_weight(weight) }
+  }
+
+  fn cancel(event: PointerEvent) {
+    if @press?.pointer != event.id { return }
+    @press = none
+    play.put_back(weight)
   }
 
   <button
     class="plain"
     aria-label="{weight.label}, {weight.grams} g"
     aria-pressed={@is_clipped}
-    on.pointerdown={
-      @was_dragged = false
-      if event.button == 0 { @pressed_at = (event.client_x, event.client_y) }
-    }
+    on.pointerdown={begin(event)}
     on.pointermove={follow(event)}
-    on.pointerup={
-      @pressed_at = none
-      if @was_dragged { @echo.expect_after(event) }
-      play.drop(weight)
-    }
-    on.pointercancel={
-      @pressed_at = none
-      play.put_back(weight)
-    }
+    on.pointerup={finish(event)}
+    on.pointercancel={cancel(event)}
     on.click={if not @echo.absorbs(event) { play.toggle_weight(weight) }}
   >
     <svg viewBox="-32 -3 64 68" aria-hidden="true"><Trinket weight={weight}/></svg>

@@ -64,6 +64,18 @@ test "a weight can be tapped while another touch holds the finger" {
   expect clipped(tab) == ["padlock"]
 }
 
+test "a second touch on a weight's button doesn't take it from the one that's dragging it" {
+  tab = open_muted()
+  tab.finger_down(padlock, 10.0, 10.0)
+  tab.finger_move(picture, 250.0, -200.0)
+  tab.finger_down(padlock, 30.0, 30.0, finger: 2)
+  tab.finger_up(finger: 2)
+  expect clipped(tab) == [] and tab.count(css(".drop-here")) == 1
+  tab.finger_move(picture, 0.0, -62.0)
+  tab.finger_up()
+  expect clipped(tab) == ["padlock"] and tab.count(css(".drop-here")) == 0
+}
+
 // What the machine has timed, and what it's saying.
 fn mind(tab: BrowserTab) -> List<Text> {
   [tab.texts(css(".figures dd"))[0], tab.texts(css(".speech"))[0]]
