@@ -76,6 +76,15 @@ test "a second touch on a weight's button doesn't take it from the one that's dr
   expect clipped(tab) == ["padlock"] and tab.count(css(".drop-here")) == 0
 }
 
+test "a weight's key doesn't clip on a second copy while it's being dragged" {
+  tab = open_muted()
+  tab.hover(padlock)
+  tab.pointer_down()
+  tab.point_at(picture, 250.0, -200.0)
+  tab.press("p")
+  expect tab.count(css("#scene .padlock")) == 1 and tab.is_visible("Real, with 0 g")
+}
+
 // What the machine has timed, and what it's saying.
 fn mind(tab: BrowserTab) -> List<Text> {
   [tab.texts(css(".figures dd"))[0], tab.texts(css(".speech"))[0]]
