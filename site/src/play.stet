@@ -27,6 +27,9 @@ pub var chart = Tape()
 // The weights that are being dragged, and where they are.
 pub var carried = Map<Weight, Vector>()
 
+// A weight is only ever in one place.
+tested claim every weight in @toy.weights { not @carried.has(weight) }
+
 pub var is_slow = false
 
 live is_quiet = @toy.is_asleep() and @hand.grip is none
