@@ -61,6 +61,7 @@ pub fn toggle_pin() { @hand.toggle_pin(@toy.finger) }
 pub fn twang() { @hand.twang(@toy.finger) }
 
 pub fn toggle_weight(weight: Weight) {
+  if @carried.has(weight) { return }
   @toy.set_clipped(weight, not @toy.weights.has(weight))
   sound.make(:clink)
 }
