@@ -23,6 +23,15 @@ test "letters clip the weights and twang the finger" {
   expect tab.texts(css(".figures dd"))[0] == "1.21 s"
 }
 
+test "the keyboard alone can push a switch off with the machine's own finger" {
+  tab = open_muted()
+  for key in ["h", "4", "right", "right", "right", "right"] { tab.press(key) }
+  for _ in 0..16 { tab.press("up") }
+  wait(1s)
+  expect waiting(tab) == []
+  expect tab.texts(css(".done")) == ["Push a switch off with its own finger (done)"]
+}
+
 test "slow motion runs at three tenths of the speed" {
   tab = open_muted()
   tab.press("s")
