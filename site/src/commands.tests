@@ -1,5 +1,5 @@
 import test_tabs { css, wait }
-import ./helpers { drawn_tip, is_held, open_muted, waiting }
+import ./helpers { drawn_tip, is_held, open_muted, tip_is_near, waiting }
 
 with test_tabs
 
@@ -30,6 +30,26 @@ test "the keyboard alone can push a switch off with the machine's own finger" {
   wait(1s)
   expect waiting(tab) == []
   expect tab.texts(css(".done")) == ["Push a switch off with its own finger (done)"]
+}
+
+test "the arrow keys take a held fingertip to wherever a pointer can" {
+  (x, y) = each((-250.0, -175.0), (0.0, -320.0), (250.0, -175.0), (-120.0, -40.0), (150.0, -90.0))
+  tab = open_muted()
+  tab.press("h")
+  for _ in 0..24 {
+    (tip_x, tip_y) = drawn_tip(tab)
+    if (tip_x - x).abs() > 10.0 {
+      tab.press(if tip_x < x { "right" } else { "left" })
+    }
+
+    if (tip_y - y).abs() > 10.0 {
+      tab.press(if tip_y < y { "down" } else { "up" })
+    }
+
+    wait(150ms)
+  }
+
+  expect tip_is_near(tab, x, y)
 }
 
 test "slow motion runs at three tenths of the speed" {
