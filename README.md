@@ -5,7 +5,8 @@ flip it back. Its first swing is one big shove, so it wobbles and usually misses
 wobble, and splits its next move into pushes that cancel the shaking, until you change the weight.
 
 - **Flip a switch** by clicking it, or with the keys 1 to 6.
-- **Bend or hold the finger** by dragging it, or with Twang it and Hold it.
+- **Bend or hold the finger** by dragging it, or with Twang it and Hold it. While Hold it has
+  it, the arrow keys steer it.
 - **Clip on a weight** by clicking it, or by dragging it onto the finger.
 - The sheets beside the machine show what it has timed, what its pushes will really do, and where the
   finger went. There's also slow motion, a memory wipe, and a list of mischief to get up to.

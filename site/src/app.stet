@@ -35,7 +35,12 @@ view Page() {
   live memory = play.toy.brain.memory
   live grams = total_grams(play.toy.weights)
 
-  <main on.keydown={commands.press(event)}>
+  <main
+    on.keydown={
+      commands.press(event)
+      commands.steer(event)
+    }
+  >
     <header>
       <h1>"The Floppy Off Switch"</h1>
       <p>"It wants only to be left off. Don't let it."</p>

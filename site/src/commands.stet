@@ -1,6 +1,7 @@
 // The keyboard's shortcuts.
 import widgets/shortcuts { Command }
 import ./play
+import ./rules/hand { Direction }
 import ./rules/switches { Switch }
 import ./rules/weights { Weight }
 
@@ -19,6 +20,13 @@ pub const all: List<Command<Deed>> = [
   Command { id: :twang, label: "Twang the finger", keys: "t" },
   Command { id: :hold, label: "Hold or let go", keys: "h" },
   Command { id: :slow_motion, label: "Slow it down", keys: "s" },
+]
+
+pub const arrows: List<Command<Direction>> = [
+  Command { id: :left, label: "Bend it left", keys: "left" },
+  Command { id: :right, label: "Bend it right", keys: "right" },
+  Command { id: :up, label: "Pull it up", keys: "up" },
+  Command { id: :down, label: "Pull it down", keys: "down" },
 ]
 
 var listener = shortcuts.Listener()
@@ -43,4 +51,10 @@ pub fn press(key: KeyEvent) {
     :hold => play.toggle_pin()
     :slow_motion => play.toggle_slow_motion()
   }
+}
+
+// The arrows repeat while they're down. Unless Hold it has the finger, they scroll the page.
+pub fn steer(key: KeyEvent) {
+  if not play.hand.is_pinning { return }
+  play.steer(@listener.press(key, arrows) else return)
 }

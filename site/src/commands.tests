@@ -33,7 +33,7 @@ test "the keyboard alone can push a switch off with the machine's own finger" {
 }
 
 test "the arrow keys take a held fingertip to wherever a pointer can" {
-  (x, y) = each((-250.0, -175.0), (0.0, -320.0), (250.0, -175.0), (-120.0, -40.0), (150.0, -90.0))
+  (x, y) = each((-225.0, -160.0), (0.0, -320.0), (225.0, -160.0), (-120.0, -40.0), (150.0, -90.0))
   tab = open_muted()
   tab.press("h")
   for _ in 0..24 {
@@ -50,6 +50,32 @@ test "the arrow keys take a held fingertip to wherever a pointer can" {
   }
 
   expect tip_is_near(tab, x, y)
+}
+
+test "an arrow repeats while it's down, and doesn't take hold by itself" {
+  tab = open_muted()
+  tab.press("up")
+  wait(1s)
+  expect not is_held(tab) and drawn_tip(tab) == (0.0, -62.0)
+  tab.press("h")
+  tab.key_down("up")
+  for _ in 0..9 { tab.key_repeat("up") }
+  wait(1s)
+  expect tip_is_near(tab, 0.0, -222.0)
+}
+
+test "the arrows scroll the page, except while they're steering" {
+  tab = open_muted()
+  tab.resize(800, 400)
+  tab.press("h")
+  top = tab.bounding_box(css("h1")).y
+  tab.press("down")
+  wait(1s)
+  expect tab.bounding_box(css("h1")).y == top
+  tab.press("h")
+  tab.press("down")
+  wait(1s)
+  expect tab.bounding_box(css("h1")).y < top
 }
 
 test "slow motion runs at three tenths of the speed" {

@@ -1,7 +1,7 @@
 // The page's state, and the loop that keeps the machine running.
 import ./rules/blueprint { tick_seconds }
 import ./rules/diary { Diary }
-import ./rules/hand { Hand }
+import ./rules/hand { Direction, Hand }
 import ./rules/machine { Event, Machine }
 import ./rules/switches { Switch }
 import ./rules/tape { Tape }
@@ -58,6 +58,7 @@ pub fn grab(pointer: Int, at: Vector) { @hand.grab(pointer, @toy.finger, at) }
 pub fn drag(pointer: Int, at: Vector) { @hand.drag(pointer, at) }
 pub fn release(pointer: Int) { @hand.release(pointer) }
 pub fn toggle_pin() { @hand.toggle_pin(@toy.finger) }
+pub fn steer(direction: Direction) { @hand.steer(direction) }
 pub fn twang() { @hand.twang(@toy.finger) }
 
 pub fn toggle_weight(weight: Weight) {

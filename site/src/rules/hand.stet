@@ -5,6 +5,17 @@ import ./vector { Vector, polar }
 const twang_ticks = 110
 const twang_angle = 0.75
 
+// How far an arrow key moves the hold, and how far from the pivot it can take it.
+const step_length = 16.0
+const steering_range = 340.0
+
+pub table Direction | x: F64 | y: F64 {
+  left              | -1.0   | 0.0
+  right             | 1.0    | 0.0
+  up                | 0.0    | -1.0
+  down              | 0.0    | 1.0
+}
+
 pub type Hand {
   pub readonly grip: Grip? = none,
   // While this is true, the finger stays held wherever the pointer leaves it.
@@ -52,6 +63,17 @@ pub fn Hand.toggle_pin(edit self, finger: Finger) {
   } else {
     Hand { grip: Grip { from_tip: 0.0, at: finger.tip() }, is_pinning: true }
   }
+}
+
+// Moves a pinned finger by a step, and keeps it above the box.
+pub fn Hand.steer(edit self, direction: Direction) {
+  claim identical(self, Hand { ..old self, grip: @grip })
+
+  if not @is_pinning { return }
+  grip = @grip else panic("a pinned finger is held")
+  x = (grip.at.x + direction.x * step_length).clamp(-steering_range, steering_range)
+  y = (grip.at.y + direction.y * step_length).clamp(-steering_range, 0.0)
+  @grip = Grip { ..grip, at: Vector { x, y } }
 }
 
 // Pulls the tip across the middle of the box, and lets go a moment later.

@@ -1,7 +1,7 @@
 // A referee watches every tick of generated play, and holds it to the brief. It keeps its own line
 // and has its own measurements of the box, so that it shares no mistake with the rules.
 import ./finger { wobble_seconds }
-import ./hand { Hand }
+import ./hand { Direction, Hand }
 import ./machine { Machine }
 import ./switches { Switch }
 import ./vector { Vector }
@@ -77,6 +77,7 @@ type Move =
   | poke(Switch)
   | release
   | pin
+  | steer(Direction)
   | twang
   | wipe
   | settle
@@ -93,6 +94,7 @@ fn Game.play(edit self, move: Move) {
     }
     :release => @hand.release(1)
     :pin => @hand.toggle_pin(@machine.finger)
+    :steer(direction) => @hand.steer(direction)
     :twang => @hand.twang(@machine.finger)
     :wipe => @machine.forget()
     :settle => @settle()

@@ -22,5 +22,7 @@ pub view Keys() {
   <section class="sheet keys" aria-labelledby="keys">
     <h2 id="keys">"Keys"</h2>
     <shortcuts.Sheet commands={commands.all}/>
+    <p class="note">"While Hold it has the finger:"</p>
+    <shortcuts.Sheet commands={commands.arrows}/>
   </section>
 }
