@@ -56,7 +56,9 @@ It's written in Stet, whose pages are experimental. It has been tried only in Ch
 - Only tested: the finger's physics, that the gauge misses no peak and finds how fast they fade, and
   how a move turns its pushes into angles. So is what they achieve. With two pushes or three, under
   each of the eight loads, it swings from any switch to any other and hits at the first jab. Any
-  change of load costs it one shaky try, except that three pushes forgive the step between 45 and 50 g.
+  change of load costs it one shaky try. The exception is a step to the next load from 45 g up, which
+  three pushes may forgive. Whenever it times a new load, it says rightly whether that's slower or
+  quicker.
 
 It's also proved that your hand has a grip just while a pointer, Hold it or a twang has it, and that
 each tick gets that grip. That the page's controls start and end those holds when they should is only

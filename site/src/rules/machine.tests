@@ -118,7 +118,7 @@ test "after any change of load, one shaky try is all that it needs to swing clea
   put_on(edit machine, after)
   attempts = tries(pester(edit machine, [5, 0, 3, 1, 4, 2]))
 
-  // Three pushes forgive the 5 g between loads 3 and 4. Every other change has to show.
+  // Three pushes forgive the 5 g between loads 3 and 4. These long swings show every other change.
   is_forgiven = before == after or (pushes == 3 and (before, after) is (3, 4) | (4, 3))
   shaky = attempts.count(attempt => attempt.stray > steady_angle)
   expect shaky == if is_forgiven { 0 } else { 1 }
@@ -126,6 +126,24 @@ test "after any change of load, one shaky try is all that it needs to swing clea
   attempts_after = tries(pester(edit machine, [0, 5, 1, 4, 2, 3]))
   expect attempts_after.map(attempt => attempt.switch) == [0, 5, 1, 4, 2, 3]
   expect attempts_after.all(attempt => attempt.misses == 0 and attempt.stray <= steady_angle)
+}
+
+test "whichever switch comes first, a change of load costs at most one try" {
+  (before, pushes) = (each(0..8), each(2, 3))
+  fresh = taught(before, pushes)
+  for after in 0..8 {
+    for first in 0..switch_count {
+      var machine = copy fresh
+      put_on(edit machine, after)
+      order: List<Switch> = List.filled_by(switch_count, i => (first + i) % switch_count)
+      attempts = tries(pester(edit machine, order))
+      spoiled = attempts.count(attempt => attempt.stray > steady_angle or attempt.misses > 0)
+
+      // From 45 g up, three pushes may forgive a step to the next load, if no swing is long.
+      may_forgive = pushes == 3 and min(before, after) >= 3 and (before - after).abs() == 1
+      expect spoiled == (if before == after { 0 } else { 1 }) or (may_forgive and spoiled == 0)
+    }
+  }
 }
 
 test "a new timing is slower, quicker or the same just as the load is heavier, lighter or not" {
