@@ -18,6 +18,16 @@ It's written in Stet, whose pages are experimental. It has been tried only in Ch
     stet prove          # proves the claims
     stet release        # writes the site to site/dist
 
+## Questions for the owner
+
+- **Should the score and the mischief list outlast a reload?** Today only the mute setting does, so
+  each visit meets an untaught machine and an empty list. They could be saved, with a way to reset.
+- **May a wild swing knock off a switch out of turn?** Today it may, since it's a real push and the
+  machine was trying the right one. To rule it out, the other knobs would have to ignore the finger.
+- **Should it time the wobble again when three pushes have forgiven a change of weight?** Today it
+  doesn't, since it still hits, so the sheet can show an old timing beside the real one. It could
+  instead stop to measure after any quiver, which would slow it down.
+
 ## The rules that it keeps
 
 **A switch flips only when something really pushes it over.**
@@ -25,12 +35,13 @@ It's written in Stet, whose pages are experimental. It has been tried only in Ch
 - Proved: your flip changes that one switch, and nothing else that the machine does moves a lever,
   apart from a tick. In a tick no lever jumps, and one that's on moves toward its middle only while
   the fingertip overlaps its knob. It goes off exactly when it's pressed all the way there, and never
-  comes on by itself.
+  comes on by itself. A fingertip that has got behind a knob presses nothing until it's clear of it.
 - Proved of the page: only the six toggles and a switch's own shortcut can flip one, and only the
   page's clock runs a tick.
-- Only tested: where the knobs are, how deep a touch presses, and that the fingertip and the knobs are
-  drawn where the rules have them. So is which presses a toggle answers, and that each toggle and key
-  reaches the right switch.
+- Only tested: where the knobs are, which side is behind, how deep a touch presses, and that the
+  fingertip and the knobs are drawn where the rules have them. So is that your own straight push flips
+  a switch at any speed, and that no pull away does. So too is which presses a toggle answers, and
+  that each toggle and key reaches the right switch.
 
 **Waiting switches are tried in the order they were turned on.**
 
@@ -62,8 +73,9 @@ It's written in Stet, whose pages are experimental. It has been tried only in Ch
 
 It's also proved that your hand has a grip just while a pointer, Hold it or a twang has it, and that
 each tick gets that grip. That the page's controls start and end those holds when they should is only
-tested, as is all that the page draws and says. A test runs the sounds, but nothing checks how they
-sound. A referee with its own line and measurements checks every tick of generated play.
+tested, as is all that the page draws and says, and that a weight is never both in your hand and on
+the finger. A test runs the sounds, but nothing checks how they sound. A screen reader's click is
+only imitated. A referee with its own line and measurements checks every tick of generated play.
 
 **Where the proofs stop.** They cover calls that return, and don't show that nothing panics. Those of
 the page rest on Stet's experimental model of pages. They cover controls that are added later, but
@@ -74,13 +86,16 @@ can't stop new code in play.stet from replacing the whole machine or hand, as by
 
 - A wild finger can knock over a different switch that's on, and you can push one off with the finger
   yourself. Both are real pushes, so they count.
+- Only the fingertip pushes, and only toward off. The rest of the finger passes over the knobs. Near
+  the switches, your hand can stretch it no faster than a lever gives way.
+- A twang takes the finger from whatever was holding it.
 - After three missed jabs, or a hit that was shaky, it stops to time the wobble. It then ducks into
   its sleeve to stop the shaking, and tries the switch at the front of the line.
-- It learns from a twang too. Once it has been fooled twice, it uses three pushes in place of two.
+- It learns from a twang too. It has been fooled when a wobble's time is more than a sixtieth of a
+  second from the last one. Once that has happened twice, it uses three pushes in place of two.
 - It allows for the finger's droop from the wobble's period alone.
 - The finger is a model with two ways to bend, and its period doesn't depend on how far out it is,
   except near the sleeve. The weights' dangling is only drawn.
-- Only the mute setting outlasts a reload.
 
 ## The code
 
