@@ -10,8 +10,8 @@ pub fn Echo.new() -> Echo { Echo {} }
 
 pub fn Echo.expect_after(edit self, release: PointerEvent) { @released_at = release.time_stamp }
 
-// Whether this click is the echo, of which there's at most one. A key's click counts no presses.
+// Whether this click is the echo, of which there's at most one.
 pub fn Echo.absorbs(edit self, click: PointerEvent) -> Bool {
   time = @released_at.take() else return false
-  click.click_count > 0 and click.time_stamp - time < longest_delay_ms
+  click.time_stamp - time < longest_delay_ms
 }
