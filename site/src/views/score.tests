@@ -17,3 +17,13 @@ test "the score shows a wild swing and then a steady one" {
   expect tab.texts(css(".done")) == ["Make it miss (done)", "Let it land a steady swing (done)"]
   expect tab.texts(css(".managed")) == ["2 of 8"]
 }
+
+test "a hold that never moves is timed, but isn't a twang" {
+  tab = open_muted()
+  tab.click("Hold it")
+  wait(1.5s)
+  tab.click("Hold it")
+  wait(8s)
+  expect tab.texts(css(".figures dd"))[0] == "0.58 s"
+  expect tab.texts(css(".managed")) == ["0 of 8"]
+}
