@@ -1,14 +1,19 @@
 import ./contact { knob }
-import ./finger { Grip }
+import ./hand { Direction, Hand }
 import ./vector { Vector }
+import ./weights { Weight }
 
-type Session { machine: Machine = Machine(), diary: Diary = Diary() }
+type Session { machine: Machine = Machine(), hand: Hand = Hand(), diary: Diary = Diary() }
 
-fn Session.run(edit self, ticks: Int, hand: Vector? = none) {
-  for _ in 0..ticks {
-    events = @machine.advance(hand.map(at => Grip { from_tip: 0.0, at }))
-    @diary.record(events, @machine)
-  }
+fn Session.tick(edit self) -> List<Event> {
+  events = @machine.advance(@hand.grip)
+  @diary.record(events, @machine)
+  @hand.advance()
+  events
+}
+
+fn Session.run(edit self, ticks: Int) {
+  for _ in 0..ticks { _ = @tick() }
 }
 
 fn Session.pester(edit self, switches: [Switch]) {
@@ -51,11 +56,77 @@ test "a switch that the player turns off isn't a hit" {
 test "working the finger by hand earns mischief, but no score for the machine" {
   var session = Session {}
   session.machine.flip(3)
-  session.run(200, hand: knob(3, 0) * 0.7)
-  session.run(200, hand: knob(3, 0))
-  session.run(200, hand: Vector { x: -150.0, y: -150.0 })
+  session.hand.grab(1, session.machine.finger, session.machine.finger.tip())
+  for at in [knob(3, 0) * 0.7, knob(3, 0), Vector { x: -150.0, y: -150.0 }] {
+    session.hand.drag(1, at)
+    session.run(200)
+  }
+
+  session.hand.release(1)
   session.pester([])
   expect session.managed() == [:twanged, :puppet] and session.diary.switched_off == 0
+}
+
+// A way to take hold, and how it's then moved, which may be not at all.
+type Handling = twang | pointer(drags: List<(i8, i8)>) | pin(arrows: List<Direction>)
+
+// Takes hold and lets go again, and returns whether the player pulled.
+fn Session.handle(edit self, handling: Handling, ticks: Int) -> Bool {
+  match handling {
+    :twang => {
+      @hand.twang(@machine.finger)
+      while @hand.grip is not none { @run(1) }
+      true
+    }
+    :pointer(drags) => {
+      start = @machine.finger.tip()
+      @hand.grab(1, @machine.finger, start)
+      for (x, y) in drags { @hand.drag(1, start + Vector { x: F64(x), y: F64(y) }) }
+      @run(ticks)
+      @hand.release(1)
+      drags.any(drag => drag != (0, 0))
+    }
+    :pin(arrows) => {
+      @hand.toggle_pin(@machine.finger)
+      start = copy @hand.grip
+      var has_moved = false
+      for arrow in arrows {
+        @hand.steer(arrow)
+        if @hand.grip != start { has_moved = true }
+      }
+
+      @run(ticks)
+      @hand.toggle_pin(@machine.finger)
+      has_moved
+    }
+  }
+}
+
+// A short pause lets the next hold break in on a timing.
+data Round { weight: Weight?, switch: Switch?, handling: Handling, ticks: u8, pause: u8? }
+
+test "a timing after a hold is a twang just if that hold pulled, and is never a weight's doing" (
+  rounds: List<Round>,
+) {
+  var session = Session {}
+  for round in rounds {
+    if round.weight is some(weight) {
+      session.machine.set_clipped(weight, not session.machine.weights.has(weight))
+    }
+
+    if round.switch is some(switch) { session.machine.flip(switch) }
+    has_pulled = session.handle(round.handling, 1 + 2 * Int(round.ticks))
+
+    session.diary.managed = Set()
+    var is_timed = false
+    for _ in 0..(round.pause.map(ticks => Int(ticks)) else 1000) {
+      if session.tick().any(event => event is :thought(:measured(_, _))) { is_timed = true }
+      if session.machine.brain.phase is not :watching { break }
+    }
+
+    expect session.diary.managed.has(:twanged) == (is_timed and has_pulled)
+    expect not session.diary.managed.has(:fooled)
+  }
 }
 
 test "with every switch on, a wild finger can flip the wrong one" {
