@@ -93,6 +93,10 @@ can't stop new code in play.stet from replacing the whole machine or hand, as by
   its sleeve to stop the shaking, and tries the switch at the front of the line.
 - It learns from a twang too. It has been fooled when a wobble's time is more than a sixtieth of a
   second from the last one. Once that has happened twice, it uses three pushes in place of two.
+- The list of mischief ticks a twang only for a timing that follows a pull: Twang it, or a hold that
+  a drag or an arrow moved, however little. A timing after a hold that never moved ticks neither that
+  nor "Spoil its timing with a weight". Only the latest hold counts, and catching a twang before it
+  lets go starts a new one.
 - It allows for the finger's droop from the wobble's period alone.
 - The finger is a model with two ways to bend, and its period doesn't depend on how far out it is,
   except near the sleeve. The weights' dangling is only drawn.

@@ -112,7 +112,7 @@ fn tick() {
   before = copy @toy.brain.phase
   events = advance_machine()
   @hand.advance()
-  @notes.record(events, @toy)
+  @notes.record(events, @toy, @hand)
   @chart.record(@toy)
   @speech.react(before, @toy.brain.phase, events, @notes)
   for noise in events.filter_map(sound.noise_of) { sound.make(noise) }

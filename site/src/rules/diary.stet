@@ -1,5 +1,6 @@
 // The score, and the mischief that the player has managed. The machine never reads any of this.
 import ./brain { Thought, steady_angle }
+import ./hand { Hand }
 import ./machine { Event, Machine }
 import ./switches { Switch, switch_count }
 
@@ -38,7 +39,10 @@ pub fn Diary.next_mischief(self) -> Mischief? {
 }
 
 // Notes what happened in the tick that the machine has just had.
-pub fn Diary.record(edit self, events: [Event], machine: Machine) {
+pub fn Diary.record(edit self, events: [Event], machine: Machine, hand: Hand) {
+  // No twang is ticked unless the latest hold pulled the finger.
+  claim if not hand.has_pulled { @managed.has(:twanged) == old @managed.has(:twanged) }
+
   if machine.panel.waiting.size == switch_count { @managed.add(:all_on) }
   if machine.brain.memory.style() is :three_pushes(_) { @managed.add(:wary) }
   if machine.brain.phase is :struggling { @was_held = true }
@@ -54,12 +58,12 @@ pub fn Diary.record(edit self, events: [Event], machine: Machine) {
         @switched_off += 1
         @has_hit = true
       }
-      :thought(thought) => @record_thought(thought)
+      :thought(thought) => @record_thought(thought, hand)
     }
   }
 }
 
-fn Diary.record_thought(edit self, thought: Thought) {
+fn Diary.record_thought(edit self, thought: Thought, hand: Hand) {
   match thought {
     :pushed => (@has_hit, @was_held) = (false, false)
     :missed(_) => {
@@ -72,7 +76,7 @@ fn Diary.record_thought(edit self, thought: Thought) {
       @add(Swing { number, switch, pushes, stray, is_hit: @has_hit })
     }
     :measured(_, lesson) => if @was_held {
-      @managed.add(:twanged)
+      if hand.has_pulled { @managed.add(:twanged) }
     } else if lesson is :slower | :quicker {
       @managed.add(:fooled)
     }

@@ -7,7 +7,7 @@ type Session { machine: Machine = Machine(), hand: Hand = Hand(), diary: Diary =
 
 fn Session.tick(edit self) -> List<Event> {
   events = @machine.advance(@hand.grip)
-  @diary.record(events, @machine)
+  @diary.record(events, @machine, @hand)
   @hand.advance()
   events
 }

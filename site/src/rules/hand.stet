@@ -20,6 +20,8 @@ pub type Hand {
   pub readonly grip: Grip? = none,
   // While this is true, the finger stays held wherever the pointer leaves it.
   pub readonly is_pinning: Bool = false,
+  // Whether the latest hold was a twang, or has been moved. This outlasts the hold.
+  pub readonly has_pulled: Bool = false,
   pointer: Int? = none,
   twang_left: Int = 0,
 }
@@ -29,19 +31,31 @@ pub type Hand {
   claim every method except [grab, toggle_pin, twang] {
     if old @grip is none { @grip is none }
   }
+  // Nothing else makes a pull of a hold, and only a new hold forgets one.
+  claim every method except [drag, steer, twang] { old @has_pulled or not @has_pulled }
+  claim every method except [grab, toggle_pin] { @has_pulled or not old @has_pulled }
 
 pub fn Hand.new() -> Hand { Hand {} }
 
 // The first pointer to take hold keeps it.
 pub fn Hand.grab(edit self, pointer: Int, finger: Finger, at: Vector) {
   claim @pointer == (old @pointer else pointer) and @is_pinning == old @is_pinning
+  claim if old @grip is none { not @has_pulled }
 
   if @pointer is not none and @pointer != pointer { return }
-  self = Hand { grip: finger.grip_at(at), pointer, is_pinning: @is_pinning }
+
+  // A pinned finger is still in the same hold.
+  has_pulled = @is_pinning and @has_pulled
+  self = Hand { grip: finger.grip_at(at), pointer, is_pinning: @is_pinning, has_pulled }
 }
 
 pub fn Hand.drag(edit self, pointer: Int, at: Vector) {
-  if @pointer == pointer and @grip is some(grip) { @grip = Grip { ..grip, at } }
+  claim @has_pulled == (old @has_pulled or (old @pointer == pointer and old @grip?.at != at))
+
+  if @pointer == pointer and @grip is some(grip) {
+    if at != grip.at { @has_pulled = true }
+    @grip = Grip { ..grip, at }
+  }
 }
 
 pub fn Hand.release(edit self, pointer: Int) {
@@ -55,11 +69,12 @@ pub fn Hand.release(edit self, pointer: Int) {
 
 pub fn Hand.toggle_pin(edit self, finger: Finger) {
   claim @is_pinning != old @is_pinning and @pointer == old @pointer
+  claim @has_pulled == (old @has_pulled and (old @is_pinning or @pointer is not none))
 
   self = if @pointer is not none {
     Hand { ..self, is_pinning: not @is_pinning }
   } else if @is_pinning {
-    Hand {}
+    Hand { has_pulled: @has_pulled }
   } else {
     Hand { grip: Grip { from_tip: 0.0, at: finger.tip() }, is_pinning: true }
   }
@@ -67,19 +82,24 @@ pub fn Hand.toggle_pin(edit self, finger: Finger) {
 
 // Moves a pinned finger by a step, and keeps it above the box.
 pub fn Hand.steer(edit self, direction: Direction) {
-  claim identical(self, Hand { ..old self, grip: @grip })
+  claim identical(self, Hand { ..old self, grip: @grip, has_pulled: @has_pulled })
+  claim @has_pulled == (old @has_pulled or (@is_pinning and @grip?.at != old @grip?.at))
 
   if not @is_pinning { return }
   grip = @grip else panic("a pinned finger is held")
   x = (grip.at.x + direction.x * step_length).clamp(-steering_range, steering_range)
   y = (grip.at.y + direction.y * step_length).clamp(-steering_range, 0.0)
-  @grip = Grip { ..grip, at: Vector { x, y } }
+  at = Vector { x, y }
+  if at != grip.at { @has_pulled = true }
+  @grip = Grip { ..grip, at }
 }
 
 // Pulls the tip across the middle of the box, and lets go a moment later.
 pub fn Hand.twang(edit self, finger: Finger) {
+  claim @has_pulled
+
   at = polar(finger.root.angle - twang_angle.copysign(finger.root.angle), 232.0)
-  self = Hand { grip: Grip { from_tip: 0.0, at }, twang_left: twang_ticks }
+  self = Hand { grip: Grip { from_tip: 0.0, at }, has_pulled: true, twang_left: twang_ticks }
 }
 
 pub fn Hand.advance(edit self) {

@@ -31,3 +31,22 @@ test "a twang lets go by itself, unless the finger is caught first" {
   for _ in 0..twang_ticks { hand.advance() }
   expect (hand.grip is not none) == is_caught
 }
+
+test "a pull is kept when the hold passes between a pointer and Hold it" {
+  var hand = Hand()
+  hand.grab(1, Finger(), here)
+  hand.drag(1, there)
+  hand.toggle_pin(Finger())
+  hand.release(1)
+  hand.grab(2, Finger(), here)
+  hand.release(2)
+  hand.toggle_pin(Finger())
+  expect hand.grip is none and hand.has_pulled
+}
+
+test "a hold that catches a twang hasn't pulled" {
+  var hand = Hand()
+  hand.twang(Finger())
+  if each(false, true) { hand.grab(1, Finger(), here) } else { hand.toggle_pin(Finger()) }
+  expect not hand.has_pulled
+}

@@ -1,5 +1,5 @@
-import test_tabs { css, wait }
-import ../helpers { open_muted }
+import test_tabs { BrowserTab, css, wait }
+import ../helpers { open_muted, picture }
 
 with test_tabs
 
@@ -26,4 +26,53 @@ test "a hold that never moves is timed, but isn't a twang" {
   wait(8s)
   expect tab.texts(css(".figures dd"))[0] == "0.58 s"
   expect tab.texts(css(".managed")) == ["0 of 8"]
+}
+
+fn ticked(tab: BrowserTab) -> List<Text> { tab.texts(css(".done")) }
+
+const twang_ticked: List<Text> = ["Teach it its wobble with a twang (done)"]
+
+test "Twang it is a twang" {
+  tab = open_muted()
+  tab.click("Twang it")
+  wait(8s)
+  expect ticked(tab) == twang_ticked
+}
+
+test "a hold that the arrows have moved is a twang" {
+  tab = open_muted()
+  tab.click("Hold it")
+  for _ in 0..10 { tab.press("up") }
+  for _ in 0..8 { tab.press("left") }
+  wait(1s)
+  tab.click("Hold it")
+  wait(8s)
+  expect ticked(tab) == twang_ticked
+}
+
+test "a press on the fingertip is a twang only if it's dragged" {
+  is_dragged = each(false, true)
+  tab = open_muted()
+  tab.set_frame_rate(10)
+  tab.point_at(picture, 0.0, -62.0)
+  tab.pointer_down()
+  if is_dragged { tab.point_at(picture, 150.0, -170.0) }
+  wait(1.5s)
+  tab.pointer_up()
+  wait(4s)
+  expect tab.is_visible("Next move: two timed pushes")
+  expect ticked(tab) == if is_dragged { twang_ticked } else { [] }
+}
+
+test "a new load that's timed after a hold that never moved ticks nothing" {
+  tab = open_muted()
+  tab.click("Switch 6")
+  wait(10s)
+  tab.click("Padlock, 50 g")
+  tab.click("Hold it")
+  wait(1.5s)
+  tab.click("Hold it")
+  wait(8s)
+  expect tab.texts(css(".figures dd"))[0] == "1.10 s"
+  expect ticked(tab) == ["Make it miss (done)", "Let it land a steady swing (done)"]
 }
