@@ -277,3 +277,18 @@ test "the sleeve points at the switch, and a weight rides on the fingertip" {
   expect tab.attribute(css(".turret > g"), "transform") == "rotate(55.0)"
   expect tab.attribute(css(".clipped"), "transform") == "translate({x.to_fixed(1)} {y.to_fixed(1)})"
 }
+
+test "a phone that's held sideways shows the face and the desk without scrolling" {
+  tab = open_muted()
+  tab.resize(844, 390)
+  for part in [".face", ".speech", ".desk"] {
+    box = tab.bounding_box(css(part))
+    expect box.y + box.height <= 390.0
+  }
+}
+
+test "the page doesn't scroll sideways at 320 wide" {
+  tab = open_muted()
+  tab.resize(320, 568)
+  expect not tab.overflows_horizontally(css("html"))
+}
