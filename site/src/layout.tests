@@ -1,0 +1,62 @@
+// The layout, on the screens of phones from the smallest to the largest.
+import test_tabs { BoundingBox, BrowserTab, css, wait }
+import ./helpers { open_muted, picture }
+
+with test_tabs
+
+const phones = [(320, 568), (344, 882), (360, 640), (375, 667), (390, 844), (412, 915), (440, 956)]
+
+// A page whose sheets are filled in, and whose machine is making one of its longest remarks.
+fn open_played() -> BrowserTab {
+  tab = open_muted()
+  tab.set_frame_rate(10)
+  tab.press("6")
+  wait(12s)
+  expect tab.is_visible("Whatever you do, don't clip a weight on me and then flip a switch.")
+  tab
+}
+
+fn is_inside(inner: BoundingBox, outer: BoundingBox) -> Bool {
+  outer.x <= inner.x
+    and outer.y <= inner.y
+    and inner.x + inner.width <= outer.x + outer.width
+    and inner.y + inner.height <= outer.y + outer.height
+}
+
+fn expect_nothing_sticks_out(tab: BrowserTab) {
+  expect not tab.overflows_horizontally(css("html"))
+  expect not tab.overflows_horizontally(css(".desk button"))
+  desk = tab.bounding_box(css(".desk"))
+  for button in tab.bounding_boxes(css(".desk button")) { expect is_inside(button, desk) }
+}
+
+test "on any upright phone, nothing sticks out of the page, the desk or a button" {
+  set_time_limit(120s)
+  tab = open_played()
+  for (width, height) in phones {
+    tab.resize(width, height)
+    expect_nothing_sticks_out(tab)
+  }
+}
+
+test "on any sideways phone, all that's played with is on the screen, and nothing is covered" {
+  set_time_limit(120s)
+  tab = open_played()
+  for (short, long) in phones {
+    // The browser's own bar may take some of the height.
+    for height in [short, short - 50] {
+      tab.resize(long, height)
+      expect_nothing_sticks_out(tab)
+      screen = BoundingBox { x: 0.0, y: 0.0, width: F64(long), height: F64(height) }
+      expect is_inside(tab.bounding_box(picture), screen)
+
+      // Six switches, the line, the face, the speech, three weights and four buttons. A switch is
+      // measured by its plate, since the upright boxes around two tilted ones would overlap.
+      parts = tab.bounding_boxes(css(".toggle .plate, .waiting, .face, .speech, .desk button"))
+      expect parts.size == 16
+      for i, part in parts {
+        expect is_inside(part, screen) and not parts[..i].any(other => other.overlaps(part))
+      }
+    }
+  }
+}
