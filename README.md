@@ -11,6 +11,9 @@ wobble, and splits its next move into pushes that cancel the shaking, until you 
 - The sheets beside the machine show what it has timed, what its pushes will really do, and where the
   finger went. There's also slow motion, a memory wipe, and a list of mischief to get up to.
 
+It fits a phone from 320 pixels wide. Held sideways, the speech and the desk go beside the box, so
+that you can play without scrolling, and the sheets go below.
+
 It's written in Stet, whose pages are experimental. It has been tried only in Chromium.
 
     stet run --watch    # serves it at http://127.0.0.1:8080, and needs Node 22.15 or later

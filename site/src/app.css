@@ -63,3 +63,41 @@ header p { color: var(--muted-foreground) }
   header { padding-left: 0.5rem }
   h1 { font-size: 1.5rem }
 }
+
+/* On a phone that's held sideways, the speech and the desk go beside the box. The box is as wide as
+   the height under the heading allows, and the sheets follow below the screen. */
+@media (min-width: 35rem) and (max-height: 30rem) {
+  main {
+    grid-template:
+      "header speech" 3rem
+      "box    speech" 1fr
+      "box    desk" auto
+      / minmax(0, calc((100dvh - 3.75rem) * 1.42)) minmax(19rem, 1fr);
+    gap: 0 0.75rem;
+    max-width: 64rem;
+    padding: 0.4rem 0.5rem 2rem;
+  }
+
+  header { grid-area: header; gap: 0 0.75rem }
+  h1 { font-size: 1.2rem }
+  header p { font-size: 0.8rem }
+
+  .stage, .machine { display: contents }
+  .machine > :global(svg) { grid-area: box; align-self: end }
+
+  .speech {
+    grid-area: speech;
+    position: relative;
+    inset: auto;
+    align-self: stretch;
+    height: auto;
+    min-height: 4rem;
+    margin: 0 0 0.3rem;
+    padding: 0 0.6rem;
+    border-radius: 12px;
+    font-size: max(1rem, 5dvh);
+  }
+
+  .speech::before { inset: auto auto 22% -10px; rotate: 45deg }
+  .notebook, .below { grid-column: 1 / -1; margin-top: 0.75rem }
+}

@@ -1,5 +1,5 @@
 // The layout, on the screens of phones from the smallest to the largest.
-import test_tabs { BoundingBox, BrowserTab, css, wait }
+import test_tabs { BoundingBox, BrowserTab, css, open_blank_tab, wait }
 import ./helpers { open_muted, picture }
 
 with test_tabs
@@ -7,8 +7,13 @@ with test_tabs
 const phones = [(320, 568), (344, 882), (360, 640), (375, 667), (390, 844), (412, 915), (440, 956)]
 
 // A page whose sheets are filled in, and whose machine is making one of its longest remarks.
-fn open_played() -> BrowserTab {
-  tab = open_muted()
+fn open_played(has_touch: Bool) -> BrowserTab {
+  tab = open_blank_tab()
+
+  // A touch screen gets larger words and buttons.
+  if has_touch { tab.add_touch_screen() }
+  tab.visit("/")
+  tab.click("Sound")
   tab.set_frame_rate(10)
   tab.press("6")
   wait(12s)
@@ -32,7 +37,7 @@ fn expect_nothing_sticks_out(tab: BrowserTab) {
 
 test "on any upright phone, nothing sticks out of the page, the desk or a button" {
   set_time_limit(120s)
-  tab = open_played()
+  tab = open_played(each(false, true))
   for (width, height) in phones {
     tab.resize(width, height)
     expect_nothing_sticks_out(tab)
@@ -41,7 +46,7 @@ test "on any upright phone, nothing sticks out of the page, the desk or a button
 
 test "on any sideways phone, all that's played with is on the screen, and nothing is covered" {
   set_time_limit(120s)
-  tab = open_played()
+  tab = open_played(each(false, true))
   for (short, long) in phones {
     // The browser's own bar may take some of the height.
     for height in [short, short - 50] {
@@ -59,4 +64,23 @@ test "on any sideways phone, all that's played with is on the screen, and nothin
       }
     }
   }
+}
+
+test "on a sideways phone, a weight can be dragged to the finger" {
+  tab = open_muted()
+  tab.resize(844, 390)
+  tab.finger_down("Padlock, 50 g", 20.0, 20.0)
+  tab.finger_move(picture, 0.0, -62.0)
+  expect tab.count(css(".drop-here.near")) == 1
+  tab.finger_up()
+  expect tab.is_visible("Real, with 50 g")
+}
+
+test "on a laptop, the speech is on the box, the desk under it and the sheets beside it" {
+  tab = open_muted()
+  tab.resize(1280, 800)
+  (box, desk) = (tab.bounding_box(picture), tab.bounding_box(css(".desk")))
+  expect is_inside(tab.bounding_box(css(".speech")), box)
+  expect (desk.x, desk.width) == (box.x, box.width) and desk.y + desk.height < 800.0
+  expect tab.bounding_box(css(".notebook")).x > box.x + box.width
 }

@@ -16,5 +16,16 @@
 .tools :global(button[aria-pressed="true"]) { background: var(--teal); color: white }
 
 @media (max-width: 72rem) {
-  .tools { flex: 1 1 100%; grid-template-columns: repeat(auto-fit, minmax(7.8rem, 1fr)) }
+  .tools { flex: 1 1 100%; grid-template-columns: repeat(auto-fit, minmax(max(7.8rem, 8.75em), 1fr)) }
+}
+
+@media (max-width: 23rem) {
+  .desk { padding-inline: 0.4rem }
+  .desk :global(button) { font-size: 0.875rem }
+}
+
+/* On a phone that's held sideways, it stands beside the box (see app.css). */
+@media (min-width: 35rem) and (max-height: 30rem) {
+  .desk { grid-area: desk; gap: 0.4rem; margin: 0; padding: 0.4rem 0.4rem 0.7rem }
+  .tools { flex: 1 1 100%; grid-template-columns: 1fr 1fr }
 }

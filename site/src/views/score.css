@@ -9,6 +9,6 @@
 .hit .bar { background: var(--root) }
 .dots { font-size: 8px }
 
-.mischief { grid-template-columns: repeat(auto-fill, minmax(17rem, 1fr)); gap: 0.5rem 1rem }
+.mischief { grid-template-columns: repeat(auto-fill, minmax(min(17rem, 100%), 1fr)); gap: 0.5rem 1rem }
 .mischief li { display: flex; align-items: center; gap: 0.5rem; margin: 0 }
 .done { color: var(--root); font-weight: 600 }

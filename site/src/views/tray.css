@@ -23,6 +23,13 @@ span { display: grid; text-align: start; white-space: nowrap }
 small { color: inherit }
 
 @media (max-width: 72rem) {
-  button { flex-direction: column }
-  span { text-align: center }
+  button { flex-direction: column; padding-inline: 0 }
+  span { text-align: center; white-space: normal }
+}
+
+/* On a phone that's held sideways, the desk has to share the height with the speech. */
+@media (min-width: 35rem) and (max-height: 30rem) {
+  button { flex-direction: column; gap: 0; padding: 0.2rem 0; font-size: 0.875rem }
+  svg { height: min(3.4rem, 30dvh - 3.25rem) }
+  span { text-align: center; line-height: 1.2 }
 }
