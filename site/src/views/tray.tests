@@ -1,5 +1,5 @@
 import test_tabs { BrowserTab, css, wait }
-import ../helpers { open_muted, picture, press_by }
+import ../helpers { is_held, open_muted, picture, press_by, waiting }
 
 with test_tabs
 
@@ -112,4 +112,36 @@ test "a sleeping machine doesn't notice a weight, however it comes or goes" {
   wait(100ms)
   expect clipped(tab) == []
   expect mind(tab) == before and tab.count(css(".face.asleep")) == 1
+}
+
+test "a dropped weight leaves the switches and their line alone" {
+  tab = open_muted()
+  tab.click("Hold it")
+  for number in [5, 1, 6, 2] { tab.click("Switch {number}") }
+  drag_to(tab, padlock, 0.0, -62.0)
+  expect clipped(tab) == ["padlock"] and waiting(tab) == ["5", "1", "6", "2"]
+  expect [1, 2, 3, 4, 5, 6].filter(number => tab.is_checked("Switch {number}")) == [1, 2, 5, 6]
+}
+
+test "a weight leaves a wary machine's memory alone" {
+  tab = open_muted()
+  tab.set_frame_rate(10)
+  for keys in ["t", "p t", "p t"] {
+    for key in keys.words() { tab.press(key) }
+    wait(10s)
+  }
+
+  expect tab.is_visible("Next move: three wary pushes") and mind(tab)[0] == "0.58 s"
+  tab.press("d")
+  expect tab.is_visible("Next move: three wary pushes") and tab.is_visible("Real, with 30 g")
+  expect tab.texts(css(".figures dd"))[..2] == ["0.58 s", "0.93 s"]
+}
+
+test "a dropped weight doesn't end a hold" {
+  tab = open_muted()
+  tab.set_frame_rate(10)
+  tab.click("Hold it")
+  drag_to(tab, padlock, 0.0, -62.0)
+  wait(5s)
+  expect is_held(tab) and tab.is_visible("Real, with 50 g") and mind(tab)[0] == "Not yet"
 }
