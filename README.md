@@ -82,7 +82,7 @@ only imitated. A referee with its own line and measurements checks every tick of
 
 **Where the proofs stop.** They cover calls that return, and don't show that nothing panics. Those of
 the page rest on Stet's experimental model of pages. They cover controls that are added later, but
-can't stop new code in play.stet from replacing the whole machine or hand, as by calling
+can't stop new code in world.stet from replacing the whole machine or hand, as by calling
 `first_machine` again. Only the page tests would notice that. No rule is left to a check at run time.
 
 ## Where the brief was silent
@@ -107,8 +107,10 @@ can't stop new code in play.stet from replacing the whole machine or hand, as by
 ## The code
 
 site/src/rules/ has no vars or views. machine.stet joins the switches, the finger and the brain, which
-measures with gauge.stet and plans with moves.stet. site/src/play.stet has the page's state and its
-loop, and site/src/views/ has the drawings. The claims about the whole page are in site/src/app.stet.
+measures with gauge.stet and plans with moves.stet. site/src/world.stet holds the machine and
+the player's hand, and alone can change them. site/src/play.stet has the rest of the page's state and
+its loop, and site/src/views/ has the drawings. The claims about the whole page are in
+site/src/app.stet.
 
 The page uses Stet's look, icons and shortcuts. It leaves out widgets/toasts, since the machine's
 speech bubble already reports what happens, and a toast would cover the charts or the weights.

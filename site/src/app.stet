@@ -12,14 +12,15 @@ import ./views/plan { Plan }
 import ./views/recorder { Recorder }
 import ./views/scene { Handle, Scene, Switches }
 import ./views/score { MischiefList, Swings }
+import ./world
 
 // These hold for every handler and task, including those that are added later. A switch changes
 // only by its own toggle, by its key, or in a tick of the page's clock.
 claim never uses Machine.flip except [play.flip]
 claim never uses play.flip except [Switches, commands.press]
-claim never uses Machine.advance except [play.advance_machine]
-claim never uses play.advance_machine except [play.run_machine]
-claim never uses Machine.new except [play.first_machine]
+claim never uses Machine.advance except [world.advance]
+claim never uses world.advance except [play.run_machine]
+claim never uses Machine.new except [world.first_machine]
 
 // The machine's memory is wiped only by the button for that, so nothing else can tip it off.
 claim never uses Machine.forget except [play.wipe_memory]
@@ -32,8 +33,8 @@ claim never uses Hand.toggle_pin except [HandButtons, commands.press]
 
 view Page() {
   // These change seldom, so naming them saves redrawing the plan in every frame.
-  live memory = play.toy.brain.memory
-  live grams = total_grams(play.toy.weights)
+  live memory = world.toy.brain.memory
+  live grams = total_grams(world.toy.weights)
 
   <main
     on.keydown={

@@ -4,6 +4,7 @@ import ./play
 import ./rules/hand { Direction }
 import ./rules/switches { Switch }
 import ./rules/weights { Weight }
+import ./world
 
 pub type Deed = flip(Switch) | clip(Weight) | twang | hold | slow_motion
 
@@ -39,22 +40,22 @@ claim every command in all {
 pub fn press(key: KeyEvent) {
   claim before play.flip(switch) { shortcuts.Listener.press<Deed> returned :flip(switch) }
   claim play.flip.calls.size <= 1
-  claim before play.twang() { shortcuts.Listener.press<Deed> returned :twang }
-  claim before play.toggle_pin() { shortcuts.Listener.press<Deed> returned :hold }
+  claim before world.twang() { shortcuts.Listener.press<Deed> returned :twang }
+  claim before world.toggle_pin() { shortcuts.Listener.press<Deed> returned :hold }
 
   if key.repeat { return }
   deed = @listener.press(key, all) else return
   match deed {
     :flip(switch) => play.flip(switch)
     :clip(weight) => play.toggle_weight(weight)
-    :twang => play.twang()
-    :hold => play.toggle_pin()
+    :twang => world.twang()
+    :hold => world.toggle_pin()
     :slow_motion => play.toggle_slow_motion()
   }
 }
 
 // The arrows repeat while they're down. Unless Hold it has the finger, they scroll the page.
 pub fn steer(key: KeyEvent) {
-  if not play.hand.is_pinning { return }
-  play.steer(@listener.press(key, arrows) else return)
+  if not world.hand.is_pinning { return }
+  world.steer(@listener.press(key, arrows) else return)
 }

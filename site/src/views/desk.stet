@@ -1,6 +1,7 @@
 // The desk under the box, with the things that the player can pester it with.
 import icons { Icon }
 import ../play
+import ../world
 import ./button { Button }
 import ./tray { Tray }
 
@@ -20,15 +21,15 @@ pub view Desk() {
 
 // These two are views of their own so that the claims in app.stet can name them.
 pub view HandButtons() {
-  <Button on.press={play.twang()}><Icon name={icons.audio_waveform}/>"Twang it"</Button>
-  <Button aria-pressed={play.hand.is_pinning} on.press={play.toggle_pin()}>
+  <Button on.press={world.twang()}><Icon name={icons.audio_waveform}/>"Twang it"</Button>
+  <Button aria-pressed={world.hand.is_pinning} on.press={world.toggle_pin()}>
     <Icon name={icons.hand}/>
     "Hold it"
   </Button>
 }
 
 pub view WipeButton() {
-  <Button disabled={play.toy.brain.memory.wobble is none} on.press={play.wipe_memory()}>
+  <Button disabled={world.toy.brain.memory.wobble is none} on.press={play.wipe_memory()}>
     <Icon name={icons.eraser}/>
     "Wipe memory"
   </Button>

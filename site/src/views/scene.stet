@@ -3,6 +3,7 @@ import page
 import ../play
 import ../rules/switches { switch_count }
 import ../rules/vector { Vector }
+import ../world
 import ./cabinet { Arch, Base, Turret, WaitingLine }
 import ./drawing { moved, points }
 import ./face { Face }
@@ -28,19 +29,19 @@ pub view Scene() {
     if play.chart.now == 0 { <Invitation/> }
     <Handle/>
     <Switches/>
-    <RubberFinger finger={play.toy.finger}/>
-    <Turret angle={play.toy.finger.root.angle}/>
+    <RubberFinger finger={world.toy.finger}/>
+    <Turret angle={world.toy.finger.root.angle}/>
     <Base/>
-    <Face mood={play.speech.mood} looking_at={play.toy.finger.tip()}/>
-    if play.hand.grip is some(grip) { <Pinch finger={play.toy.finger} grip={grip}/> }
-    <WaitingLine waiting={play.toy.panel.waiting}/>
-    <Clipped finger={play.toy.finger} weights={play.toy.weights}/>
+    <Face mood={play.speech.mood} looking_at={world.toy.finger.tip()}/>
+    if world.hand.grip is some(grip) { <Pinch finger={world.toy.finger} grip={grip}/> }
+    <WaitingLine waiting={world.toy.panel.waiting}/>
+    <Clipped finger={world.toy.finger} weights={world.toy.weights}/>
     for weight, at in play.carried {
       <circle
         class="drop-here"
         class.near={play.is_near_finger(at)}
         r="42"
-        transform={moved(play.toy.finger.tip())}
+        transform={moved(world.toy.finger.tip())}
       />
       <g transform="{moved(at)} translate(0 -30)"><Trinket weight={weight}/></g>
     }
@@ -50,7 +51,7 @@ pub view Scene() {
 // This is the only view that may flip a switch (see app.stet), so it draws nothing else.
 pub view Switches() {
   for switch in 0..switch_count {
-    <Toggle switch={switch} lever={play.toy.panel.levers[switch]} on.flip={play.flip(switch)}/>
+    <Toggle switch={switch} lever={world.toy.panel.levers[switch]} on.flip={play.flip(switch)}/>
   }
 }
 
@@ -59,12 +60,12 @@ pub view Switches() {
 pub view Handle() {
   <polyline
     class="handle"
-    class.held={play.hand.grip is not none}
-    points={points(play.toy.finger.joints())}
-    on.pointerdown={if event.button == 0 { play.grab(event.id, point_of(event)) }}
-    on.pointermove={play.drag(event.id, point_of(event))}
-    on.pointerup={play.release(event.id)}
-    on.pointercancel={play.release(event.id)}
+    class.held={world.hand.grip is not none}
+    points={points(world.toy.finger.joints())}
+    on.pointerdown={if event.button == 0 { world.grab(event.id, point_of(event)) }}
+    on.pointermove={world.drag(event.id, point_of(event))}
+    on.pointerup={world.release(event.id)}
+    on.pointercancel={world.release(event.id)}
   />
 }
 

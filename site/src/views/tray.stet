@@ -2,6 +2,7 @@
 // onto the finger.
 import ../play
 import ../rules/weights { Weight }
+import ../world
 import ./echo { Echo }
 import ./scene { point_of }
 import ./trinkets { Trinket }
@@ -21,7 +22,7 @@ view WeightButton(weight: Weight) {
   // The first pointer to press it keeps it.
   var press: Press? = none
   var echo = Echo()
-  live is_clipped = play.toy.weights.has(weight)
+  live is_clipped = world.toy.weights.has(weight)
   live is_carried = play.carried.has(weight)
 
   fn begin(event: PointerEvent) {
