@@ -20,7 +20,10 @@ claim never uses Machine.flip except [play.flip]
 claim never uses play.flip except [Switches, commands.press]
 claim never uses Machine.advance except [world.advance]
 claim never uses world.advance except [play.run_machine]
-claim never uses Machine.new except [world.first_machine]
+
+// A new machine or hand would lose the switches that are on, the memory or the player's hold.
+claim never uses Machine.new
+claim never uses Hand.new
 
 // The machine's memory is wiped only by the button for that, so nothing else can tip it off.
 claim never uses Machine.forget except [play.wipe_memory]
@@ -30,6 +33,12 @@ claim never uses play.wipe_memory except [WipeButton]
 claim never uses Hand.grab except [Handle]
 claim never uses Hand.twang except [HandButtons, commands.press]
 claim never uses Hand.toggle_pin except [HandButtons, commands.press]
+
+// Nor can it move a hold, or end one.
+claim never uses Hand.drag except [Handle]
+claim never uses Hand.release except [Handle]
+claim never uses Hand.steer except [commands.steer]
+claim never uses Hand.advance except [play.run_machine]
 
 view Page() {
   // These change seldom, so naming them saves redrawing the plan in every frame.

@@ -22,7 +22,7 @@ pub type Hand {
   pub readonly is_pinning: Bool = false,
   // Whether the latest hold was a twang, or has been moved. This outlasts the hold.
   pub readonly has_pulled: Bool = false,
-  pointer: Int? = none,
+  pub readonly pointer: Int? = none,
   twang_left: Int = 0,
 }
   // The finger is held exactly while something is holding it.
@@ -36,6 +36,11 @@ pub type Hand {
   claim every method except [grab, toggle_pin] { @has_pulled or not old @has_pulled }
 
 pub fn Hand.new() -> Hand { Hand {} }
+
+// Whether the same things have hold in both, wherever they've moved to.
+pub spec fn Hand.has_same_holders(self, other: Hand) -> Bool {
+  @is_pinning == other.is_pinning and @pointer == other.pointer and @twang_left == other.twang_left
+}
 
 // The first pointer to take hold keeps it.
 pub fn Hand.grab(edit self, pointer: Int, finger: Finger, at: Vector) {

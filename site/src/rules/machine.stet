@@ -183,9 +183,25 @@ pub proof fn weights_are_hidden(machine: Machine, weights: List<Weight>, grip: G
   claim identical(one.brain, other.brain) and identical(one.panel, other.panel)
 }
 
-// The machine a tick later. This is for claims, which can't call a method that edits.
+pub spec fn Machine.differs_only_in_load(self, other: Machine) -> Bool {
+  identical(self, Machine { ..other, weights: @weights })
+}
+
+// These three are for claims, which can't call a method that edits.
 pub fn Machine.advanced(self, grip: Grip?) -> Machine {
   var machine = copy self
   _ = machine.advance(grip)
+  machine
+}
+
+pub fn Machine.flipped(self, switch: Switch) -> Machine {
+  var machine = copy self
+  machine.flip(switch)
+  machine
+}
+
+pub fn Machine.wiped(self) -> Machine {
+  var machine = copy self
+  machine.forget()
   machine
 }
