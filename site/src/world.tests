@@ -1,0 +1,144 @@
+// Play on the page, in which each move has to change just what it's for. This would notice a new
+// function in world.stet that had no claims.
+import random
+import test_tabs { BrowserTab, css, wait }
+import ./helpers { is_held, open_muted, picture, waiting }
+import ./rules/switches { switch_count }
+
+with test_tabs
+
+// What the page shows of the switches, the machine's memory and the player's hold.
+data Seen { line: List<Text>, memory: List<Text>, is_held: Bool, is_pinned: Bool }
+
+fn look(tab: BrowserTab) -> Seen {
+  line = waiting(tab)
+  expect tab.texts(css(".toggle.on .digit")) == line.sorted()
+  Seen {
+    line,
+    memory: tab.texts(css("#plan, .figures > :first-child dd")),
+    is_held: is_held(tab),
+    is_pinned: tab.attribute("Hold it", "aria-pressed") == "true",
+  }
+}
+
+const blank_memory: List<Text> = ["Next move: one big shove", "Not yet"]
+
+table Control | label: Str          | key: Str {
+  peg         | "Clothes peg, 15 g" | "c"
+  duck        | "Rubber duck, 30 g" | "d"
+  padlock     | "Padlock, 50 g"     | "p"
+  slow_motion | "Slow-mo"           | "s"
+  hold        | "Hold it"           | "h"
+  twang       | "Twang it"          | "t"
+}
+
+type Drop = on_finger | elsewhere | interrupted
+
+type Move =
+  | flip(Switch, by_key: Bool)
+  | press(Control, by_key: Bool)
+  | carry(Weight, Drop)
+  | arrow(Direction)
+  | tug
+  | wipe
+  | mute
+
+// Makes a move, while the page's clock stands still.
+fn expect_only_its_own_change(tab: BrowserTab, move: Move) {
+  var expected = look(tab)
+  match move {
+    :flip(switch, by_key) => {
+      number = "{switch + 1}"
+      if by_key { tab.press(number) } else { tab.click("Switch {number}") }
+      others = expected.line.filter(other => other != number)
+      expected.line = if expected.line.has(number) { others } else { others + [number] }
+    }
+    :press(control, by_key) => {
+      if by_key { tab.press(control.key) } else { tab.click(control.label) }
+      if control == :twang { (expected.is_held, expected.is_pinned) = (true, false) }
+      if control == :hold {
+        expected.is_pinned = not expected.is_pinned
+        expected.is_held = expected.is_pinned
+      }
+    }
+    :carry(weight, drop) => {
+      tab.finger_down("{weight.label}, {weight.grams} g", 20.0, 20.0)
+      tab.finger_move(picture, if drop == :elsewhere { 400.0 } else { 0.0 }, 0.0)
+      if drop == :interrupted { tab.cancel_touch() } else { tab.finger_up() }
+    }
+    :arrow(direction) => tab.press(direction.name)
+    :tug => {
+      tab.point_at(picture, 0.0, -10.0)
+      tab.pointer_down()
+      tab.point_at(picture, 90.0, -90.0)
+      tab.pointer_up()
+      expected.is_held = expected.is_pinned
+    }
+    :wipe => {
+      if tab.is_enabled("Wipe memory") { tab.click("Wipe memory") }
+      expected.memory = blank_memory
+    }
+    :mute => tab.double_click("Sound")
+  }
+
+  expect (move, look(tab)) == (move, expected)
+}
+
+// How play begins. A wary machine is asleep, and a swamped one is also held, with five switches on.
+type Opening = fresh | wary | swamped
+
+fn open(opening: Opening) -> BrowserTab {
+  tab = open_muted()
+  tab.set_frame_rate(10)
+  if opening == :fresh { return tab }
+
+  for keys in ["t", "p t", "p t"] {
+    for key in keys.words() { tab.press(key) }
+    wait(6s)
+  }
+
+  expect tab.is_visible("Next move: three wary pushes")
+  if opening == :swamped {
+    for key in ["h", "5", "1", "6", "2", "4"] { tab.press(key) }
+    wait(200ms)
+  }
+
+  tab
+}
+
+// Those that could undo an opening come last.
+fn all_moves() -> List<Move> {
+  var moves: List<Move> = [:mute, :tug]
+  moves += Direction.all.map(direction => Move.arrow(direction))
+  for weight in Weight.all { moves += Drop.all.map(drop => Move.carry(weight, drop)) }
+  for control in Control.all { moves += [:press(control, true), :press(control, false)] }
+  for switch in 0..switch_count { moves += [:flip(switch, true), :flip(switch, false)] }
+  moves + [:wipe]
+}
+
+test "every control and key changes only what it's for" {
+  set_time_limit(120s)
+  tab = open(each(Opening.wary, Opening.swamped))
+  for move in all_moves() { expect_only_its_own_change(tab, move) }
+}
+
+// An opening takes seconds in Chromium, so this plays a few long games and not many short ones.
+test "in random play, a move changes only what it's for" {
+  set_time_limit(120s)
+  opening = each(Opening.all)
+  var dice = random.new(each(0..3) * Opening.all.size + Int(opening))
+  tab = open(opening)
+  moves = all_moves()
+  for _ in 0..40 {
+    expect_only_its_own_change(tab, moves[dice.below(moves.size)])
+
+    // Time alone turns no switch on, keeps the line's order, and doesn't end Hold it.
+    before = look(tab)
+    wait([0s, 100ms, 300ms, 2s][dice.below(4)])
+    after = look(tab)
+    expect after.line == before.line.filter(number => after.line.has(number))
+    expect after.is_pinned == before.is_pinned
+    if before.is_pinned { expect after.is_held and after.memory == before.memory }
+    if before.memory != blank_memory { expect after.memory != blank_memory }
+  }
+}
