@@ -21,16 +21,6 @@ It's written in Stet, whose pages are experimental. It has been tried only in Ch
     stet prove          # proves the claims
     stet release        # writes the site to site/dist
 
-## Questions for the owner
-
-- **Should the score and the mischief list outlast a reload?** Today only the mute setting does, so
-  each visit meets an untaught machine and an empty list. They could be saved, with a way to reset.
-- **May a wild swing knock off a switch out of turn?** Today it may, since it's a real push and the
-  machine was trying the right one. To rule it out, the other knobs would have to ignore the finger.
-- **Should it time the wobble again when three pushes have forgiven a change of weight?** Today it
-  doesn't, since it still hits, so the sheet can show an old timing beside the real one. It could
-  instead stop to measure after any quiver, which would slow it down.
-
 ## The rules that it keeps
 
 **A switch flips only when something really pushes it over.**
@@ -69,10 +59,10 @@ It's written in Stet, whose pages are experimental. It has been tried only in Ch
   of it, so handling a weight does neither.
 - Only tested: the finger's physics, that the gauge misses no peak and finds how fast they fade, and
   how a move turns its pushes into angles. So is what they achieve. With two pushes or three, under
-  each of the eight loads, it swings from any switch to any other and hits at the first jab. Any
-  change of load costs it one shaky try. The exception is a step to the next load from 45 g up, which
-  three pushes may forgive. Whenever it times a new load, it says rightly whether that's slower or
-  quicker.
+  each of the eight loads, it swings from any switch to any other and hits at the first jab. A
+  change of load costs it at most one shaky try. A small one may cost none, with two pushes or three,
+  and then goes unnoticed: taught 30 g, it hits switch 3 steadily with 45 g. Whenever it times a new
+  load, it says rightly whether that's slower or quicker.
 
 It's also proved that your hand has a grip just while a pointer, Hold it or a twang has it, and that
 each tick gets that grip. That the page's controls start and end those holds when they should is only
@@ -87,13 +77,17 @@ can't stop new code in world.stet from replacing the whole machine or hand, as b
 
 ## Where the brief was silent
 
-- A wild finger can knock over a different switch that's on, and you can push one off with the finger
-  yourself. Both are real pushes, so they count.
+- The tally and the list of mischief start afresh at each visit, with an untaught machine. Only the
+  mute setting outlasts a reload.
+- A wild swing may knock off a switch out of turn, and you can push one off with the finger yourself.
+  Both are real pushes, so they count.
 - Only the fingertip pushes, and only toward off. The rest of the finger passes over the knobs. Near
   the switches, your hand can stretch it no faster than a lever gives way.
 - A twang takes the finger from whatever was holding it.
 - After three missed jabs, or a hit that was shaky, it stops to time the wobble. It then ducks into
   its sleeve to stop the shaking, and tries the switch at the front of the line.
+- After a steady hit it doesn't time the wobble again, even if the load has changed. So the sheet can
+  show an old timing beside the real one.
 - It learns from a twang too. It has been fooled when a wobble's time is more than a sixtieth of a
   second from the last one. Once that has happened twice, it uses three pushes in place of two.
 - The list of mischief ticks a twang only for a timing that follows a pull: Twang it, or a hold that

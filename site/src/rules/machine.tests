@@ -146,6 +146,28 @@ test "whichever switch comes first, a change of load costs at most one try" {
   }
 }
 
+test "for a lone switch, a change of load costs at most one try, and is timed only if it does" {
+  fresh = taught(each(0..8), each(2, 3))
+  for load in 0..8 {
+    for switch in 0..switch_count {
+      var machine = copy fresh
+      put_on(edit machine, load)
+      events = pester(edit machine, [switch])
+      spoiled = tries(events).count(attempt => attempt.stray > steady_angle or attempt.misses > 0)
+      expect spoiled <= 1
+      expect events.count(event => event is :thought(:measured(_, _))) == spoiled
+    }
+  }
+}
+
+test "two pushes that were timed for 30 g hit switch 3 with 45 g, and it never notices" {
+  var machine = taught(2, 2)
+  before = copy machine.brain.memory
+  machine.set_clipped(:peg, true)
+  expect total_grams(machine.weights) == 45
+  expect aimed_hits(pester(edit machine, [2])) == [2] and machine.brain.memory == before
+}
+
 test "a new timing is slower, quicker or the same just as the load is heavier, lighter or not" {
   var machine = taught(each(0..8), 2)
   before = total_grams(machine.weights)
