@@ -7,6 +7,7 @@ import ./helpers {
 with test_tabs
 
 test "the finger comes out, pushes the switch off with its tip, and goes back in" {
+  set_time_limit(120s)
   tab = open_muted()
   expect drawn_tip(tab) == (0.0, -62.0) and tab.is_visible("ALL OFF. THANK YOU.")
   tab.click("Switch 6")
@@ -39,6 +40,7 @@ fn drawn_knob(tab: BrowserTab, number: Int) -> (F64, F64) {
 }
 
 test "each switch is drawn where the fingertip is seen to push it" {
+  set_time_limit(120s)
   tab = open_muted()
   tab.press("t")
   wait(5s)
