@@ -64,16 +64,34 @@ It's written in Stet, whose pages are experimental. It has been tried only in Ch
   and then goes unnoticed: taught 30 g, it hits switch 3 steadily with 45 g. Whenever it times a new
   load, it says rightly whether that's slower or quicker.
 
-It's also proved that your hand has a grip just while a pointer, Hold it or a twang has it, and that
-each tick gets that grip. That the page's controls start and end those holds when they should is only
-tested, as is all that the page draws and says, and that a weight is never both in your hand and on
-the finger. A test runs the sounds, but nothing checks how they sound. A screen reader's click is
-only imitated. A referee with its own line and measurements checks every tick of generated play.
+**Each control changes only what it's for.**
+
+- Proved: handling a weight changes only the load, and never the switches, their line, the memory or
+  your hold. A flip or a wipe does just that to the machine, and leaves your hold alone. Taking hold,
+  moving it or letting go changes nothing in the machine until its next tick.
+- Proved: your hand has a grip just while a pointer, Hold it or a twang has it, and each tick gets that
+  grip. Only the finger's own controls move or end a hold, except that a twang runs out.
+- Only tested: that those controls start and end a hold when they should, how long a twang lasts, and
+  that a weight is never both in your hand and on the finger.
+
+**A twang is ticked only after a pull.**
+
+- Proved: a hold begins as no pull, and only a twang, or a drag or an arrow that moves it, makes it
+  one. The diary ticks no twang unless the hand that it's shown has pulled.
+- Only tested: that the page shows it your hand, that a timing after a pull is ticked and no other is,
+  and that no timing after a hold ticks "Spoil its timing with a weight".
+
+All that the page draws and says is only tested, and its layout on seven sizes of phone, both ways up.
+A test runs the sounds, but nothing checks how they sound. A screen reader's click is only imitated. A
+referee with its own line and measurements checks every tick of generated play.
 
 **Where the proofs stop.** They cover calls that return, and don't show that nothing panics. Those of
-the page rest on Stet's experimental model of pages. They cover controls that are added later, but
-can't stop new code in world.stet from replacing the whole machine or hand, as by calling
-`first_machine` again. Only the page tests would notice that. No rule is left to a check at run time.
+the page rest on Stet's experimental model of pages, and cover controls that are added later. Only
+world.stet can change the machine or the hand, and no running code may call `Machine()` or `Hand()`.
+What's left is a new function in world.stet that has no claims: it could put back the first machine or
+hand, or a copy of an earlier one. world.tests would notice if one of today's controls or keys called
+it in a state that those tests reach, but not if a new control did. No rule is left to a check at run
+time.
 
 ## Where the brief was silent
 
