@@ -69,15 +69,15 @@ It's written in Stet, whose pages are experimental. It has been tried only in Ch
 - Proved: handling a weight changes only the load, and never the switches, their line, the memory or
   your hold. A flip or a wipe does just that to the machine, and leaves your hold alone. Taking hold,
   moving it or letting go changes nothing in the machine until its next tick.
-- Proved: your hand has a grip just while a pointer, Hold it or a twang has it, and each tick gets that
-  grip. Only the finger's own controls move or end a hold, except that a twang runs out.
-- Only tested: that those controls start and end a hold when they should, how long a twang lasts, and
-  that a weight is never both in your hand and on the finger.
+- Proved: your hand has a grip just while a pointer, Hold it or a twang has it, and each tick gets
+  that grip. Only the finger's own controls move or end a hold, except that a twang runs out.
+- Only tested: which key does what, that those controls start and end a hold when they should, how
+  long a twang lasts, and that a weight is never both in your hand and on the finger.
 
 **A twang is ticked only after a pull.**
 
-- Proved: a hold begins as no pull, and only a twang, or a drag or an arrow that moves it, makes it
-  one. The diary ticks no twang unless the hand that it's shown has pulled.
+- Proved: taking hold isn't a pull. A twang is one, and so is a drag or an arrow that moves the hold,
+  and nothing else. The diary ticks no twang unless the hand that it's shown has pulled.
 - Only tested: that the page shows it your hand, that a timing after a pull is ticked and no other is,
   and that no timing after a hold ticks "Spoil its timing with a weight".
 

@@ -78,6 +78,7 @@ pub fn advance() -> List<Event> {
   // It has exactly one tick, with the grip that the player really has.
   claim identical(@toy, (old @toy).advanced(old @hand.grip))
   claim @hand.is_pinning == old @hand.is_pinning and @hand.pointer == old @hand.pointer
+  claim @hand.grip is none or identical(@hand.grip, old @hand.grip)
 
   events = @toy.advance(@hand.grip)
   @hand.advance()
