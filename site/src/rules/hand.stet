@@ -110,6 +110,7 @@ pub fn Hand.twang(edit self, finger: Finger) {
 pub fn Hand.advance(edit self) {
   // Only a twang runs out.
   claim @is_pinning == old @is_pinning and @pointer == old @pointer
+  claim @grip is none or identical(@grip, old @grip)
   claim if old @twang_left > 0 { @twang_left == old @twang_left - 1 }
 
   if @twang_left <= 0 { return }
