@@ -21,6 +21,22 @@ It's written in Stet, whose pages are experimental. It has been tried only in Ch
     stet prove          # proves the claims
     stet release        # writes the site to site/dist
 
+## The duel
+
+Duel (V) starts one, and you flip switches on as usual. Each of the six is won once, by whoever's jab
+at it pushes it off. One that goes off otherwise is still to be won, and one that's already won is
+left to the machine.
+
+- **Turns.** You swing first at each switch. If you miss, the machine has one try, and then it's you
+  again. Flipping the switch off and on changes nothing. A try from before the duel scores nothing.
+- **Your swing.** The finger waits in the middle. Press Push (N) once for each of two pushes, which
+  are sized for the real load at your first press. The second comes by itself after 1.5 s. The best gap
+  is half the real wobble. The finger then jabs once, and ducks without being timed.
+- **Dirty tricks** all work. A hold ends a swing, yours or its own, and the machine swings next. A hold
+  before your first press leaves the turn yours.
+- **The end** comes when all six are won, and the result stays until the next duel. Your count of duels
+  outlasts a reload. Pressing Duel midway, or reloading, abandons one uncounted.
+
 ## The rules that it keeps
 
 **A switch flips only when something really pushes it over.**
