@@ -6,9 +6,10 @@ import ./memory { Lesson, Memory }
 import ./moves { Move, eased, plan }
 import ./switches { Switch }
 
-const jabs_a_try = 3
-const jab_ticks = 52
-const recoil_ticks = 44
+pub const jabs_a_try = 3
+pub const jab_ticks = 52
+pub const jab_speed = 1.6
+pub const recoil_ticks = 44
 const duck_ticks = 190
 const linger_ticks = 2 * ticks_a_second
 const longest_watch = 4 * ticks_a_second
@@ -180,7 +181,7 @@ fn Brain.jab(edit self, attempt: Try, next: Switch?) -> Thought? {
     return :missed(missed)
   }
 
-  @pose.reach = min(@pose.reach + 1.6, jab_reach)
+  @pose.reach = min(@pose.reach + jab_speed, jab_reach)
   @phase = :jabbing(attempt)
   none
 }

@@ -1,0 +1,103 @@
+// The player's swing in a duel: two pushes that the player times, and then one jab. It's sized from
+// the real load, so the brain never sees it, and only passes its poses on to the motors.
+import ./blueprint { Pose, jab_reach, ready_reach, switch_angle, tick_seconds, ticks_a_second }
+import ./brain { jab_speed, jab_ticks, recoil_ticks }
+import ./finger { fade_rate, wobble_seconds }
+import ./gauge { Wobble }
+import ./moves { Move, plan }
+import ./switches { Switch }
+
+// The second push comes by itself after this many ticks.
+const longest_gap = 3 * ticks_a_second / 2
+
+fn best_gap_seconds(grams: Int) -> F64 { wobble_seconds(grams) / 2.0 }
+
+fn rounded(number: F64) -> Int {
+  number.round().to_int() else panic("it isn't a finite number")
+}
+
+fn real_wobble(grams: Int) -> Wobble {
+  seconds = best_gap_seconds(grams)
+  carry = rounded(1000.0 * (-fade_rate(grams) * seconds).exp())
+  Wobble { half_period: rounded(seconds / tick_seconds), carry }
+}
+
+pub type Stage = first_push | second_push | jabbing | recoiling | over
+
+pub type Beat = pushed | missed | finished(switch: Switch, stray: F64)
+
+pub type Stroke {
+  pub readonly switch: Switch,
+  // The load at the first press.
+  pub readonly grams: Int,
+  pub readonly move: Move,
+  pub readonly stage: Stage = :first_push,
+  pub readonly pose: Pose = Pose { reach: ready_reach },
+  // Since the first push, or since the jab or the recoil began.
+  ticks: Int = 0,
+  stray: F64 = 0.0,
+}
+
+// The player's first press.
+pub fn Stroke.new(switch: Switch, grams: Int) -> Stroke {
+  var move = plan(:two_pushes(real_wobble(grams)), 0.0, switch_angle(switch))
+  move.pushes[1].start = longest_gap
+  Stroke { switch, grams, move }
+}
+
+// Any later press.
+pub fn Stroke.press(edit self) {
+  claim old @stage == :first_push or identical(self, old self)
+  claim @stage != :first_push
+
+  if @stage != :first_push { return }
+  @move.pushes[1].start = @ticks
+  @stage = :second_push
+}
+
+pub fn Stroke.stop(edit self) { @stage = :over }
+
+// Moves it on by a tick. Like the machine, it jabs only while its switch is the next.
+pub fn Stroke.advance(edit self, next: Switch?, bend: F64) -> Beat? {
+  claim if @stage == :jabbing { next == @switch }
+
+  // It never goes back a stage, so there's only one jab.
+  claim Int(@stage) >= Int(old @stage)
+
+  if @stage == :over { return none }
+  @ticks += 1
+  if @stage is :first_push | :second_push { return @swing(next) }
+
+  @stray = max(@stray, (@pose.angle + bend - switch_angle(@switch)).abs())
+  if @stage == :jabbing { @jab(next) } else { @recoil() }
+}
+
+fn Stroke.begin(edit self, stage: Stage) { (@stage, @ticks) = (stage, 0) }
+
+fn Stroke.swing(edit self, next: Switch?) -> Beat? {
+  @pose.angle = @move.angle_at(@ticks)
+  if @ticks > longest_gap { @stage = :second_push }
+  if @move.pushes.any(push => push.start == @ticks - 1) { return :pushed }
+  if @ticks >= @move.ticks() {
+    @begin(if next == @switch { :jabbing } else { :recoiling })
+  }
+
+  none
+}
+
+fn Stroke.jab(edit self, next: Switch?) -> Beat? {
+  if next == @switch and @ticks < jab_ticks {
+    @pose.reach = min(@pose.reach + jab_speed, jab_reach)
+    return none
+  }
+
+  @begin(:recoiling)
+  if next == @switch { :missed } else { none }
+}
+
+fn Stroke.recoil(edit self) -> Beat? {
+  @pose.reach = ready_reach
+  if @ticks < recoil_ticks { return none }
+  @stop()
+  :finished(@switch, @stray)
+}
