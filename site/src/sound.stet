@@ -23,10 +23,10 @@ pub fn toggle() { @setting.set(not @is_on) }
 pub fn noise_of(event: Event) -> Noise? {
   match event {
     :pushed_over(_, _) => :clack
-    :thought(:pushed) => :whir
-    :thought(:missed(_)) => :whiff
+    :thought(:pushed) | :stroke(:pushed) => :whir
+    :thought(:missed(_)) | :stroke(:missed) => :whiff
     :thought(:measured(_, _)) => :idea
-    :thought(:tried(_)) => none
+    :thought(:tried(_)) | :stroke(:finished(_, _)) | :switch_won(_) | :duel_ended(_) => none
   }
 }
 

@@ -17,12 +17,16 @@ const longest_watch = 4 * ticks_a_second
 // A fingertip that stays within this angle of its switch is steady enough to carry on with.
 pub const steady_angle = 0.04
 
+// In a duel, the player may be up next, or be swinging the finger to a pose.
+pub type Player = out | up | swinging(Pose)
+
 pub data Senses {
   // The switch that has been on for longest.
   next: Switch?,
   bend: F64,
   reach: F64,
   is_held: Bool,
+  player: Player = :out,
 }
 
 // One swing at a switch, and the jabs that follow. `stray` is the furthest the tip was off its
@@ -45,6 +49,9 @@ pub type Phase =
   | watching
   | ducking(from: F64)
   | struggling
+  // It keeps the finger still in the middle, and then lets the player work the motors.
+  | offering
+  | lending
 
 pub type Thought = pushed | missed(Try) | tried(Try) | measured(Wobble, Lesson)
 
@@ -69,7 +76,7 @@ pub fn Brain.forget(edit self) {
 pub fn Brain.think(edit self, senses: Senses) -> Thought? {
   // It only ever sets off for the switch that has waited longest, with pushes timed from memory.
   claim if @phase is :swinging(switch, move) and old @phase is not :swinging(_, _) {
-    senses.next == switch and move.pushes == @memory.style().pushes()
+    senses.next == switch and senses.player is :out and move.pushes == @memory.style().pushes()
   }
 
   claim if @phase is :jabbing(attempt) { senses.next == attempt.switch }
@@ -86,6 +93,13 @@ pub fn Brain.think(edit self, senses: Senses) -> Thought? {
   claim (@phase is :struggling) == senses.is_held
   claim if senses.is_held { identical(@gauge, old @gauge) }
 
+  // The player's swing reaches the motors as it is. Unless it's held, the finger then ducks, and so
+  // is neither timed nor swung on from there.
+  claim (@phase is :lending) == (senses.player is :swinging(_) and not senses.is_held)
+  claim if @phase is :lending and senses.player is :swinging(pose) { identical(@pose, pose) }
+  claim if old @phase is :lending { @phase is :lending | :ducking(_) | :struggling }
+  claim if @phase is :lending { @memory == old @memory }
+
   // It only learns what its gauge has just measured, while nobody was holding the finger.
   claim @memory == old @memory
     or (old @phase is :watching
@@ -95,7 +109,7 @@ pub fn Brain.think(edit self, senses: Senses) -> Thought? {
       and @memory == (old @memory).taught(wobble))
 
   // Each watch starts with an empty gauge, which then gets the real bend, while the root is still.
-  claim if old @phase is :watching and not senses.is_held {
+  claim if old @phase is :watching and not senses.is_held and senses.player is not :swinging(_) {
     identical(@pose.angle, old @pose.angle)
       and identical(
         @gauge,
@@ -111,16 +125,24 @@ pub fn Brain.think(edit self, senses: Senses) -> Thought? {
     return none
   }
 
+  if senses.player is :swinging(pose) {
+    @pose = pose
+    @begin(:lending)
+    return none
+  }
+
   match copy @phase {
     :resting => if senses.next is not none { @begin(:rising) }
     :rising => @rise(senses)
-    :ready => @choose(senses.next)
+    :ready => if senses.player is :up { @offer() } else { @choose(senses.next) }
     :swinging(switch, move) => return @swing(switch, move, senses.next)
     :jabbing(attempt) => return @jab(@tracked(attempt, senses.bend), senses.next)
     :recoiling(attempt) => return @recoil(@tracked(attempt, senses.bend), senses.next)
     :watching => return @watch(senses)
     :ducking(from) => @duck(from)
     :struggling => @begin_watching()
+    :offering => if senses.player is :out { @begin(:ready) }
+    :lending => @begin(:ducking(@pose.angle))
   }
 
   none
@@ -142,6 +164,11 @@ fn Brain.rise(edit self, senses: Senses) {
 }
 
 fn is_out(senses: Senses) -> Bool { (senses.reach - ready_reach).abs() < 1.0 }
+
+// If it's still pointing at its last switch, it gets to the middle by way of the sleeve.
+fn Brain.offer(edit self) {
+  @begin(if @pose.angle == 0.0 { :offering } else { :ducking(@pose.angle) })
+}
 
 fn Brain.choose(edit self, next: Switch?) {
   if next is some(switch) {
@@ -234,11 +261,15 @@ pub fn Brain.after(self, senses: Senses) -> Brain {
   brain
 }
 
-// A brain that's ready sets off at once, from where it's pointing, for the switch that's next.
+// Unless it's the player's turn, a brain that's ready sets off at once, from where it's pointing,
+// for the switch that's next.
 pub proof fn it_sets_off_for_the_next_switch(brain: Brain, senses: Senses) {
   spec later = brain.after(senses)
   claim (later.phase is :swinging(_, _) and brain.phase is not :swinging(_, _))
-    == (brain.phase is :ready and senses.next is not none and not senses.is_held)
+    == (brain.phase is :ready
+      and senses.next is not none
+      and senses.player is :out
+      and not senses.is_held)
   claim if brain.phase is :ready and later.phase is :swinging(switch, move) {
     later.ticks == 0
       and identical(move, plan(brain.memory.style(), brain.pose.angle, switch_angle(switch)))

@@ -59,6 +59,7 @@ pub fn Diary.record(edit self, events: [Event], machine: Machine, hand: Hand) {
         @has_hit = true
       }
       :thought(thought) => @record_thought(thought, hand)
+      :pushed_over(_, :stroke | :stray_stroke) | :stroke(_) | :switch_won(_) | :duel_ended(_) => {}
     }
   }
 }

@@ -1,21 +1,32 @@
 // The whole machine: a brain, a finger and a panel of switches, which meet only here.
-import ./brain { Brain, Senses, Thought }
+import ./brain { Brain, Player, Senses, Thought, jabs_a_try }
 import ./contact
+import ./duel { Duel, Outcome, Side }
 import ./finger { Finger, Grip }
 import ./memory { Memory }
+import ./stroke { Beat, Stroke }
 import ./switches { Panel, Switch }
 import ./weights { Weight, total_grams }
 
-// What was pushing the finger when it flipped a switch.
-pub type Cause = aim | accident | player
+// What was pushing the finger when it flipped a switch: the machine's jab at that switch or at
+// another, the player's hand, or the player's jab at that switch or at another.
+pub type Cause = aim | accident | player | stroke | stray_stroke
 
-pub type Event = pushed_over(Switch, Cause) | thought(Thought)
+pub type Event =
+  | pushed_over(Switch, Cause)
+  | thought(Thought)
+  | stroke(Beat)
+  | switch_won(Side)
+  | duel_ended(Outcome)
 
 pub type Machine {
   pub readonly panel: Panel = Panel(),
   pub readonly finger: Finger = Finger(),
   pub readonly brain: Brain = Brain(),
   pub readonly weights: List<Weight> = [],
+  pub readonly duel: Duel = Duel(),
+  // The player's latest swing, which is kept when it's over.
+  pub readonly stroke: Stroke? = none,
   // A fingertip that has got behind a knob rides over it, and pushes nothing until it's clear.
   is_riding: Bool = false,
 }
@@ -26,6 +37,9 @@ pub type Machine {
   }
   claim every method except [forget, advance] { identical(@brain, old @brain) }
   claim every method except [set_clipped] { @weights == old @weights }
+  claim every method except [toggle_duel, push, advance] {
+    identical(@duel, old @duel) and identical(@stroke, old @stroke)
+  }
 
 pub fn Machine.new() -> Machine {
   claim result.panel.waiting.is_empty() and result.brain.memory.wobble is none
@@ -83,6 +97,52 @@ pub fn Machine.set_clipped(edit self, weight: Weight, is_clipped: Bool) {
   if is_clipped { @weights.push(weight) }
 }
 
+// Starts a duel, or abandons it. That ends the player's swing, unless its jab is already on the
+// way.
+pub fn Machine.toggle_duel(edit self) {
+  claim @duel.is_on() != old @duel.is_on()
+  claim every standing in @duel.standings { standing is :no_duel | :turn(:player) }
+
+  @duel.toggle()
+  if edit @stroke is some(stroke) and stroke.stage is :first_push | :second_push { stroke.stop() }
+}
+
+pub fn Machine.player(self) -> Player {
+  if @stroke is some(stroke) and stroke.stage != :over { return :swinging(stroke.pose) }
+  switch = @panel.waiting.first() else return :out
+  if @duel.standings[switch] == :turn(:player) { :up } else { :out }
+}
+
+// The switch that a press would now start a swing at.
+pub fn Machine.offered(self) -> Switch? {
+  if @brain.phase is :offering and @player() is :up { @panel.waiting.first() } else { none }
+}
+
+// The player presses Push.
+pub fn Machine.push(edit self) {
+  // A swing starts only on the player's turn at the front of the line, and suits the real load.
+  claim if old @offered() is some(switch) {
+    @panel.waiting.first() == switch
+      and old @duel.standings[switch] == :turn(:player)
+      and @stroke?.switch == switch
+      and @stroke?.grams == total_grams(@weights)
+  }
+
+  // Any press but a first or a second does nothing, and none wins or loses a switch.
+  claim old @offered() is not none or old @stroke?.stage == :first_push or identical(self, old self)
+  claim every switch: Switch {
+    @duel.standings[switch]
+      == if old @offered() == switch { :in_stroke } else { old @duel.standings[switch] }
+  }
+
+  if @offered() is some(switch) {
+    @stroke = Stroke(switch, total_grams(@weights))
+    @duel.note(switch, :stroke_began)
+  } else if edit @stroke is some(stroke) {
+    stroke.press()
+  }
+}
+
 // Moves everything on by a tick, while the player holds the finger by `grip`, or doesn't.
 pub fn Machine.advance(edit self, grip: Grip?) -> List<Event> {
   // A switch changes only by going off, and only while the fingertip is touching its knob.
@@ -116,16 +176,30 @@ pub fn Machine.advance(edit self, grip: Grip?) -> List<Event> {
   // The switches that are still on keep their places in the line.
   claim @panel.waiting == (old @panel.waiting).filter(switch => @panel.is_on(switch))
 
-  // It never jabs at a switch while another has waited longer.
+  // Neither side jabs at a switch while another has waited longer.
   claim if @brain.phase is :jabbing(attempt) { @panel.waiting.first() == attempt.switch }
+  claim if @stroke is some(stroke) and stroke.stage == :jabbing {
+    @panel.waiting.first() == stroke.switch
+  }
+
+  // A switch that's won stays won. It's won only as it's pushed off, by the side that's jabbing it.
+  claim every switch: Switch {
+    (was, now) = (old @duel.standings[switch], @duel.standings[switch])
+    if was is :won(_) | :no_duel {
+      now == was
+    } else if now is :won(side) {
+      old @panel.is_on(switch) and not @panel.is_on(switch) and (old self).is_jabbing(side, switch)
+    }
+  }
 
   // The brain has one thought, and all that it's told is the front of the line, the finger's real
-  // bend and reach, and whether the player really has hold.
+  // bend and reach, whether the player really has hold, and their part in a duel.
   claim identical(@brain, (old @brain).after(Senses {
     next: @panel.waiting.first(),
     bend: old @finger.bend(),
     reach: old @finger.root.reach,
     is_held: grip is not none,
+    player: @player(),
   }))
 
   // A finger that's held is never timed.
@@ -148,7 +222,17 @@ pub fn Machine.advance(edit self, grip: Grip?) -> List<Event> {
 
   var events = List<Event>()
   if @panel.advance(touch?.press) is some(switch) {
-    events.push(:pushed_over(switch, @cause_of(switch)))
+    cause = @cause_of(switch)
+    events.push(:pushed_over(switch, cause))
+    if cause == :aim { events += score(edit @duel, switch, :machine) }
+    if cause == :stroke { events += score(edit @duel, switch, :player) }
+  }
+
+  if edit @stroke is some(stroke) and stroke.stage != :over {
+    if grip is not none { stroke.stop() }
+    beat = stroke.advance(@panel.waiting.first(), @finger.bend())
+    if beat is some(it) { events.push(:stroke(it)) }
+    if stroke.stage == :over { @duel.note(stroke.switch, :stroke_ended) }
   }
 
   senses = Senses {
@@ -156,9 +240,18 @@ pub fn Machine.advance(edit self, grip: Grip?) -> List<Event> {
     bend: @finger.bend(),
     reach: @finger.root.reach,
     is_held: grip is not none,
+    player: @player(),
   }
 
-  if @brain.think(senses) is some(thought) { events.push(:thought(thought)) }
+  if @brain.think(senses) is some(thought) {
+    events.push(:thought(thought))
+
+    // A try that's cut short, by a hold or a flip, doesn't use up the machine's turn.
+    if thought is :tried(attempt) and attempt.misses == jabs_a_try {
+      @duel.note(attempt.switch, :three_misses)
+    }
+  }
+
   @finger.nudge(touch?.skid else 0.0)
   @finger.advance(@brain.pose, total_grams(@weights), grip)
   events
@@ -171,8 +264,32 @@ fn Machine.cause_of(self, switch: Switch) -> Cause {
     } else {
       :accident
     }
+    :lending => if @stroke?.switch == switch and @stroke?.stage is some(:jabbing | :recoiling) {
+      :stroke
+    } else {
+      :stray_stroke
+    }
     else => :player
   }
+}
+
+// A jab includes its recoil, at the start of which the fingertip is still out.
+spec fn Machine.is_jabbing(self, side: Side, switch: Switch) -> Bool {
+  match side {
+    :machine => @brain.phase is :jabbing(attempt) | :recoiling(attempt) and attempt.switch == switch
+    :player => @brain.phase is :lending
+      and @stroke is some(stroke)
+      and stroke.switch == switch
+      and stroke.stage is :jabbing | :recoiling
+  }
+}
+
+fn score(edit duel: Duel, switch: Switch, side: Side) -> List<Event> {
+  before = copy duel.standings[switch]
+  duel.note(switch, :hit(side))
+  if duel.standings[switch] == before { return [] }
+  outcome = duel.outcome() else return [:switch_won(side)]
+  [:switch_won(side), :duel_ended(outcome)]
 }
 
 // Whatever is clipped to the finger, the brain and the switches do the same. A weight can only

@@ -51,6 +51,7 @@ pub fn Voice.react(edit self, before: Phase, after: Phase, events: [Event], diar
       :pushed_over(_, :accident) => @say("I meant to do that one.", :flustered)
       :pushed_over(_, :aim) => {}
       :thought(thought) => @think_aloud(thought, diary)
+      :pushed_over(_, :stroke | :stray_stroke) | :stroke(_) | :switch_won(_) | :duel_ended(_) => {}
     }
   }
 }
