@@ -22,6 +22,7 @@
   /* The charts' colors. */
   --tip: light-dark(#d1492f, #ff9580);
   --root: light-dark(#1f6b66, #6fd0c6);
+  --yours: light-dark(#6b3fb5, #c6a8ff);
 }
 
 html, body { background: var(--wall) }

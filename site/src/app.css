@@ -18,6 +18,11 @@ header p { color: var(--muted-foreground) }
 
 .machine { position: relative; container-type: inline-size }
 
+/* Duel is in the corner above the arch, where it stays put when the scoreboard opens. */
+.box { position: relative }
+.box :global(#duel) { position: absolute; top: 0; right: 0; background: var(--paper); border: 2px solid var(--yours); color: var(--yours); font-weight: 700 }
+.box :global(#duel[aria-pressed="true"]) { background: var(--yours); color: var(--paper) }
+
 /* The bubble lies on the front of the box, and scales with it. */
 .speech {
   position: absolute;
@@ -83,7 +88,7 @@ header p { color: var(--muted-foreground) }
   header p { font-size: 0.8rem }
 
   .stage, .machine { display: contents }
-  .machine > :global(svg) { grid-area: box; align-self: end }
+  .box { grid-area: box; align-self: end }
 
   .speech {
     grid-area: speech;

@@ -12,6 +12,7 @@ import ./views/plan { Plan }
 import ./views/recorder { Recorder }
 import ./views/scene { Handle, Scene, Switches }
 import ./views/score { MischiefList, Swings }
+import ./views/scoreboard { DuelButton, PushButton, Scoreboard }
 import ./world
 
 // These hold for every handler and task, including those that are added later. A switch changes
@@ -40,6 +41,12 @@ claim never uses Hand.release except [Handle]
 claim never uses Hand.steer except [commands.steer]
 claim never uses Hand.advance except [play.run_machine]
 
+// Only the duel's own buttons and keys start one, abandon one or push.
+claim never uses Machine.toggle_duel except [play.toggle_duel]
+claim never uses play.toggle_duel except [DuelButton, commands.press]
+claim never uses Machine.push except [play.push]
+claim never uses play.push except [PushButton, commands.press]
+
 view Page() {
   // These change seldom, so naming them saves redrawing the plan in every frame.
   live memory = world.toy.brain.memory
@@ -65,12 +72,13 @@ view Page() {
     </header>
     <section class="stage" aria-label="The machine">
       <div class="machine">
-        <Scene/>
+        <div class="box"><Scene/><DuelButton/></div>
         <p class="speech" role="status">{play.speech.words}</p>
       </div>
       <Desk/>
     </section>
     <div class="notebook">
+      <Scoreboard/>
       <Plan memory={@memory} grams={@grams}/>
       <Recorder tape={play.chart}/>
       <Swings diary={play.notes}/>

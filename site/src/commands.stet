@@ -6,7 +6,7 @@ import ./rules/switches { Switch }
 import ./rules/weights { Weight }
 import ./world
 
-pub type Deed = flip(Switch) | clip(Weight) | twang | hold | slow_motion
+pub type Deed = flip(Switch) | clip(Weight) | twang | hold | slow_motion | duel | push
 
 pub const all: List<Command<Deed>> = [
   Command { id: :flip(0), label: "Flip switch 1", keys: "1" },
@@ -21,6 +21,8 @@ pub const all: List<Command<Deed>> = [
   Command { id: :twang, label: "Twang the finger", keys: "t" },
   Command { id: :hold, label: "Hold or let go", keys: "h" },
   Command { id: :slow_motion, label: "Slow it down", keys: "s" },
+  Command { id: :duel, label: "Start or quit a duel", keys: "v" },
+  Command { id: :push, label: "Push, in a duel", keys: "n" },
 ]
 
 pub const arrows: List<Command<Direction>> = [
@@ -42,6 +44,8 @@ pub fn press(key: KeyEvent) {
   claim play.flip.calls.size <= 1
   claim before world.twang() { shortcuts.Listener.press<Deed> returned :twang }
   claim before world.toggle_pin() { shortcuts.Listener.press<Deed> returned :hold }
+  claim before play.toggle_duel() { shortcuts.Listener.press<Deed> returned :duel }
+  claim before play.push() { shortcuts.Listener.press<Deed> returned :push }
 
   if key.repeat { return }
   deed = @listener.press(key, all) else return
@@ -51,6 +55,8 @@ pub fn press(key: KeyEvent) {
     :twang => world.twang()
     :hold => world.toggle_pin()
     :slow_motion => play.toggle_slow_motion()
+    :duel => play.toggle_duel()
+    :push => play.push()
   }
 }
 

@@ -1,5 +1,5 @@
 // Ways to read the page back, for the page tests.
-import test_tabs { BrowserTab, css, open_tab }
+import test_tabs { BrowserTab, becomes_true, css, open_tab, wait }
 
 // The simulated browser has no audio, and a test that made a noise would move to a slower one.
 pub fn open_muted() -> BrowserTab {
@@ -68,4 +68,27 @@ pub fn line(tab: BrowserTab, selector: Str) -> List<(F64, F64)> {
     (x, some(y)) = point.cut(',') else panic("a point has another form")
     (x.to_float() else panic("x isn't a number"), y.to_float() else panic("y isn't a number"))
   })
+}
+
+pub fn text_of(tab: BrowserTab, selector: Str) -> Text { tab.texts(css(selector)).join(" | ") }
+
+pub fn press_keys(tab: BrowserTab, keys: Str) {
+  for key in keys.words() { tab.press(key) }
+}
+
+pub fn open_with(keys: Str) -> BrowserTab {
+  tab = open_muted()
+  press_keys(tab, keys)
+  tab
+}
+
+pub fn wait_for_turn(tab: BrowserTab) {
+  expect becomes_true(30s, () => text_of(tab, ".headline").starts_with("Your turn at"))
+}
+
+pub fn swing_with(tab: BrowserTab, gap: Duration) {
+  wait_for_turn(tab)
+  tab.press("n")
+  wait(gap)
+  tab.press("n")
 }

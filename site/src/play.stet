@@ -41,6 +41,10 @@ pub fn flip(switch: Switch) {
 
 pub fn toggle_slow_motion() { @is_slow = not @is_slow }
 
+pub fn toggle_duel() { world.toggle_duel() }
+
+pub fn push() { world.push() }
+
 pub fn wipe_memory() {
   world.forget()
   @speech.forget()

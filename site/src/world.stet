@@ -35,6 +35,21 @@ pub fn set_clipped(weight: Weight, is_clipped: Bool) {
   @toy.set_clipped(weight, is_clipped)
 }
 
+pub fn toggle_duel() {
+  claim @toy.differs_only_in_duel(old @toy) and identical(@hand, old @hand)
+  claim @toy.duel.is_on() != old @toy.duel.is_on()
+
+  @toy.toggle_duel()
+}
+
+pub fn push() {
+  claim @toy.differs_only_in_duel(old @toy) and identical(@hand, old @hand)
+  claim @hand.grip is none or identical(@toy, old @toy)
+
+  // The machine doesn't feel a new hold until its next tick.
+  if @hand.grip is none { @toy.push() }
+}
+
 pub fn grab(pointer: Int, at: Vector) {
   claim identical(@toy, old @toy) and @hand.is_pinning == old @hand.is_pinning
   claim @hand.pointer == (old @hand.pointer else pointer)

@@ -30,6 +30,7 @@ table Control | label: Str          | key: Str {
   slow_motion | "Slow-mo"           | "s"
   hold        | "Hold it"           | "h"
   twang       | "Twang it"          | "t"
+  duel        | "Duel"              | "v"
 }
 
 type Drop = on_finger | elsewhere | interrupted
@@ -40,6 +41,7 @@ type Move =
   | carry(Weight, Drop)
   | arrow(Direction)
   | tug
+  | push
   | wipe
   | mute
 
@@ -74,6 +76,7 @@ fn expect_only_its_own_change(tab: BrowserTab, move: Move) {
       tab.pointer_up()
       expected.is_held = expected.is_pinned
     }
+    :push => if tab.count(css(".push")) == 1 { tab.click("Push") } else { tab.press("n") }
     :wipe => {
       if tab.is_enabled("Wipe memory") { tab.click("Wipe memory") }
       expected.memory = blank_memory
@@ -108,7 +111,7 @@ fn open(opening: Opening) -> BrowserTab {
 
 // Those that could undo an opening come last.
 fn all_moves() -> List<Move> {
-  var moves: List<Move> = [:mute, :tug]
+  var moves: List<Move> = [:mute, :tug, :press(:duel, true), :push, :press(:duel, true)]
   moves += Direction.all.map(direction => Move.arrow(direction))
   for weight in Weight.all { moves += Drop.all.map(drop => Move.carry(weight, drop)) }
   for control in Control.all { moves += [:press(control, true), :press(control, false)] }

@@ -304,6 +304,10 @@ pub spec fn Machine.differs_only_in_load(self, other: Machine) -> Bool {
   identical(self, Machine { ..other, weights: @weights })
 }
 
+pub spec fn Machine.differs_only_in_duel(self, other: Machine) -> Bool {
+  identical(self, Machine { ..other, duel: @duel, stroke: @stroke })
+}
+
 // These three are for claims, which can't call a method that edits.
 pub fn Machine.advanced(self, grip: Grip?) -> Machine {
   var machine = copy self

@@ -1,0 +1,88 @@
+// A duel's two buttons, and its scoreboard.
+import icons { Icon }
+import ../play
+import ../rules/duel { Standing }
+import ../rules/machine { Machine }
+import ../world
+import ./button { Button }
+import ./echo { Echo }
+
+pub view DuelButton() {
+  <Button id="duel" aria-pressed={world.toy.duel.is_on()} on.press={play.toggle_duel()}>
+    <Icon name={icons.swords}/>
+    "Duel"
+  </Button>
+}
+
+// It says "Your turn" only while a press would push.
+fn headline(machine: Machine) -> Text {
+  match machine.duel.outcome() {
+    some(:won) => return "You won the duel!"
+    some(:drawn) => return "The duel is a draw."
+    some(:lost) => return "The machine won the duel."
+    none => {}
+  }
+
+  if machine.stroke?.stage == :first_push { return "Your turn: push again!" }
+  if machine.duel.standings.has(:in_stroke) { return "Your swing…" }
+  switch = machine.panel.waiting.first() else return "Flip a switch to play for it."
+  match machine.duel.standings[switch] {
+    :turn(:player) if machine.offered() is none => "You're next. Get ready…"
+    :turn(:player) => "Your turn at switch {switch + 1}"
+    :turn(:machine) => "Machine's turn at switch {switch + 1}"
+    else => "Switch {switch + 1} is already won."
+  }
+}
+
+table owner(standing: Standing) -> (Str, Str) {
+  :won(:player)  => ("You", "won by you")
+  :won(:machine) => ("It", "won by the machine")
+  else           => ("–", "still to be won")
+}
+
+pub view Scoreboard() {
+  live duel = world.toy.duel
+
+  if @duel.is_on() or @duel.outcome() is not none {
+    <section class="sheet scoreboard" aria-label="Scoreboard">
+      <ol class="owners">
+        for switch, standing in @duel.standings key switch {
+          (short, long) = owner(standing)
+          <li
+            class.yours={standing == :won(:player)}
+            class.its={standing == :won(:machine)}
+            aria-label="Switch {switch + 1}, {long}"
+          >
+            <b>{switch + 1}</b>
+            " {short}"
+          </li>
+        }
+      </ol>
+      <div class="news">
+        <p class="headline" aria-live="polite">{headline(world.toy)}</p>
+        <p class="score">"You {@duel.score(:player)}, machine {@duel.score(:machine)}"</p>
+      </div>
+      if @duel.is_on() { <PushButton/> }
+    </section>
+  }
+}
+
+// It pushes as it goes down. A screen reader sends only the click. It's never really disabled, so
+// that it keeps the focus between turns.
+pub view PushButton() {
+  var echo = Echo()
+  live is_ready = world.toy.offered() is not none or world.toy.stroke?.stage == :first_push
+
+  <button
+    class="plain push"
+    class.ready={@is_ready}
+    on.pointerdown={if event.button == 0 { play.push() }}
+    on.pointerup={@echo.expect_after(event)}
+    on.click={if not @echo.absorbs(event) { play.push() }}
+    on.keydown.enter.prevent={if not event.repeat { play.push() }}
+    on.keydown.space.prevent={if not event.repeat { play.push() }}
+    on.keyup.space.prevent={}
+  >
+    "Push"
+  </button>
+}
