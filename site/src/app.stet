@@ -8,7 +8,7 @@ import ./sound
 import ./views/button { Button }
 import ./views/desk { Desk, HandButtons, WipeButton }
 import ./views/help { Explanation, Keys }
-import ./views/plan { Plan }
+import ./views/plan { Plan, YourSwing }
 import ./views/recorder { Recorder }
 import ./views/scene { Handle, Scene, Switches }
 import ./views/score { MischiefList, Swings }
@@ -79,6 +79,7 @@ view Page() {
     </section>
     <div class="notebook">
       <Scoreboard/>
+      if world.toy.duel.is_on() or play.timing is not none { <YourSwing timing={play.timing}/> }
       <Plan memory={@memory} grams={@grams}/>
       <Recorder tape={play.chart}/>
       <Swings diary={play.notes}/>

@@ -29,6 +29,9 @@ tested claim every weight in world.toy.weights { not @carried.has(weight) }
 
 pub var is_slow = false
 
+// How the player timed their latest swing.
+pub live timing = if world.toy.stroke is some(stroke) { stroke.timing() } else { none }
+
 live is_quiet = world.toy.is_asleep() and world.hand.grip is none
 
 pub fn flip(switch: Switch) {

@@ -1,7 +1,9 @@
 // The score, and the mischief that the player has managed. The machine never reads any of this.
 import ./brain { Thought, steady_angle }
+import ./duel { Side }
 import ./hand { Hand }
 import ./machine { Event, Machine }
+import ./stroke { Beat }
 import ./switches { Switch, switch_count }
 
 pub table Mischief | label: Str {
@@ -18,7 +20,14 @@ pub table Mischief | label: Str {
 pub const swings_kept = 12
 
 // How one swing went. `stray` is the furthest that the tip was off its mark afterward.
-pub data Swing { key number: Int, switch: Switch, pushes: Int, stray: F64, is_hit: Bool }
+pub data Swing {
+  key number: Int,
+  side: Side,
+  switch: Switch,
+  pushes: Int,
+  stray: F64,
+  is_hit: Bool,
+}
 
 pub fn Swing.is_steady(self) -> Bool { @stray <= steady_angle }
 
@@ -27,8 +36,9 @@ pub type Diary {
   pub readonly misses: Int = 0,
   pub readonly swings: List<Swing> = [],
   pub readonly managed: Set<Mischief> = Set(),
-  // These two are about the time since the machine last set off.
+  // Since either side last pushed.
   has_hit: Bool = false,
+  // Since the machine last pushed.
   was_held: Bool = false,
 }
 
@@ -59,7 +69,9 @@ pub fn Diary.record(edit self, events: [Event], machine: Machine, hand: Hand) {
         @has_hit = true
       }
       :thought(thought) => @record_thought(thought, hand)
-      :pushed_over(_, :stroke | :stray_stroke) | :stroke(_) | :switch_won(_) | :duel_ended(_) => {}
+      :pushed_over(_, :stroke) => @has_hit = true
+      :stroke(beat) => @record_beat(beat)
+      :pushed_over(_, :stray_stroke) | :switch_won(_) | :duel_ended(_) => {}
     }
   }
 }
@@ -71,11 +83,7 @@ fn Diary.record_thought(edit self, thought: Thought, hand: Hand) {
       @misses += 1
       @managed.add(:miss)
     }
-    :tried(attempt) => {
-      number = (@swings.last()?.number else 0) + 1
-      (switch, pushes, stray) = (attempt.switch, attempt.pushes, attempt.stray)
-      @add(Swing { number, switch, pushes, stray, is_hit: @has_hit })
-    }
+    :tried(attempt) => @add(:machine, attempt.switch, attempt.pushes, attempt.stray)
     :measured(_, lesson) => if @was_held {
       if hand.has_pulled { @managed.add(:twanged) }
     } else if lesson is :slower | :quicker {
@@ -84,8 +92,22 @@ fn Diary.record_thought(edit self, thought: Thought, hand: Hand) {
   }
 }
 
-fn Diary.add(edit self, swing: Swing) {
-  if swing.is_hit and swing.is_steady() { @managed.add(:steady) }
+// The player's swing gets a bar, and leaves the tally and the mischief alone.
+fn Diary.record_beat(edit self, beat: Beat) {
+  claim @switched_off == old @switched_off and @misses == old @misses
+  claim identical(@managed, old @managed)
+
+  match beat {
+    :pushed => @has_hit = false
+    :missed => {}
+    :finished(switch, stray) => @add(:player, switch, 2, stray)
+  }
+}
+
+fn Diary.add(edit self, side: Side, switch: Switch, pushes: Int, stray: F64) {
+  number = (@swings.last()?.number else 0) + 1
+  swing = Swing { number, side, switch, pushes, stray, is_hit: @has_hit }
+  if side == :machine and swing.is_hit and swing.is_steady() { @managed.add(:steady) }
   @swings.push(swing)
   if @swings.size > swings_kept { _ = @swings.remove(0) }
 }

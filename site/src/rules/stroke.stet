@@ -4,7 +4,7 @@ import ./blueprint { Pose, jab_reach, ready_reach, switch_angle, tick_seconds, t
 import ./brain { jab_speed, jab_ticks, recoil_ticks }
 import ./finger { fade_rate, wobble_seconds }
 import ./gauge { Wobble }
-import ./moves { Move, plan }
+import ./moves { Move, Push, plan }
 import ./switches { Switch }
 
 // The second push comes by itself after this many ticks.
@@ -22,6 +22,14 @@ fn real_wobble(grams: Int) -> Wobble {
   Wobble { half_period: rounded(seconds / tick_seconds), carry }
 }
 
+// The two pushes that the player made, and the load that they were sized for.
+pub data Timing { pushes: List<Push>, grams: Int }
+
+// These three are in hundredths of a second, so that they add up as they're shown.
+pub fn Timing.gap(self) -> Int { rounded(100.0 * F64(@pushes[1].start) * tick_seconds) }
+pub fn Timing.best_gap(self) -> Int { rounded(100.0 * best_gap_seconds(@grams)) }
+pub fn Timing.lateness(self) -> Int { @gap() - @best_gap() }
+
 pub type Stage = first_push | second_push | jabbing | recoiling | over
 
 pub type Beat = pushed | missed | finished(switch: Switch, stray: F64)
@@ -36,6 +44,8 @@ pub type Stroke {
   // Since the first push, or since the jab or the recoil began.
   ticks: Int = 0,
   stray: F64 = 0.0,
+  // Whether it was stopped before its second push.
+  is_cut_short: Bool = false,
 }
 
 // The player's first press.
@@ -55,7 +65,15 @@ pub fn Stroke.press(edit self) {
   @stage = :second_push
 }
 
-pub fn Stroke.stop(edit self) { @stage = :over }
+pub fn Stroke.stop(edit self) {
+  if @stage == :first_push { @is_cut_short = true }
+  @stage = :over
+}
+
+pub fn Stroke.timing(self) -> Timing? {
+  if @stage == :first_push or @is_cut_short { return none }
+  Timing { pushes: @move.pushes, grams: @grams }
+}
 
 // Moves it on by a tick. Like the machine, it jabs only while its switch is the next.
 pub fn Stroke.advance(edit self, next: Switch?, bend: F64) -> Beat? {

@@ -11,3 +11,5 @@ text { fill: var(--muted-foreground); font-size: 11px; text-anchor: middle }
 polyline { fill: none; stroke-linejoin: round }
 .each { stroke: var(--root); stroke-width: 1.3; opacity: 0.6 }
 .sum { stroke: var(--tip); stroke-width: 2.6 }
+
+.your-swing { --root: var(--yours) }

@@ -3,6 +3,7 @@ import ../rules/finger { wobble_seconds }
 import ../rules/forecast { combined, leftover, start_seconds, wobble_from }
 import ../rules/memory { Memory }
 import ../rules/moves { Push }
+import ../rules/stroke { Timing }
 import ../rules/vector { Vector }
 import ./drawing { points }
 
@@ -10,6 +11,7 @@ const shown_seconds = 2.4
 const left = 22.0
 const width = 326.0
 const height = 34.0
+const label_width = 36.0
 
 fn x_of(seconds: F64) -> F64 { left + width * seconds / shown_seconds }
 
@@ -50,23 +52,43 @@ pub view Plan(memory: Memory, grams: Int) {
         </dd>
       </div>
     </dl>
-    <Waves pushes={@pushes} grams={grams}/>
-    <ul class="legend">
-      <li style.--color="var(--root)">"Each push's wobble"</li>
-      <li style.--color="var(--tip)">"All of them added up"</li>
-    </ul>
+    <Waves pushes={@pushes} grams={grams} label="The wobbles that the pushes will set off"/>
   </section>
 }
 
-view Waves(pushes: [Push], grams: Int) {
-  <svg viewBox="0 -50 350 102" role="img" aria-label="The wobbles that the pushes will set off">
+// The same chart for the player's swing. It's flat until there's a second push.
+pub view YourSwing(timing: Timing?) {
+  <section class="sheet your-swing" aria-labelledby="your-swing">
+    <header>
+      <h2 id="your-swing">"Your last swing"</h2>
+      if timing is some(it) {
+        <p>
+          "With {it.grams} g, {(100.0 * leftover(it.pushes, it.grams)).to_fixed(0)}% shaking left"
+        </p>
+      }
+    </header>
+    <Waves
+      pushes={timing?.pushes else []}
+      grams={timing?.grams else 0}
+      label="The wobbles that your pushes set off"
+    />
+  </section>
+}
+
+view Waves(pushes: [Push], grams: Int, label: Str) {
+  <svg viewBox="0 -50 350 102" role="img" aria-label={label}>
     for i, push in pushes key i {
       x = x_of(start_seconds(push))
+      label_x = max(x, left + label_width * F64(i))
       <path class="moment" d="M {x} -36 V 38"/>
-      <text class="share" x={x} y="-40">"{(push.share + 5) / 10}%"</text>
-      <text class="start" x={x} y="50">"{start_seconds(push).to_fixed(2)} s"</text>
+      <text class="share" x={label_x} y="-40">"{(push.share + 5) / 10}%"</text>
+      <text class="start" x={label_x} y="50">"{start_seconds(push).to_fixed(2)} s"</text>
       <polyline class="each" points={curve(seconds => wobble_from(push, grams, seconds))}/>
     }
     <polyline class="sum" points={curve(seconds => combined(pushes, grams, seconds))}/>
   </svg>
+  <ul class="legend">
+    <li style.--color="var(--root)">"Each push's wobble"</li>
+    <li style.--color="var(--tip)">"All of them added up"</li>
+  </ul>
 }

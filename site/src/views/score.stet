@@ -31,17 +31,23 @@ pub view Swings(diary: Diary) {
 view Bar(swing: Swing) {
   live degrees = swing.stray.to_degrees()
   live outcome = if swing.is_hit { "hit" } else { "no hit" }
+  live subject = if swing.side == :player { "Your swing at switch" } else { "Switch" }
 
   <li
     class.hit={swing.is_hit}
-    aria-label="Switch {swing.switch + 1}, {swing.pushes.with_noun("push", "pushes")}, {@outcome}, {@degrees.to_fixed(0)}° off"
+    class.yours={swing.side == :player}
+    aria-label="{@subject} {swing.switch + 1}, {swing.pushes.with_noun("push", "pushes")}, {@outcome}, {@degrees.to_fixed(0)}° off"
   >
     <span>"{@degrees.to_fixed(0)}°"</span>
     <div
       class="bar"
       style.height="{(2.0 + 36.0 * min(@degrees / worst_degrees, 1.0)).round()}px"
     ></div>
-    <span class="dots">{"●".repeat(swing.pushes)}</span>
+    if swing.side == :player {
+      <span class="you">"You"</span>
+    } else {
+      <span class="dots">{"●".repeat(swing.pushes)}</span>
+    }
   </li>
 }
 

@@ -20,7 +20,7 @@ fn headline(machine: Machine) -> Text {
     some(:won) => return "You won the duel!"
     some(:drawn) => return "The duel is a draw."
     some(:lost) => return "The machine won the duel."
-    none => {}
+    none => if not machine.duel.is_on() { return "Can you beat it? Press Duel." }
   }
 
   if machine.stroke?.stage == :first_push { return "Your turn: push again!" }
@@ -34,6 +34,13 @@ fn headline(machine: Machine) -> Text {
   }
 }
 
+fn seconds(hundredths: Int) -> Text { "{(F64(hundredths) / 100.0).to_fixed(2)} s" }
+
+fn verdict(lateness: Int) -> Text {
+  if lateness == 0 { return "Spot on: 0.00 s off" }
+  "{seconds(lateness.abs())} {if lateness > 0 { "late" } else { "early" }}"
+}
+
 table owner(standing: Standing) -> (Str, Str) {
   :won(:player)  => ("You", "won by you")
   :won(:machine) => ("It", "won by the machine")
@@ -42,29 +49,42 @@ table owner(standing: Standing) -> (Str, Str) {
 
 pub view Scoreboard() {
   live duel = world.toy.duel
+  live has_duel = @duel.is_on() or @duel.outcome() is not none
 
-  if @duel.is_on() or @duel.outcome() is not none {
-    <section class="sheet scoreboard" aria-label="Scoreboard">
-      <ol class="owners">
-        for switch, standing in @duel.standings key switch {
-          (short, long) = owner(standing)
-          <li
-            class.yours={standing == :won(:player)}
-            class.its={standing == :won(:machine)}
-            aria-label="Switch {switch + 1}, {long}"
-          >
-            <b>{switch + 1}</b>
-            " {short}"
-          </li>
-        }
-      </ol>
-      <div class="news">
-        <p class="headline" aria-live="polite">{headline(world.toy)}</p>
+  <section class="sheet scoreboard" aria-label="Scoreboard">
+    if @has_duel { <Owners standings={@duel.standings}/> }
+    <div class="news">
+      <p class="headline" aria-live="polite">{headline(world.toy)}</p>
+      if @has_duel {
         <p class="score">"You {@duel.score(:player)}, machine {@duel.score(:machine)}"</p>
+      }
+      <div class="timing" aria-live="polite">
+        if play.timing is some(timing) {
+          <p class="verdict">{verdict(timing.lateness())}</p>
+          <p class="gaps">"Your gap {seconds(timing.gap())}, best {seconds(timing.best_gap())}"</p>
+        } else if @duel.is_on() {
+          <p class="hint">"Push once, then again just before the tip turns back."</p>
+        }
       </div>
-      if @duel.is_on() { <PushButton/> }
-    </section>
-  }
+    </div>
+    if @duel.is_on() { <PushButton/> }
+  </section>
+}
+
+view Owners(standings: [Standing]) {
+  <ol class="owners">
+    for switch, standing in standings key switch {
+      (short, long) = owner(standing)
+      <li
+        class.yours={standing == :won(:player)}
+        class.its={standing == :won(:machine)}
+        aria-label="Switch {switch + 1}, {long}"
+      >
+        <b>{switch + 1}</b>
+        " {short}"
+      </li>
+    }
+  </ol>
 }
 
 // It pushes as it goes down. A screen reader sends only the click. It's never really disabled, so

@@ -1,6 +1,6 @@
 import test_tabs { becomes_true, css, wait }
 import ../helpers {
-  open_with, press_by, press_keys, swing_with, text_of, wait_for_turn, waiting, whole_presses,
+  line, open_with, press_by, press_keys, swing_with, text_of, wait_for_turn, waiting, whole_presses,
 }
 
 with test_tabs
@@ -87,4 +87,83 @@ test "a key that repeats pushes only once" {
   tab.key_repeat(key)
   tab.key_up(key)
   expect text_of(tab, ".headline") == "Your turn: push again!"
+}
+
+test "the finger waits for me, and the best gap wins without teaching or counting" {
+  tab = open_with("d v 3")
+  wait(20s)
+  expect waiting(tab) == ["3"] and text_of(tab, ".headline") == "Your turn at switch 3"
+  swing_with(tab, 460ms)
+  wait(8s)
+  expect tab.name_of(css(".bars li")) == "Your swing at switch 3, 2 pushes, hit, 0° off"
+  expect text_of(tab, ".score") == "You 1, machine 0"
+  expect text_of(tab, ".gaps").ends_with("best 0.46 s")
+  expect tab.texts(css(".figures dd"))[0] == "Not yet"
+  expect text_of(tab, ".tally, .managed") == "0 switched off, 0 jabs missed | 0 of 8"
+}
+
+test "we take turns at missing, until the machine has learned enough to win" {
+  tab = open_with("d v 1")
+  swing_with(tab, 930ms)
+  wait(1s)
+  expect text_of(tab, ".timing p") == "0.47 s late | Your gap 0.93 s, best 0.46 s"
+  expect text_of(tab, ".headline") == "Machine's turn at switch 1"
+
+  wait_for_turn(tab)
+  expect text_of(tab, ".tally") == "0 switched off, 3 jabs missed"
+  expect tab.texts(css(".figures dd"))[0] == "0.92 s" and text_of(tab, ".verdict") == "0.47 s late"
+  tab.press("n")
+  expect tab.count(css(".verdict")) == 0
+  wait(8s)
+  expect text_of(tab, ".timing p") == "1.04 s late | Your gap 1.50 s, best 0.46 s"
+  expect text_of(tab, ".bars li > :last-child") == "You | ● | You | ●●"
+  expect text_of(tab, ".bars .hit > :last-child") == "●●"
+  expect text_of(tab, ".owners .its, .score") == "1 It | You 0, machine 1"
+}
+
+test "a weight that's added after my miss spoils its swing, and leaves my figures alone" {
+  tab = open_with("d t")
+  wait(8s)
+  press_keys(tab, "v 1")
+  swing_with(tab, 930ms)
+  expect becomes_true(1s, () => tab.count(css(".bars .yours")) == 1)
+  tab.press("p")
+  expect becomes_true(5s, () => tab.count(css(".bars li")) == 2)
+  expect tab.texts(css(".figures dd"))[0] == "0.92 s" and tab.is_visible("Real, with 80 g")
+  expect text_of(tab, ".bars .dots") == "●●" and not tab.is_visible("0°")
+  expect text_of(tab, ".gaps") == "Your gap 0.93 s, best 0.46 s"
+  expect text_of(tab, ".your-swing header p") == "With 30 g, 91% shaking left"
+}
+
+test "a hold ends my swing before its second push, and the machine swings next" {
+  tab = open_with("d v 1")
+  wait_for_turn(tab)
+  tab.press("n")
+  wait(150ms)
+  tab.press("h")
+  wait(1s)
+  press_keys(tab, "h n")
+  expect text_of(tab, ".headline") == "Machine's turn at switch 1"
+  expect becomes_true(15s, () => tab.count(css(".bars li")) == 1)
+  expect tab.count(css(".bars .yours, .gaps")) == 0
+}
+
+test "the chart shows my two pushes, and a sum that's flat only for the best gap" {
+  tab = open_with("d v 1 2")
+  for (gap, is_flat) in [(460ms, true), (200ms, false)] {
+    swing_with(tab, gap)
+    expect text_of(tab, ".your-swing .share") == "52% | 48%"
+    expect tab.count(css(".your-swing .each")) == 2
+    late = line(tab, ".your-swing .sum").filter(point => point.0 > 185.0)
+    expect late.all(point => point.1.abs() < 2.0) == is_flat
+  }
+
+  expect text_of(tab, ".your-swing .start") == "0.00 s | 0.20 s"
+  expect text_of(tab, ".verdict") == "0.26 s early"
+}
+
+test "slow motion stretches my gap and the wait for my second push, but not the figures" {
+  tab = open_with("d v s 1")
+  swing_with(tab, 3.1s)
+  expect text_of(tab, ".timing p") == "0.47 s late | Your gap 0.93 s, best 0.46 s"
 }
