@@ -45,7 +45,7 @@ pub fn press(key: KeyEvent) {
   claim before world.twang() { shortcuts.Listener.press<Deed> returned :twang }
   claim before world.toggle_pin() { shortcuts.Listener.press<Deed> returned :hold }
   claim before play.toggle_duel() { shortcuts.Listener.press<Deed> returned :duel }
-  claim before play.push() { shortcuts.Listener.press<Deed> returned :push }
+  claim before play.push(_) { shortcuts.Listener.press<Deed> returned :push }
 
   if key.repeat { return }
   deed = @listener.press(key, all) else return
@@ -56,7 +56,7 @@ pub fn press(key: KeyEvent) {
     :hold => world.toggle_pin()
     :slow_motion => play.toggle_slow_motion()
     :duel => play.toggle_duel()
-    :push => play.push()
+    :push => play.push(key.time_stamp)
   }
 }
 

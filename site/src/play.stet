@@ -28,6 +28,10 @@ pub var carried = Map<Weight, Vector>()
 tested claim every weight in world.toy.weights { not @carried.has(weight) }
 
 pub var is_slow = false
+live speed = if @is_slow { slow_motion_speed } else { 1.0 }
+
+// When the latest tick was due, on the clock of the frames and the events.
+var last_tick_ms = 0.0
 
 // How the player timed their latest swing.
 pub live timing = if world.toy.stroke is some(stroke) { stroke.timing() } else { none }
@@ -46,7 +50,11 @@ pub fn toggle_slow_motion() { @is_slow = not @is_slow }
 
 pub fn toggle_duel() { world.toggle_duel() }
 
-pub fn push() { world.push() }
+// A frame is too coarse for timing a swing, so a press counts from its own tick in the coming one.
+pub fn push(time_ms: F64) {
+  ticks = machine_seconds(time_ms - @last_tick_ms) / tick_seconds
+  world.push(max(ticks.floor().to_int_clamped(), 0))
+}
 
 pub fn wipe_memory() {
   world.forget()
@@ -76,19 +84,22 @@ pub fn is_near_finger(at: Vector) -> Bool {
   world.toy.finger.joints().any(joint => (joint - at).length() < clip_range)
 }
 
+fn machine_seconds(real_ms: F64) -> F64 { @speed * min(real_ms, longest_frame_ms) / 1000.0 }
+
 task run_machine {
   run while not @is_quiet
 
   var last_frame = await Window.next_frame(), owed = 0.0
   loop {
     now = await Window.next_frame()
-    speed = if @is_slow { slow_motion_speed } else { 1.0 }
-    owed += speed * min(now - last_frame, longest_frame_ms) / 1000.0
+    owed += machine_seconds(now - last_frame)
     last_frame = now
     while owed >= tick_seconds {
       owed -= tick_seconds
       tick()
     }
+
+    @last_tick_ms = now - 1000.0 * owed / @speed
   }
 }
 

@@ -42,12 +42,12 @@ pub fn toggle_duel() {
   @toy.toggle_duel()
 }
 
-pub fn push() {
+pub fn push(delay: Size) {
   claim @toy.differs_only_in_duel(old @toy) and identical(@hand, old @hand)
   claim @hand.grip is none or identical(@toy, old @toy)
 
   // The machine doesn't feel a new hold until its next tick.
-  if @hand.grip is none { @toy.push() }
+  if @hand.grip is none { @toy.push(delay: delay) }
 }
 
 pub fn grab(pointer: Int, at: Vector) {

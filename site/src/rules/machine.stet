@@ -118,8 +118,8 @@ pub fn Machine.offered(self) -> Switch? {
   if @brain.phase is :offering and @player() is :up { @panel.waiting.first() } else { none }
 }
 
-// The player presses Push.
-pub fn Machine.push(edit self) {
+// The player presses Push, `delay` ticks after the latest one.
+pub fn Machine.push(edit self, delay: Size = 0) {
   // A swing starts only on the player's turn at the front of the line, and suits the real load.
   claim if old @offered() is some(switch) {
     @panel.waiting.first() == switch
@@ -136,10 +136,10 @@ pub fn Machine.push(edit self) {
   }
 
   if @offered() is some(switch) {
-    @stroke = Stroke(switch, total_grams(@weights))
+    @stroke = Stroke(switch, total_grams(@weights), delay: delay)
     @duel.note(switch, :stroke_began)
   } else if edit @stroke is some(stroke) {
-    stroke.press()
+    stroke.press(delay: delay)
   }
 }
 

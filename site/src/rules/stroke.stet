@@ -48,20 +48,20 @@ pub type Stroke {
   is_cut_short: Bool = false,
 }
 
-// The player's first press.
-pub fn Stroke.new(switch: Switch, grams: Int) -> Stroke {
+// The player's first press, which came `delay` ticks after the machine's latest.
+pub fn Stroke.new(switch: Switch, grams: Int, delay: Size = 0) -> Stroke {
   var move = plan(:two_pushes(real_wobble(grams)), 0.0, switch_angle(switch))
   move.pushes[1].start = longest_gap
-  Stroke { switch, grams, move }
+  Stroke { switch, grams, move, ticks: -delay }
 }
 
 // Any later press.
-pub fn Stroke.press(edit self) {
+pub fn Stroke.press(edit self, delay: Size = 0) {
   claim old @stage == :first_push or identical(self, old self)
   claim @stage != :first_push
 
   if @stage != :first_push { return }
-  @move.pushes[1].start = @ticks
+  @move.pushes[1].start = (@ticks + delay).clamp(0, longest_gap)
   @stage = :second_push
 }
 

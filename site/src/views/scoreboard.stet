@@ -96,11 +96,11 @@ pub view PushButton() {
   <button
     class="plain push"
     class.ready={@is_ready}
-    on.pointerdown={if event.button == 0 { play.push() }}
+    on.pointerdown={if event.button == 0 { play.push(event.time_stamp) }}
     on.pointerup={@echo.expect_after(event)}
-    on.click={if not @echo.absorbs(event) { play.push() }}
-    on.keydown.enter.prevent={if not event.repeat { play.push() }}
-    on.keydown.space.prevent={if not event.repeat { play.push() }}
+    on.click={if not @echo.absorbs(event) { play.push(event.time_stamp) }}
+    on.keydown.enter.prevent={if not event.repeat { play.push(event.time_stamp) }}
+    on.keydown.space.prevent={if not event.repeat { play.push(event.time_stamp) }}
     on.keyup.space.prevent={}
   >
     "Push"

@@ -162,8 +162,35 @@ test "the chart shows my two pushes, and a sum that's flat only for the best gap
   expect text_of(tab, ".verdict") == "0.26 s early"
 }
 
-test "slow motion stretches my gap and the wait for my second push, but not the figures" {
+test "slow motion stretches my gap, but not the figures" {
   tab = open_with("d v s 1")
   swing_with(tab, 3.1s)
   expect text_of(tab, ".timing p") == "0.47 s late | Your gap 0.93 s, best 0.46 s"
+}
+
+// With no load, a long swing that's a frame out isn't steady.
+test "the best gap that's shown lands a steady hit, wherever the presses fall between frames" {
+  set_time_limit(120s)
+  (keys, gap) = each(
+    ("", 290ms),
+    ("c", 390ms),
+    ("d", 460ms),
+    ("c d", 530ms),
+    ("p", 550ms),
+    ("c p", 600ms),
+    ("d p", 660ms),
+    ("c d p", 700ms),
+  )
+  tab = open_with("{keys} v 1 6 2 5")
+  tab.set_frame_rate(each(60, 20))
+  for pause in [1ms, 6ms, 10ms, 15ms] {
+    wait_for_turn(tab)
+    wait(pause)
+    swing_with(tab, gap)
+    expect text_of(tab, ".verdict") == "Spot on: 0.00 s off"
+  }
+
+  wait(1s)
+  expect text_of(tab, ".score") == "You 4, machine 0"
+  expect tab.texts(css(".bars li > :first-child")).all(stray => stray is "0°" | "1°" | "2°")
 }
