@@ -79,6 +79,22 @@ test "the best gap, give or take a tick, lands a steady hit at any switch, under
   expect not bout.events.any(event => event is :thought(_))
 }
 
+// A page test can't show this, since its browser runs a frame just before each step.
+test "presses that fall between frames make the same swing as those that fall on them" {
+  (first, second) = (each(0, 3, 24), each(0, 3, 24))
+  var exact = dueling([0], load: 0)
+  exact.wait_for_turn()
+  var between = copy exact
+  exact.run(first)
+  exact.swing(70)
+
+  between.machine.push(delay: first)
+  between.run(first + 70 - second)
+  between.machine.push(delay: second)
+  between.run_until(it => it.stroke?.stage == :over)
+  expect between.events == exact.events and between.machine.finger == exact.machine.finger
+}
+
 test "the pushes are sized for the load at the first press, and not before or after" {
   var bout = dueling([0], load: 0)
   bout.wait_for_turn()
