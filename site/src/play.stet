@@ -1,6 +1,8 @@
 // The page's state around the machine, and the loop that keeps it running.
+import storage
 import ./rules/blueprint { tick_seconds }
 import ./rules/diary { Diary }
+import ./rules/duel { Record }
 import ./rules/switches { Switch }
 import ./rules/tape { Tape }
 import ./rules/vector { Vector }
@@ -20,6 +22,9 @@ const clip_range = 80.0
 pub var notes = Diary()
 pub var speech = Voice()
 pub var chart = Tape()
+
+live saved_record = storage.slot("duels", Record {})
+pub live record = @saved_record.value
 
 // The weights that are being dragged, and where they are.
 pub var carried = Map<Weight, Vector>()
@@ -117,5 +122,9 @@ fn tick() {
   @notes.record(events, world.toy, world.hand)
   @chart.record(world.toy)
   @speech.react(before, world.toy.brain.phase, events, @notes)
+  for event in events {
+    if event is :duel_ended(outcome) { @saved_record.change(record => record.add(outcome)) }
+  }
+
   for noise in events.filter_map(sound.noise_of) { sound.make(noise) }
 }

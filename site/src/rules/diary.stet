@@ -15,6 +15,7 @@ pub table Mischief | label: Str {
   wary             | "Fool it until it needs three pushes"
   puppet           | "Push a switch off with its own finger"
   accident         | "Make it flip the wrong switch"
+  beaten           | "Beat it in a duel"
 }
 
 pub const swings_kept = 12
@@ -71,7 +72,8 @@ pub fn Diary.record(edit self, events: [Event], machine: Machine, hand: Hand) {
       :thought(thought) => @record_thought(thought, hand)
       :pushed_over(_, :stroke) => @has_hit = true
       :stroke(beat) => @record_beat(beat)
-      :pushed_over(_, :stray_stroke) | :switch_won(_) | :duel_ended(_) => {}
+      :duel_ended(outcome) => if outcome == :won { @managed.add(:beaten) }
+      :pushed_over(_, :stray_stroke) | :switch_won(_) => {}
     }
   }
 }

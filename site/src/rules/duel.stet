@@ -1,4 +1,5 @@
 // The score of a duel: who has won each switch, and whose turn it is at the others.
+import json { Json }
 import ./switches { Switch, switch_count }
 
 pub type Side = player | machine
@@ -70,4 +71,16 @@ pub fn Duel.outcome(self) -> Outcome? {
   if @standings.any(standing => standing is not :won(_)) { return none }
   lead = @score(:player) - @score(:machine)
   if lead > 0 { :won } else if lead == 0 { :drawn } else { :lost }
+}
+
+// The player's count of finished duels, which is saved.
+pub data Record { won: Size = 0, drawn: Size = 0, lost: Size = 0 }
+pub Record is Json
+
+pub fn Record.add(edit self, outcome: Outcome) {
+  match outcome {
+    :won => @won += 1
+    :drawn => @drawn += 1
+    :lost => @lost += 1
+  }
 }

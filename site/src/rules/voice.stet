@@ -17,6 +17,7 @@ table plea(mischief: Mischief?) -> Str {
   some(:wary)     => "Change that weight again and I'll stop trusting you."
   some(:puppet)   => "Don't you dare push a switch off with my own finger."
   some(:accident) => "With several on and my timing out, I might hit the wrong one. So don't."
+  some(:beaten)   => "And don't challenge me to a duel. You'd only lose."
   none            => "You've done it all. Now may I please stay off?"
 }
 

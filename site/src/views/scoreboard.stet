@@ -66,6 +66,9 @@ pub view Scoreboard() {
           <p class="hint">"Push once, then again just before the tip turns back."</p>
         }
       </div>
+      <p class="note record">
+        "Duels: {play.record.won} won, {play.record.drawn} drawn, {play.record.lost} lost"
+      </p>
     </div>
     if @duel.is_on() { <PushButton/> }
   </section>

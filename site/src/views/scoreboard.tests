@@ -1,4 +1,4 @@
-import test_tabs { becomes_true, css, wait }
+import test_tabs { BrowserTab, becomes_true, css, open_tab, wait }
 import ../helpers {
   line, open_with, press_by, press_keys, swing_with, text_of, wait_for_turn, waiting, whole_presses,
 }
@@ -99,7 +99,7 @@ test "the finger waits for me, and the best gap wins without teaching or countin
   expect text_of(tab, ".score") == "You 1, machine 0"
   expect text_of(tab, ".gaps").ends_with("best 0.46 s")
   expect tab.texts(css(".figures dd"))[0] == "Not yet"
-  expect text_of(tab, ".tally, .managed") == "0 switched off, 0 jabs missed | 0 of 8"
+  expect text_of(tab, ".tally, .managed") == "0 switched off, 0 jabs missed | 0 of 9"
 }
 
 test "we take turns at missing, until the machine has learned enough to win" {
@@ -192,4 +192,91 @@ test "the best gap that's shown lands a steady hit, under each load" {
   wait(1s)
   expect text_of(tab, ".score") == "You 4, machine 0"
   expect tab.texts(css(".bars li > :first-child")).all(stray => stray is "0°" | "1°" | "2°")
+}
+
+// A machine that has timed the duck, so that it wins any switch that the player misses.
+fn open_taught() -> BrowserTab {
+  tab = open_with("d t")
+  tab.set_frame_rate(20)
+  wait(8s)
+  tab
+}
+
+fn play_for(tab: BrowserTab, switches: Str, gap: Duration) {
+  for switch in switches.words() {
+    tab.press(switch)
+    swing_with(tab, gap)
+    expect becomes_true(10s, () => waiting(tab) == [])
+  }
+}
+
+const summary = ".headline, .score, .record"
+
+test "a duel that I win is announced, ticked and counted, and only the count outlasts a reload" {
+  set_time_limit(120s)
+  tab = open_taught()
+  tab.press("v")
+  play_for(tab, "3 4 2 5", 460ms)
+  play_for(tab, "1", 930ms)
+  expect text_of(tab, ".record") == "Duels: 0 won, 0 drawn, 0 lost"
+  play_for(tab, "6", 930ms)
+  result = "You won the duel! | You 4, machine 2 | Duels: 1 won, 0 drawn, 0 lost"
+  expect text_of(tab, summary) == result
+  expect text_of(tab, ".owners li") == "1 It | 2 You | 3 You | 4 You | 5 You | 6 It"
+  expect tab.texts(css(".done")).has("Beat it in a duel (done)")
+
+  // The machine is back to normal, and the result stays.
+  tab.press("3")
+  wait(8s)
+  expect waiting(tab) == [] and text_of(tab, summary) == result
+
+  tab.reload()
+  expect tab.count(css(".owners, .push")) == 0
+  expect text_of(tab, ".record, .managed") == "Duels: 1 won, 0 drawn, 0 lost | 0 of 9"
+}
+
+test "a draw and a loss are announced and counted, and tick nothing" {
+  set_time_limit(120s)
+  tab = open_taught()
+  tab.press("v")
+  play_for(tab, "1 2 6", 930ms)
+  play_for(tab, "3 4 5", 460ms)
+  expect text_of(tab, summary)
+    == "The duel is a draw. | You 3, machine 3 | Duels: 0 won, 1 drawn, 0 lost"
+
+  tab.press("v")
+  expect text_of(tab, ".score") == "You 0, machine 0"
+  play_for(tab, "3 4", 460ms)
+  play_for(tab, "1 2 5 6", 930ms)
+  expect text_of(tab, summary)
+    == "The machine won the duel. | You 2, machine 4 | Duels: 0 won, 1 drawn, 1 lost"
+  expect not tab.texts(css(".done")).has("Beat it in a duel (done)")
+}
+
+test "after a duel is abandoned, the machine does just what it does without one" {
+  set_time_limit(120s)
+  var seen = List<Text>()
+  for has_dueled in [false, true] {
+    tab = open_tab("/", browser: "{has_dueled}")
+    tab.click("Sound")
+    press_keys(tab, if has_dueled { "v 1" } else { "1" })
+    if has_dueled {
+      wait_for_turn(tab)
+      tab.press("v")
+    }
+
+    wait(10s)
+    expect waiting(tab) == [] and text_of(tab, ".record") == "Duels: 0 won, 0 drawn, 0 lost"
+    seen.push(text_of(tab, ".bars li, .tally, .figures dd, .done"))
+    tab.close()
+  }
+
+  expect seen[0] == seen[1]
+}
+
+test "a reload abandons a duel that I'm leading, and doesn't count it" {
+  tab = open_with("d v")
+  play_for(tab, "3", 460ms)
+  tab.reload()
+  expect text_of(tab, summary) == "Can you beat it? Press Duel. | Duels: 0 won, 0 drawn, 0 lost"
 }
