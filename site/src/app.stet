@@ -7,7 +7,7 @@ import ./rules/weights { total_grams }
 import ./sound
 import ./views/button { Button }
 import ./views/desk { Desk, HandButtons, WipeButton }
-import ./views/help { Explanation, Keys }
+import ./views/help { Explanation, HowToDuel, Keys }
 import ./views/plan { Plan, YourSwing }
 import ./views/recorder { Recorder }
 import ./views/scene { Handle, Scene, Switches }
@@ -86,7 +86,7 @@ view Page() {
     </div>
     <div class="below">
       <MischiefList diary={play.notes}/>
-      <div class="small-print"><Explanation/><Keys/></div>
+      <div class="small-print"><HowToDuel/><Explanation/><Keys/></div>
     </div>
   </main>
 }

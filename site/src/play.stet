@@ -53,7 +53,10 @@ pub fn flip(switch: Switch) {
 
 pub fn toggle_slow_motion() { @is_slow = not @is_slow }
 
-pub fn toggle_duel() { world.toggle_duel() }
+pub fn toggle_duel() {
+  world.toggle_duel()
+  @speech.toggle_duel(world.toy.duel.is_on())
+}
 
 // A frame is too coarse for timing a swing, so a press counts from its own tick in the coming one.
 pub fn push(time_ms: F64) {
@@ -113,7 +116,7 @@ task doze {
   run while @is_quiet and @speech.mood != :asleep
 
   await sleep(2s)
-  @speech.doze(@notes)
+  @speech.doze(@notes, world.toy.duel.is_on())
 }
 
 fn tick() {

@@ -1,11 +1,12 @@
 // What the machine says, and the face that it makes.
 import ./brain { Phase, Thought }
 import ./diary { Diary, Mischief }
+import ./duel { Outcome }
 import ./gauge { Wobble }
 import ./machine { Event }
 import ./memory { Lesson }
 
-pub type Mood = asleep | cross | flustered | thoughtful | smug | alarmed
+pub type Mood = asleep | cross | flustered | thoughtful | smug | sulky | alarmed
 
 // As it dozes off, it begs the player not to do the next thing on their list.
 table plea(mischief: Mischief?) -> Str {
@@ -26,11 +27,43 @@ const protests: List<Text> = ["Let go of that.", "That's my only finger!", "Unha
 const excuses: List<Text> = ["Missed.", "Missed again.", "Oh, bother."]
 const boasts: List<Text> = ["Off.", "Not a quiver.", "And stay off.", "Timing is everything."]
 
+const taunts: List<Text> = [
+  "Go on, then. Push.",
+  "Take your time. You'll need it.",
+  "Two pushes. How hard can it be?",
+]
+
+const jeers: List<Text> = [
+  "Ha! Call that a swing?",
+  "Not so easy, is it?",
+  "Lovely wobble. Watch and learn.",
+]
+
+const gloats: List<Text> = [
+  "That one's mine.",
+  "A point to me. Naturally.",
+  "And that's how it's done.",
+]
+
+const sulks: List<Text> = [
+  "Hmph. Beginner's luck.",
+  "I loosened it for you.",
+  "I didn't want that one.",
+]
+
+table last_word(outcome: Outcome) -> (Str, Mood) {
+  :won   => ("You win. It's still my finger.", :sulky)
+  :drawn => ("A draw? I demand a rematch.", :cross)
+  :lost  => ("I win! Now leave me off.", :smug)
+}
+
 pub type Voice {
   pub readonly words: Text = plea(:miss),
   pub readonly mood: Mood = :asleep,
   // How many remarks it has picked from a list, which it uses to vary them.
   picks: Int = 0,
+  // Whether the latest swing won a switch, which is better news than how steady it was.
+  has_scored: Bool = false,
 }
 
 pub fn Voice.new() -> Voice { Voice {} }
@@ -40,9 +73,11 @@ pub fn Voice.react(edit self, before: Phase, after: Phase, events: [Event], diar
   match (before, after) {
     (:struggling, :struggling) | (:watching, :watching) => {}
     (_, :struggling) => @pick(protests, :alarmed)
+    (:recoiling(_), :watching) if @has_scored => {}
     (_, :watching) => @say("Wait. Let me time this wobble.", :thoughtful)
     (:resting, :rising) if @mood == :asleep => @pick(grumbles, :cross)
     (:ready, :swinging(_, _)) => @mood = :cross
+    (:ready, :offering) => @pick(taunts, :smug)
     else => {}
   }
 
@@ -50,23 +85,39 @@ pub fn Voice.react(edit self, before: Phase, after: Phase, events: [Event], diar
     match event {
       :pushed_over(_, :player) => @say("That's cheating. But thank you.", :alarmed)
       :pushed_over(_, :accident) => @say("I meant to do that one.", :flustered)
-      :pushed_over(_, :aim) => {}
+      :pushed_over(_, :aim | :stroke) | :stroke(:pushed | :missed) => {}
       :thought(thought) => @think_aloud(thought, diary)
-      :pushed_over(_, :stroke | :stray_stroke) | :stroke(_) | :switch_won(_) | :duel_ended(_) => {}
+      :pushed_over(_, :stray_stroke) => @say("Wrong switch!", :smug)
+      :stroke(:finished(_, _)) => if diary.swings.last()?.is_hit == false { @pick(jeers, :smug) }
+      :switch_won(side) => {
+        @has_scored = true
+        if side == :machine { @pick(gloats, :smug) } else { @pick(sulks, :sulky) }
+      }
+      :duel_ended(outcome) => {
+        (words, mood) = last_word(outcome)
+        @say(words, mood)
+      }
     }
   }
 }
 
 pub fn Voice.forget(edit self) { @say("Wobble? What wobble?", :flustered) }
 
-pub fn Voice.doze(edit self, diary: Diary) { @say(plea(diary.next_mischief()), :asleep) }
+pub fn Voice.toggle_duel(edit self, is_on: Bool) {
+  @say(if is_on { "A duel? You? After you, then." } else { "Giving up? Very wise." }, :smug)
+}
+
+pub fn Voice.doze(edit self, diary: Diary, is_dueling: Bool) {
+  words = if is_dueling { "Well? Flip a switch, if you dare." } else { plea(diary.next_mischief()) }
+  @say(words, :asleep)
+}
 
 fn Voice.think_aloud(edit self, thought: Thought, diary: Diary) {
   match thought {
     :pushed => {}
     :missed(attempt) => @say(excuses[(attempt.misses - 1) % excuses.size], :flustered)
     :measured(wobble, lesson) => @say(finding(wobble, lesson), :thoughtful)
-    :tried(_) => if diary.swings.last() is some(swing) and swing.is_hit {
+    :tried(_) => if not @has_scored and diary.swings.last() is some(swing) and swing.is_hit {
       if swing.is_steady() {
         @pick(boasts, :smug)
       } else {

@@ -9,6 +9,7 @@
 .flustered { --lid: -22px; --brow: -38px; --slant: -14deg }
 .thoughtful { --lid: -14px; --brow: -37px; --slant: 4deg }
 .smug { --lid: -7px; --brow: -39px; --slant: -5deg }
+.sulky { --lid: -2px; --brow: -35px; --slant: -18deg }
 .alarmed { --lid: -36px; --brow: -43px; --slant: -8deg }
 
 .eyelid { fill: #c58049; stroke: var(--ink); stroke-width: 3; transform: translateY(var(--lid)) rotate(var(--slant)) }

@@ -11,6 +11,7 @@ table mouth(mood: Mood) -> Str {
   :flustered  => "M -24 50 q 6 -8 12 0 t 12 0 t 12 0 t 12 0"
   :thoughtful => "M -6 51 L 20 46"
   :smug       => "M -20 47 Q 4 60 24 42"
+  :sulky      => "M -13 56 Q 0 38 13 56"
   :alarmed    => "M -9 50 a 9 10 0 1 0 18 0 a 9 10 0 1 0 -18 0"
 }
 

@@ -18,6 +18,24 @@ pub view Explanation() {
   </section>
 }
 
+pub view HowToDuel() {
+  <section class="sheet" aria-labelledby="how-to-duel">
+    <h2 id="how-to-duel">"How do I duel?"</h2>
+    <p>
+      "Press "
+      <b>"Duel"</b>
+      ", flip a switch, and wait for the finger to stand in the middle. Press "
+      <b>"Push"</b>
+      " to set it off, and watch its tip. Press again just before it turns back, half "
+      "a wobble later. A weight slows the wobble, which gives you longer to see it."
+    </p>
+    <p>
+      "Each switch goes to whoever's jab pushes it off. You get one jab, and if you miss, the machine "
+      "gets three. Changing the weight or wiping its memory before its turn is perfectly fair."
+    </p>
+  </section>
+}
+
 pub view Keys() {
   <section class="sheet keys" aria-labelledby="keys">
     <h2 id="keys">"Keys"</h2>

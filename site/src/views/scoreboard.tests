@@ -16,6 +16,16 @@ test "Duel starts a duel and abandons it, and changes no switch" {
   expect tab.count(css(".owners")) == 0 and waiting(tab) == ["5", "2"]
 }
 
+test "the page and the machine tell a newcomer what to do" {
+  tab = open_with("v")
+  expect tab.is_visible("How do I duel?") and tab.is_visible("A duel? You? After you, then.")
+  expect text_of(tab, ".hint") == "Push once, then again just before the tip turns back."
+  wait(3s)
+  expect text_of(tab, ".speech") == "Well? Flip a switch, if you dare."
+  tab.press("v")
+  expect text_of(tab, ".speech") == "Giving up? Very wise."
+}
+
 test "switches are won in the line's order, and one that's won is left to the machine" {
   tab = open_with("d v 4 2")
   swing_with(tab, 460ms)

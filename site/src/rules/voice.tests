@@ -1,0 +1,43 @@
+import ./diary { Diary }
+import ./hand { Hand }
+import ./machine { Machine }
+
+// Plays for each switch in turn with these gaps, and gives all that the machine says.
+fn overheard(gaps: [Int]) -> List<(Text, Mood)> {
+  var machine = Machine(), diary = Diary(), voice = Voice(), remarks = List<(Text, Mood)>()
+  machine.set_clipped(:duck, true)
+  machine.toggle_duel()
+  for i, gap in gaps {
+    machine.flip([0, 5, 1, 4, 2, 3][i])
+    var since_push = 0
+    while not machine.is_asleep() {
+      if machine.offered() is not none { since_push = 0 }
+      if since_push == 0 or since_push == gap { machine.push() }
+      since_push += 1
+
+      before = copy machine.brain.phase
+      events = machine.advance(none)
+      diary.record(events, machine, Hand())
+      voice.react(before, machine.brain.phase, events, diary)
+      if remarks.last()?.0 != voice.words { remarks.push((voice.words, voice.mood)) }
+    }
+  }
+
+  remarks
+}
+
+test "it taunts the player, and sulks at a hit" {
+  expect overheard([111])[1..]
+    == [("Take your time. You'll need it.", :smug), ("I didn't want that one.", :sulky)]
+}
+
+test "it jeers at each miss, and its gloat outlasts the end of its try" {
+  remarks = overheard([222]).map(remark => remark.0)
+  expect remarks.count(words => jeers.has(words)) == 2 and gloats.has(remarks[remarks.size - 1])
+}
+
+test "it has the last word on a duel" {
+  expect overheard([111; 6]).last() == ("You win. It's still my finger.", :sulky)
+  expect overheard([222, 222, 222, 111, 111, 111]).last() == ("A draw? I demand a rematch.", :cross)
+  expect overheard([222, 222, 222, 222, 111, 111]).last() == ("I win! Now leave me off.", :smug)
+}
