@@ -114,7 +114,7 @@ pub fn Voice.doze(edit self, diary: Diary, is_dueling: Bool) {
 
 fn Voice.think_aloud(edit self, thought: Thought, diary: Diary) {
   match thought {
-    :pushed => {}
+    :pushed => @has_scored = false
     :missed(attempt) => @say(excuses[(attempt.misses - 1) % excuses.size], :flustered)
     :measured(wobble, lesson) => @say(finding(wobble, lesson), :thoughtful)
     :tried(_) => if not @has_scored and diary.swings.last() is some(swing) and swing.is_hit {

@@ -290,3 +290,11 @@ test "a reload abandons a duel that I'm leading, and doesn't count it" {
   tab.reload()
   expect text_of(tab, summary) == "Can you beat it? Press Duel. | Duels: 0 won, 0 drawn, 0 lost"
 }
+
+test "a switch that's won doesn't stop the machine talking through its later tries" {
+  tab = open_with("d v")
+  play_for(tab, "1", 460ms)
+  wait(2s)
+  tab.press("1")
+  expect becomes_true(5s, () => text_of(tab, ".speech") == "Wait. Let me time this wobble.")
+}
