@@ -19,9 +19,18 @@ header p { color: var(--muted-foreground) }
 .machine { position: relative; container-type: inline-size }
 
 /* Duel is in the corner above the arch, where it stays put when the scoreboard opens. */
-.box { position: relative }
+.box { position: relative; container-type: inline-size }
 .box :global(#duel) { position: absolute; top: 0; right: 0; background: var(--paper); border: 2px solid var(--yours); color: var(--yours); font-weight: 700 }
 .box :global(#duel[aria-pressed="true"]) { background: var(--yours); color: var(--paper) }
+
+@container (max-width: 30rem) {
+  .box :global(#duel) { gap: 0.25rem; padding-inline: 0.4rem }
+}
+
+@container (max-width: 22rem) {
+  .box :global(#duel) { min-height: 1.75rem; padding: 0 0.3rem; font-size: 0.8rem }
+  .box :global(#duel svg) { display: none }
+}
 
 /* The bubble lies on the front of the box, and scales with it. */
 .speech {
@@ -56,9 +65,12 @@ header p { color: var(--muted-foreground) }
 @media (max-width: 40rem) {
   .speech { position: relative; inset: auto; height: 3.6rem; margin: 0.25rem 0.5rem 0; border-radius: 12px; font-size: 1.05rem }
   .speech::before { inset: -10px auto auto calc(50% - 8px); rotate: 135deg }
+
+  /* In a duel, the weights' pictures make room for the scoreboard. */
+  .has-duel { --tray-pictures: none }
 }
 
-.notebook, .below { display: grid; gap: 0.75rem }
+.sheets, .notebook, .below { display: grid; gap: 0.75rem }
 .small-print { display: flex; flex-wrap: wrap; gap: 0.75rem }
 .small-print > :global(*) { flex: 1 1 24rem }
 .below { grid-column: 1 / -1; margin-top: 0.5rem }
@@ -76,6 +88,7 @@ header p { color: var(--muted-foreground) }
     grid-template:
       "header speech" 3rem
       "box    speech" 1fr
+      "box    board" auto
       "box    desk" auto
       / minmax(0, calc((100dvh - 3.75rem) * 1.42)) minmax(19rem, 1fr);
     gap: 0 0.75rem;
@@ -87,8 +100,8 @@ header p { color: var(--muted-foreground) }
   h1 { font-size: 1.2rem }
   header p { font-size: 0.8rem }
 
-  .stage, .machine { display: contents }
-  .box { grid-area: box; align-self: end }
+  .stage, .machine, .sheets { display: contents }
+  .box { grid-area: box; display: grid; align-self: stretch; align-content: end }
 
   .speech {
     grid-area: speech;
@@ -104,5 +117,11 @@ header p { color: var(--muted-foreground) }
   }
 
   .speech::before { inset: auto auto 22% -10px; rotate: 45deg }
-  .notebook, .below { grid-column: 1 / -1; margin-top: 0.75rem }
+  .board, .notebook, .below { grid-column: 1 / -1; margin-top: 0.75rem }
+
+  /* In a duel, the speech and the weights' pictures make room for the scoreboard. */
+  .has-duel { --tray-pictures: none }
+  .has-duel .board { grid-area: board; margin: 0 0 0.3rem }
+  .has-duel .speech { min-height: 2.5rem; font-size: 0.95rem }
+  .has-duel .box { align-content: start }
 }

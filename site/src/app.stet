@@ -53,6 +53,7 @@ view Page() {
   live grams = total_grams(world.toy.weights)
 
   <main
+    class.has-duel={play.has_duel}
     on.keydown={
       commands.press(event)
       commands.steer(event)
@@ -77,12 +78,14 @@ view Page() {
       </div>
       <Desk/>
     </section>
-    <div class="notebook">
-      <Scoreboard/>
-      if world.toy.duel.is_on() or play.timing is not none { <YourSwing timing={play.timing}/> }
-      <Plan memory={@memory} grams={@grams}/>
-      <Recorder tape={play.chart}/>
-      <Swings diary={play.notes}/>
+    <div class="sheets">
+      <div class="board"><Scoreboard/></div>
+      <div class="notebook">
+        if world.toy.duel.is_on() or play.timing is not none { <YourSwing timing={play.timing}/> }
+        <Plan memory={@memory} grams={@grams}/>
+        <Recorder tape={play.chart}/>
+        <Swings diary={play.notes}/>
+      </div>
     </div>
     <div class="below">
       <MischiefList diary={play.notes}/>

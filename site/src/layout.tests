@@ -1,6 +1,6 @@
 // The layout, on the screens of phones from the smallest to the largest.
 import test_tabs { BoundingBox, BrowserTab, css, open_blank_tab, wait }
-import ./helpers { open_muted, picture }
+import ./helpers { Way, open_muted, picture, press_by, wait_for_turn }
 
 with test_tabs
 
@@ -40,7 +40,14 @@ test "on any upright phone, nothing sticks out of the page, the desk or a button
   tab = open_played(each(false, true))
   for (width, height) in phones {
     tab.resize(width, height)
-    expect_nothing_sticks_out(tab)
+
+    // Without a duel, and then in one.
+    for _ in 0..2 {
+      expect_nothing_sticks_out(tab)
+      duel = tab.bounding_box("Duel")
+      expect not tab.bounding_boxes(css(".toggle .lamp")).any(lamp => lamp.overlaps(duel))
+      tab.press("v")
+    }
   }
 }
 
@@ -55,10 +62,11 @@ test "on any sideways phone, all that's played with is on the screen, and nothin
       screen = BoundingBox { x: 0.0, y: 0.0, width: F64(long), height: F64(height) }
       expect is_inside(tab.bounding_box(picture), screen)
 
-      // Six switches, the line, the face, the speech, three weights and four buttons. A switch is
+      // Six switches, the line, the face, the speech, three weights and five buttons. A switch is
       // measured by its plate, since the upright boxes around two tilted ones would overlap.
-      parts = tab.bounding_boxes(css(".toggle .plate, .waiting, .face, .speech, .desk button"))
-      expect parts.size == 16
+      parts =
+        tab.bounding_boxes(css(".toggle .plate, .waiting, .face, .speech, .desk button, #duel"))
+      expect parts.size == 17
       for i, part in parts {
         expect is_inside(part, screen) and not parts[..i].any(other => other.overlaps(part))
       }
@@ -83,4 +91,43 @@ test "on a laptop, the speech is on the box, the desk under it and the sheets be
   expect is_inside(tab.bounding_box(css(".speech")), box)
   expect (desk.x, desk.width) == (box.x, box.width) and desk.y + desk.height < 800.0
   expect tab.bounding_box(css(".notebook")).x > box.x + box.width
+}
+
+fn expect_duel_is_in_sight(tab: BrowserTab, screen: BoundingBox) {
+  expect_nothing_sticks_out(tab)
+  parts = tab.bounding_boxes(
+    css("h1, #duel, .toggle .plate, .speech, .desk button, .owners, .news p, .push")
+  )
+  expect parts.size >= 21
+  for i, part in parts {
+    expect is_inside(part, screen) and not parts[..i].any(other => other.overlaps(part))
+  }
+}
+
+test "a whole duel can be played and read without scrolling, and its buttons stay put" {
+  set_time_limit(120s)
+  (width, height) = each((1280, 800), (390, 800), (844, 390))
+  has_touch = each(false, true)
+  screen = BoundingBox { x: 0.0, y: 0.0, width: F64(width), height: F64(height) }
+  tab = open_played(has_touch)
+  tab.resize(width, height)
+  duel = tab.bounding_box("Duel")
+  way: Way = if has_touch { :touch } else { :mouse }
+  press_by(tab, "Duel", way)
+  push = tab.bounding_box("Push")
+
+  for number in 1..=6 {
+    press_by(tab, "Switch {number}", way)
+    wait_for_turn(tab)
+    for pause in [if number == 1 { 580ms } else { 290ms }, 1s] {
+      expect (tab.bounding_box("Duel"), tab.bounding_box("Push")) == (duel, push)
+      press_by(tab, "Push", way)
+      wait(pause)
+      expect_duel_is_in_sight(tab, screen)
+    }
+
+    expect tab.is_visible(if number == 1 { "0.29 s late" } else { "Spot on: 0.00 s off" })
+  }
+
+  expect tab.is_visible("You won the duel!") and tab.is_visible("You 5, machine 1")
 }

@@ -38,6 +38,9 @@ live speed = if @is_slow { slow_motion_speed } else { 1.0 }
 // When the latest tick was due, on the clock of the frames and the events.
 var last_tick_ms = 0.0
 
+// Whether a duel is on, or its result is on show.
+pub live has_duel = world.toy.duel.is_on() or world.toy.duel.outcome() is not none
+
 // How the player timed their latest swing.
 pub live timing = if world.toy.stroke is some(stroke) { stroke.timing() } else { none }
 

@@ -49,13 +49,12 @@ table owner(standing: Standing) -> (Str, Str) {
 
 pub view Scoreboard() {
   live duel = world.toy.duel
-  live has_duel = @duel.is_on() or @duel.outcome() is not none
 
   <section class="sheet scoreboard" aria-label="Scoreboard">
-    if @has_duel { <Owners standings={@duel.standings}/> }
+    if play.has_duel { <Owners standings={@duel.standings}/> }
     <div class="news">
       <p class="headline" aria-live="polite">{headline(world.toy)}</p>
-      if @has_duel {
+      if play.has_duel {
         <p class="score">"You {@duel.score(:player)}, machine {@duel.score(:machine)}"</p>
       }
       <div class="timing" aria-live="polite">

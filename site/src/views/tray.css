@@ -18,7 +18,7 @@ button:hover { background: var(--paper) }
 button[aria-pressed="true"] { border: 2px dashed currentColor; background: none }
 button[aria-pressed="true"] svg { opacity: 0.25 }
 
-svg { flex: none; width: 3.2rem; height: 3.4rem }
+svg { display: var(--tray-pictures, block); flex: none; width: 3.2rem; height: 3.4rem }
 span { display: grid; text-align: start; white-space: nowrap }
 small { color: inherit }
 
