@@ -1,13 +1,27 @@
 // A referee watches every tick of generated play, and holds it to the brief. It keeps its own line
 // and has its own measurements of the box, so that it shares no mistake with the rules.
+import ./duel { Side }
 import ./finger { wobble_seconds }
 import ./hand { Direction, Hand }
-import ./machine { Machine }
+import ./machine { Event, Machine }
 import ./switches { Switch }
 import ./vector { Vector }
 import ./weights { Weight }
 
-type Game { machine: Machine = Machine(), hand: Hand = Hand(), line: List<Switch> = [] }
+data Swing { side: Side, switch: Switch, can_score: Bool, jabs: Int = 0, misses: Int = 0 }
+
+type Game {
+  machine: Machine = Machine(),
+  hand: Hand = Hand(),
+  line: List<Switch> = [],
+  // The referee's own card for a duel.
+  is_dueling: Bool = false,
+  winners: Map<Switch, Side> = Map(),
+  machines_turns: Set<Switch> = Set(),
+  swing: Swing? = none,
+  // From the player's first push until a hold or the sleeve stops its wobble.
+  has_players_wobble: Bool = false,
+}
 
 // The point that's `radius` from the pivot, toward a switch.
 fn toward(switch: Switch, radius: F64) -> Vector {
@@ -49,6 +63,63 @@ fn Game.tick(edit self) {
   }
 
   if is_held { expect @machine.brain.memory == before.brain.memory }
+  @judge_duel(before, events, is_held)
+}
+
+fn Game.is_contested(self, switch: Switch) -> Bool { @is_dueling and not @winners.has(switch) }
+
+fn Game.judge_duel(edit self, before: Machine, events: [Event], is_held: Bool) {
+  brain = copy @machine.brain
+  if edit @swing is some(swing) {
+    if brain.pose.reach > 256.0 and before.brain.pose.reach <= 256.0 { swing.jabs += 1 }
+    expect swing.jabs <= if swing.side == :player { 1 } else { 3 }
+    for event in events {
+      if event is :thought(:missed(_)) { swing.misses += 1 }
+      if event is :pushed_over(switch, _) and switch == swing.switch and swing.can_score {
+        expect swing.jabs > 0
+        @winners[switch] = swing.side
+      }
+    }
+
+    if brain.phase is :watching and swing.can_score and swing.misses == 3 {
+      _ = @machines_turns.swap_remove(swing.switch)
+    }
+  }
+
+  if is_held or brain.phase is :ready | :watching | :ducking(_) { @swing = none }
+  if is_held or @machine.finger.root.reach <= 62.0 { @has_players_wobble = false }
+  if brain.phase is :lending { @has_players_wobble = true }
+  if @has_players_wobble { expect brain.memory == before.brain.memory }
+
+  if brain.phase is :swinging(switch, _) and before.brain.phase is not :swinging(_, _) {
+    expect not @has_players_wobble and (@machines_turns.has(switch) or not @is_contested(switch))
+    @swing = Swing { side: :machine, switch, can_score: @is_contested(switch) }
+  }
+
+  if @winners.size == 6 { @is_dueling = false }
+  expect @machine.duel.is_on() == @is_dueling
+  expect events.any(event => event is :duel_ended(_)) == (before.duel.is_on() and not @is_dueling)
+  for switch, standing in @machine.duel.standings {
+    expect @winners.get(switch) == if standing is :won(side) { some(side) } else { none }
+  }
+}
+
+fn Game.toggle_duel(edit self) {
+  @machine.toggle_duel()
+  (@is_dueling, @winners, @machines_turns) = (not @is_dueling, Map(), Set())
+  if edit @swing is some(swing) { swing.can_score = false }
+}
+
+fn Game.push(edit self) {
+  if @hand.grip is not none { return }
+  if @machine.offered() is some(switch) {
+    expect @line.first() == switch and @is_contested(switch) and not @machines_turns.has(switch)
+    expect (@machine.finger.tip() - Vector { y: -256.0 }).length() < 1.0
+    @swing = Swing { side: :player, switch, can_score: true }
+    @machines_turns.add(switch)
+  }
+
+  @machine.push()
 }
 
 fn Game.run(edit self, ticks: Int) {
@@ -183,4 +254,90 @@ test "a push straight at a switch flips it, at any speed" (
   game.hold_at(switch, F64(to), F64(aim))
   game.run(120)
   expect game.line == []
+}
+
+// Waits for a turn and takes it, unless the machine runs out of switches first.
+fn Game.take_turn(edit self, gap: Int) {
+  @hand = Hand()
+  var ticks = 0
+  while @machine.offered() is none {
+    if @machine.is_asleep() { return }
+    @tick()
+    ticks += 1
+    expect ticks < 60 * 240
+  }
+
+  @push()
+  @run(gap)
+  @push()
+}
+
+type DuelMove = prank(Move) | flip(Switch) | swing(Switch, gap: u8) | push | toggle
+
+fn Game.duel(edit self, move: DuelMove) {
+  match move {
+    // The machine won't fall asleep while it's waiting for the player.
+    :prank(:settle) => @take_turn(400)
+    :prank(prank) => @play(prank)
+    :flip(switch) => @flip(switch)
+    :swing(switch, gap) => {
+      if not @line.has(switch) { @flip(switch) }
+      @take_turn(gap)
+    }
+    :push => @push()
+    :toggle => @toggle_duel()
+  }
+}
+
+test "no play in a duel breaks a rule, or stops it from being finished" (
+  moves: List<(DuelMove, u8)>,
+) {
+  set_time_limit(120s)
+  var game = Game {}
+  game.toggle_duel()
+  for (move, pause) in moves {
+    game.duel(move)
+    game.run(pause)
+  }
+
+  for _ in 0..20 {
+    switch = [0, 1, 2, 3, 4, 5].first_where(it => game.is_contested(it)) else return
+    game.duel(:swing(switch, 90))
+  }
+
+  panic("the duel never ended")
+}
+
+test "no move breaks a rule, at whatever moment of two turns each it comes" {
+  set_time_limit(120s)
+  moves: List<DuelMove> = each(
+    [:flip(0)],
+    [:flip(0), :flip(0)],
+    [:toggle],
+    [:toggle, :toggle],
+    [:push],
+    [:prank(:twang)],
+    [:prank(:poke(0))],
+  )
+  var busy = Game {}, waited = 0
+  busy.toggle_duel()
+  busy.flip(0)
+  while not busy.line.is_empty() {
+    busy.run(17)
+    if busy.machine.offered() is not none { waited += 1 }
+    if waited == 2 {
+      busy.push()
+      waited = 0
+    }
+
+    var game = copy busy
+    for move in moves {
+      game.duel(move)
+      game.run(9)
+    }
+
+    game.run(120)
+    game.take_turn(70)
+    game.run(200)
+  }
 }
