@@ -95,7 +95,8 @@ pub fn Brain.think(edit self, senses: Senses) -> Thought? {
 
   // The player's swing reaches the motors as it is. Unless it's held, the finger then ducks, and so
   // is neither timed nor swung on from there.
-  claim (@phase is :lending) == (senses.player is :swinging(_) and not senses.is_held)
+  claim (@phase is :lending)
+    == (old @phase is :offering | :lending and senses.player is :swinging(_) and not senses.is_held)
   claim if @phase is :lending and senses.player is :swinging(pose) { identical(@pose, pose) }
   claim if old @phase is :lending { @phase is :lending | :ducking(_) | :struggling }
   claim if @phase is :lending { @memory == old @memory }
@@ -109,7 +110,7 @@ pub fn Brain.think(edit self, senses: Senses) -> Thought? {
       and @memory == (old @memory).taught(wobble))
 
   // Each watch starts with an empty gauge, which then gets the real bend, while the root is still.
-  claim if old @phase is :watching and not senses.is_held and senses.player is not :swinging(_) {
+  claim if old @phase is :watching and not senses.is_held {
     identical(@pose.angle, old @pose.angle)
       and identical(
         @gauge,
@@ -125,24 +126,17 @@ pub fn Brain.think(edit self, senses: Senses) -> Thought? {
     return none
   }
 
-  if senses.player is :swinging(pose) {
-    @pose = pose
-    @begin(:lending)
-    return none
-  }
-
   match copy @phase {
     :resting => if senses.next is not none { @begin(:rising) }
     :rising => @rise(senses)
-    :ready => if senses.player is :up { @offer() } else { @choose(senses.next) }
+    :ready => if senses.player is :out { @choose(senses.next) } else { @offer() }
     :swinging(switch, move) => return @swing(switch, move, senses.next)
     :jabbing(attempt) => return @jab(@tracked(attempt, senses.bend), senses.next)
     :recoiling(attempt) => return @recoil(@tracked(attempt, senses.bend), senses.next)
     :watching => return @watch(senses)
     :ducking(from) => @duck(from)
     :struggling => @begin_watching()
-    :offering => if senses.player is :out { @begin(:ready) }
-    :lending => @begin(:ducking(@pose.angle))
+    :offering | :lending => @lend(senses.player)
   }
 
   none
@@ -168,6 +162,16 @@ fn is_out(senses: Senses) -> Bool { (senses.reach - ready_reach).abs() < 1.0 }
 // If it's still pointing at its last switch, it gets to the middle by way of the sleeve.
 fn Brain.offer(edit self) {
   @begin(if @pose.angle == 0.0 { :offering } else { :ducking(@pose.angle) })
+}
+
+fn Brain.lend(edit self, player: Player) {
+  if player is :swinging(pose) {
+    (@phase, @pose) = (:lending, pose)
+  } else if @phase is :lending {
+    @begin(:ducking(@pose.angle))
+  } else if player is :out {
+    @begin(:ready)
+  }
 }
 
 fn Brain.choose(edit self, next: Switch?) {
@@ -293,9 +297,10 @@ pub proof fn a_swing_plays_out(brain: Brain, senses: Senses) {
 }
 
 // The finger is sent out toward the switches only in a jab, and that goes where the swing went.
+// `Stroke.advance` claims the same of the poses that the player sends while it's lent.
 pub proof fn it_jabs_where_it_swung(brain: Brain, senses: Senses) {
   spec later = brain.after(senses)
-  claim later.phase is :jabbing(_)
+  claim later.phase is :jabbing(_) | :lending
     or later.pose.reach <= ready_reach
     or identical(later.pose.reach, brain.pose.reach)
   claim if later.phase is :jabbing(attempt) | :recoiling(attempt) {

@@ -1,7 +1,7 @@
 // The whole machine: a brain, a finger and a panel of switches, which meet only here.
 import ./brain { Brain, Player, Senses, Thought, jabs_a_try }
 import ./contact
-import ./duel { Duel, Outcome, Side }
+import ./duel { Duel, Outcome, Side, Standing }
 import ./finger { Finger, Grip }
 import ./memory { Memory }
 import ./stroke { Beat, Stroke }
@@ -30,6 +30,10 @@ pub type Machine {
   // A fingertip that has got behind a knob rides over it, and pushes nothing until it's clear.
   is_riding: Bool = false,
 }
+  // The player swings only while the brain has made way.
+  claim if @stroke is some(stroke) and stroke.stage != :over {
+    @brain.phase is :offering | :lending
+  }
   // Each part has only these ways to change, whatever methods are added later.
   claim every method except [flip, advance] { identical(@panel, old @panel) }
   claim every method except [advance] {
@@ -190,6 +194,28 @@ pub fn Machine.advance(edit self, grip: Grip?) -> List<Event> {
     } else if now is :won(side) {
       old @panel.is_on(switch) and not @panel.is_on(switch) and (old self).is_jabbing(side, switch)
     }
+  }
+
+  // A jab that's made on its side's turn does win the switch that it pushes off.
+  claim every switch: Switch {
+    every side: Side {
+      turn: Standing = if side == :player { :in_stroke } else { :turn(:machine) }
+      is_pushed_off = old @panel.is_on(switch) and not @panel.is_on(switch)
+      if is_pushed_off
+          and old @duel.standings[switch] == turn
+          and (old self).is_jabbing(side, switch) {
+        @duel.standings[switch] == :won(side)
+      }
+    }
+  }
+
+  // The machine never takes the player's turn, and learns nothing while they swing.
+  claim if @brain.phase is :swinging(switch, _) and old @brain.phase is not :swinging(_, _) {
+    @duel.standings[switch] != :turn(:player)
+  }
+
+  claim if @player() is :swinging(_) {
+    @brain.phase is :lending and @brain.memory == old @brain.memory
   }
 
   // The brain has one thought, and all that it's told is the front of the line, the finger's real

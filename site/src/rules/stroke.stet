@@ -79,6 +79,11 @@ pub fn Stroke.timing(self) -> Timing? {
 pub fn Stroke.advance(edit self, next: Switch?, bend: F64) -> Beat? {
   claim if @stage == :jabbing { next == @switch }
 
+  // The finger is sent out toward the switches only in the jab, which goes where the swing went.
+  claim @stage == :jabbing or @pose.reach <= ready_reach or identical(@pose.reach, old @pose.reach)
+  claim if old @stage is :jabbing | :recoiling { identical(@pose.angle, old @pose.angle) }
+  claim @switch == old @switch and @grams == old @grams and identical(@move, old @move)
+
   // It never goes back a stage, so there's only one jab.
   claim Int(@stage) >= Int(old @stage)
 
