@@ -118,6 +118,7 @@ test "we take turns at missing, until the machine has learned enough to win" {
   wait(1s)
   expect text_of(tab, ".timing p") == "0.47 s late | Your gap 0.93 s, best 0.46 s"
   expect text_of(tab, ".headline") == "Machine's turn at switch 1"
+  expect text_of(tab, ".tally, .managed") == "0 switched off, 0 jabs missed | 0 of 9"
 
   wait_for_turn(tab)
   expect text_of(tab, ".tally") == "0 switched off, 3 jabs missed"
