@@ -8,11 +8,14 @@ wobble, and splits its next move into pushes that cancel the shaking, until you 
 - **Bend or hold the finger** by dragging it, or with Twang it and Hold it. While Hold it has
   it, the arrow keys steer it.
 - **Clip on a weight** by clicking it, or by dragging it onto the finger.
+- **Duel it,** and time the pushes yourself (see below).
 - The sheets beside the machine show what it has timed, what its pushes will really do, and where the
   finger went. There's also slow motion, a memory wipe, and a list of mischief to get up to.
 
 It fits a phone from 320 pixels wide. Held sideways, the speech and the desk go beside the box, so
-that you can play without scrolling, and the sheets go below.
+that you can play without scrolling, and the sheets go below. A whole duel fits on one screen at 1280
+by 800, 390 by 800 and 844 by 390. On a phone the weights lose their pictures to make room for the
+scoreboard, and a smaller one may have to scroll.
 
 It's written in Stet, whose pages are experimental. It has been tried only in Chromium.
 
@@ -28,10 +31,14 @@ at it pushes it off. One that goes off otherwise is still to be won, and one tha
 left to the machine.
 
 - **Turns.** You swing first at each switch. If you miss, the machine has one try, and then it's you
-  again. Flipping the switch off and on changes nothing. A try from before the duel scores nothing.
+  again. Flipping the switch off and on doesn't change whose turn it is. A try from before the duel
+  scores nothing.
 - **Your swing.** The finger waits in the middle. Press Push (N) once for each of two pushes, which
   are sized for the real load at your first press. The second comes by itself after 1.5 s. The best gap
   is half the real wobble. The finger then jabs once, and ducks without being timed.
+- **How you did** shows until your next swing: your gap, the best gap, how early or late you were, and
+  a chart. Your swings get bars marked "You", and leave the machine's tally and the first eight
+  mischiefs alone. Winning a duel ticks the ninth.
 - **Dirty tricks** all work. A hold ends a swing, yours or its own, and the machine swings next. A hold
   before your first press leaves the turn yours.
 - **The end** comes when all six are won, and the result stays until the next duel. Your count of duels
@@ -57,13 +64,28 @@ left to the machine.
 - Proved: the line holds each switch that's on just once, a new one joins at the back, and the others
   keep their places. The machine begins a swing only for the switch at the front, and jabs only for
   the one that it swung for, while that's still at the front. It isn't asleep while a switch is on.
-- Only tested: that it's aiming the right way, and that after any pranks it does get every switch off.
+  Your own swing also begins only for the switch at the front, and jabs only while that's still there.
+- Only tested: that either of you is aiming the right way, and that after any pranks it does get every
+  switch off, unless it's waiting for your turn.
+
+**In a duel, a switch is won only by the side whose jab really pushed it off, and only once.**
+
+- Proved: a switch is won only in the tick that pushes it off, by the side that's jabbing at it or
+  drawing back from that jab. If it's that side's turn, it does win it. It then stays won until Duel
+  is pressed. The machine starts no swing on your turn, and you start none on its turn. Your swing has
+  at most one jab, and any press but the first and the second does nothing. A duel has a result just
+  when all six are won, and that goes by who has more.
+- Proved of the page: only Duel, Push and their own shortcuts start a duel, abandon one or push.
+- Only tested: when the turn passes, the sizes of your pushes, the 1.5 s, the figures and the saved
+  count. So is that the best gap lands a steady hit at each switch under each load, even a tick out.
+  That the page finds the right tick for a press between two frames was only tried by hand.
 
 **The machine times its pushes from wobbles that it has measured, and never reads the weights.**
 
 - Proved, of the weights: clipping one on changes nothing else in the machine. In a tick, the
-  controller is told just the front of the line, the finger's bend and reach, and whether you really
-  have hold. The finger keeps no record of its load, which changes only how it swings.
+  controller is told just the front of the line, the finger's bend and reach, whether you really
+  have hold, and your part in a duel: whether it's your turn, or where your swing puts the motors.
+  The finger keeps no record of its load, which changes only how it swings.
 - Proved, of the timing: its memory changes only by a wipe, or to what its gauge has just measured.
   Each measurement starts afresh, with the root still and nobody holding the finger. The gauge notes a
   peak only where the bend turned back, and the timing is within a tick of each of the last three gaps
@@ -71,6 +93,9 @@ left to the machine.
 - Proved, of the pushes: a swing's pushes come from that memory, and there are three just when it has
   been fooled twice. They add up to the whole move, come half a measured wobble apart, and cancel that
   wobble on paper to within 0.3%. Unless you take hold, the motor follows the planned move to its end.
+- Proved, of your swings, which are sized from the weights: it learns nothing during one. Unless you
+  take hold, the next thing that it does is to duck, and not to time the wobble or swing on. That the
+  duck brings it back to the middle, with no trace of your swing, is only tested.
 - Proved of the page: only Wipe memory wipes the memory, and only the finger's own controls take hold
   of it, so handling a weight does neither.
 - Only tested: the finger's physics, that the gauge misses no peak and finds how fast they fade, and
@@ -84,7 +109,8 @@ left to the machine.
 
 - Proved: handling a weight changes only the load, and never the switches, their line, the memory or
   your hold. A flip or a wipe does just that to the machine, and leaves your hold alone. Taking hold,
-  moving it or letting go changes nothing in the machine until its next tick.
+  moving it or letting go changes nothing in the machine until its next tick. Duel and Push change only
+  the duel and your swing.
 - Proved: your hand has a grip just while a pointer, Hold it or a twang has it, and each tick gets
   that grip. Only the finger's own controls move or end a hold, except that a twang runs out.
 - Only tested: which key does what, that those controls start and end a hold when they should, how
@@ -99,7 +125,7 @@ left to the machine.
 
 All that the page draws and says is only tested, and its layout on seven sizes of phone, both ways up.
 A test runs the sounds, but nothing checks how they sound. A screen reader's click is only imitated. A
-referee with its own line and measurements checks every tick of generated play.
+referee with its own line, measurements and scorecard checks every tick of generated play.
 
 **Where the proofs stop.** They cover calls that return, and don't show that nothing panics. Those of
 the page rest on Stet's experimental model of pages, and cover controls that are added later. Only
@@ -112,9 +138,9 @@ time.
 ## Where the brief was silent
 
 - The tally and the list of mischief start afresh at each visit, with an untaught machine. Only the
-  mute setting outlasts a reload.
+  mute setting and your count of duels outlast a reload.
 - A wild swing may knock off a switch out of turn, and you can push one off with the finger yourself.
-  Both are real pushes, so they count.
+  Both are real pushes, so they count, though they win nothing in a duel.
 - Only the fingertip pushes, and only toward off. The rest of the finger passes over the knobs. Near
   the switches, your hand can stretch it no faster than a lever gives way.
 - A twang takes the finger from whatever was holding it.
@@ -132,13 +158,28 @@ time.
 - The finger is a model with two ways to bend, and its period doesn't depend on how far out it is,
   except near the sleeve. The weights' dangling is only drawn.
 
+In a duel:
+
+- Your first press uses up your turn. If you then flip the switch off, your swing finishes without a
+  jab, and the machine is next, so you can't dodge a miss. The machine's turn is used up only by three
+  missed jabs, so you can't flip that away either.
+- The scoreboard says "Your turn" only once the finger is waiting. An earlier press does nothing.
+- A hold during a try from before the duel leaves the first swing yours.
+- A hold that ends your swing is timed afterward, like any hold. That swing gets no bar, and has no
+  figures unless its second push had come.
+- Abandoning a duel ends your swing, unless its jab has begun. That finishes, and scores nothing.
+- A press is timed to a tick, which is 1/240 s, since with no load a swing that's a frame out can be
+  shaky. How early or late you were is the difference of the two gaps as they're shown.
+
 ## The code
 
 site/src/rules/ has no vars or views. machine.stet joins the switches, the finger and the brain, which
-measures with gauge.stet and plans with moves.stet. site/src/world.stet holds the machine and
+measures with gauge.stet and plans with moves.stet. In a duel, duel.stet keeps the score, and the
+brain lends the motors to stroke.stet, which is your swing. site/src/world.stet holds the machine and
 the player's hand, and alone can change them. site/src/play.stet has the rest of the page's state and
 its loop, and site/src/views/ has the drawings. The claims about the whole page are in
 site/src/app.stet.
 
 The page uses Stet's look, icons and shortcuts. It leaves out widgets/toasts, since the machine's
-speech bubble already reports what happens, and a toast would cover the charts or the weights.
+speech bubble already reports what happens, and a toast would cover the charts or the weights. It
+leaves out extra/data_table too, since the scoreboard is one row of six chips, with nothing to sort.
