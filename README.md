@@ -9,13 +9,15 @@ wobble, and splits its next move into pushes that cancel the shaking, until you 
   it, the arrow keys steer it.
 - **Clip on a weight** by clicking it, or by dragging it onto the finger.
 - **Duel it,** and time the pushes yourself (see below).
+- **Start over** when you hand it to a friend (see below).
 - The sheets beside the machine show what it has timed, what its pushes will really do, and where the
   finger went. There's also slow motion, a memory wipe, and a list of mischief to get up to.
 
 It fits a phone from 320 pixels wide. Held sideways, the speech and the desk go beside the box, so
 that you can play without scrolling, and the sheets go below. A whole duel fits on one screen at 1280
 by 800, 390 by 800 and 844 by 390. On a phone the weights lose their pictures to make room for the
-scoreboard, and a smaller one may have to scroll.
+scoreboard, and a smaller one may have to scroll. On a laptop of 1366 by 650, the switches and the
+whole desk are in sight.
 
 It's written in Stet, whose pages are experimental. It has been tried only in Chromium.
 
@@ -43,6 +45,21 @@ left to the machine.
   before your first press leaves the turn yours.
 - **The end** comes when all six are won, and the result stays until the next duel. Your count of duels
   outlasts a reload. Pressing Duel midway, or reloading, abandons one uncounted.
+
+## Starting over
+
+Start over is under the list of mischief. It has no key, asks no question and works at any moment. It
+leaves the toy as a first-time visitor finds it, and keeps only the sound setting.
+
+- **At once,** the weights come off, any hold ends, Slow-mo stops, the memory is wiped and the sheets
+  are emptied. A duel is dropped uncounted, and your count of duels goes back to zero.
+- **Switches that were left on** still go off only by a real push. The machine clears them with its
+  finger, in their order, and the page says "Starting over…" until it has settled.
+- **Clearing up leaves no trace.** The machine times its pushes on a scratch copy of its memory, which
+  it then throws away. Nothing goes on the sheets, and nothing scores.
+- **Play that comes before it has settled** counts, and stays. A new switch waits behind those that
+  were left on, and is then tried as on a fresh page. A new hold interrupts the clearing up, and is
+  timed as usual. In a new duel, a switch that was left on is nobody's turn until it has gone off.
 
 ## The rules that it keeps
 
