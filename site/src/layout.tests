@@ -131,3 +131,25 @@ test "a whole duel can be played and read without scrolling, and its buttons sta
 
   expect tab.is_visible("You won the duel!") and tab.is_visible("You 5, machine 1")
 }
+
+test "on a short laptop, the switches, the weights and the four buttons need no scrolling" {
+  set_time_limit(120s)
+  tab = open_played(each(false, true))
+  for (width, height) in [(1366, 650), (1280, 620), (1024, 650), (1366, 768), (1366, 800)] {
+    tab.resize(width, height)
+    screen = BoundingBox { x: 0.0, y: 0.0, width: F64(width), height: F64(height) }
+
+    // Without a duel, and then in one.
+    for _ in 0..2 {
+      expect_nothing_sticks_out(tab)
+      expect tab.bounding_boxes(css(".toggle")).all(switch => is_inside(switch, screen))
+      buttons = tab.bounding_boxes(css(".desk button"))
+      expect buttons.size == 7
+      for i, button in buttons {
+        expect is_inside(button, screen) and not buttons[..i].any(other => other.overlaps(button))
+      }
+
+      tab.press("v")
+    }
+  }
+}

@@ -19,6 +19,12 @@
   .tools { flex: 1 1 100%; grid-template-columns: repeat(auto-fit, minmax(max(7.8rem, 8.75em), 1fr)) }
 }
 
+/* A laptop's short screen narrows the stage, and has no room for a second row. */
+@media (width > 60rem) and (30rem < height < 50rem) {
+  .desk { flex-wrap: nowrap; gap: 0.5rem; padding-inline: 0.6rem }
+  .tools { flex: none; grid-template-columns: auto auto }
+}
+
 @media (max-width: 23rem) {
   .desk { padding-inline: 0.4rem }
   .desk :global(button) { font-size: 0.875rem }

@@ -27,6 +27,13 @@ small { color: inherit }
   span { text-align: center; white-space: normal }
 }
 
+/* On a laptop's short screen, the weights share one row with the buttons (see desk.css). */
+@media (width > 60rem) and (30rem < height < 50rem) {
+  button { flex-direction: column; gap: 0; padding: 0.2rem 0; font-size: 0.875rem }
+  svg { height: 2.25rem }
+  span { text-align: center; line-height: 1.2 }
+}
+
 /* On a phone that's held sideways, the desk has to share the height with the speech. */
 @media (min-width: 35rem) and (max-height: 30rem) {
   button { flex-direction: column; gap: 0; padding: 0.2rem 0; font-size: 0.875rem }
