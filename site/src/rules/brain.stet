@@ -14,6 +14,9 @@ const duck_ticks = 190
 const linger_ticks = 2 * ticks_a_second
 const longest_watch = 4 * ticks_a_second
 
+// After this long at rest, the last of a ripple is too small to be drawn.
+const calming_ticks = 2 * ticks_a_second
+
 // A fingertip that stays within this angle of its switch is steady enough to carry on with.
 pub const steady_angle = 0.04
 
@@ -27,6 +30,8 @@ pub data Senses {
   reach: F64,
   is_held: Bool,
   player: Player = :out,
+  // Whether the next switch has been on since before Start over.
+  is_left_on: Bool = false,
 }
 
 // One swing at a switch, and the jabs that follow. `stray` is the furthest the tip was off its
@@ -59,6 +64,8 @@ pub type Brain {
   pub readonly phase: Phase = :resting,
   pub readonly pose: Pose = Pose {},
   pub readonly memory: Memory = Memory(),
+  // While it clears up after Start over, it plans from this and learns into it, and not `memory`.
+  pub readonly scratch: Memory? = none,
   pub readonly gauge: Gauge = Gauge(),
   // How long it has been in this phase.
   ticks: Int = 0,
@@ -72,11 +79,31 @@ pub fn Brain.forget(edit self) {
   @memory = Memory()
 }
 
+pub fn Brain.is_clearing_up(self) -> Bool { @scratch is not none }
+
+pub fn Brain.working_memory(self) -> Memory { @scratch else @memory }
+
+// It drops whatever it's doing and ducks, except that a swing always plays out.
+pub fn Brain.start_over(edit self) {
+  claim @memory == Memory() and @scratch == (old self).working_memory()
+  claim if old @phase is :swinging(_, _) {
+    identical(self, Brain { ..old self, memory: @memory, scratch: @scratch })
+  } else {
+    @phase is :ducking(_)
+  }
+
+  @scratch = @working_memory()
+  @memory = Memory()
+  if @phase is not :swinging(_, _) { @begin(:ducking(@pose.angle)) }
+}
+
 // Decides what the motors do in this tick.
 pub fn Brain.think(edit self, senses: Senses) -> Thought? {
   // It only ever sets off for the switch that has waited longest, with pushes timed from memory.
   claim if @phase is :swinging(switch, move) and old @phase is not :swinging(_, _) {
-    senses.next == switch and senses.player is :out and move.pushes == @memory.style().pushes()
+    senses.next == switch
+      and senses.player is :out
+      and move.pushes == @working_memory().style().pushes()
   }
 
   claim if @phase is :jabbing(attempt) { senses.next == attempt.switch }
@@ -109,6 +136,25 @@ pub fn Brain.think(edit self, senses: Senses) -> Thought? {
       and @memory.wobble == wobble
       and @memory == (old @memory).taught(wobble))
 
+  // So does its scratch memory, which starts as a copy of the real one.
+  claim if @scratch is some(scratch) {
+    scratch == (old self).working_memory()
+      or (old @phase is :watching
+        and wobble_of(@gauge.turns) is some(wobble)
+        and scratch == (old self).working_memory().taught(wobble))
+  }
+
+  // Clearing up teaches it nothing, and touches only the switches that were left on. Unless a hold
+  // interrupts that, it ends with a brain that's as good as new.
+  claim if old @is_clearing_up() { @memory == old @memory }
+  claim if @is_clearing_up() and @phase is :jabbing(_) { senses.is_left_on }
+  claim if old @is_clearing_up() and not @is_clearing_up() and not senses.is_held {
+    not senses.is_left_on and identical(self, Brain {
+      memory: @memory,
+      phase: if senses.next is none { :resting } else { :rising },
+    })
+  }
+
   // Each watch starts with an empty gauge, which then gets the real bend, while the root is still.
   claim if old @phase is :watching and not senses.is_held {
     identical(@pose.angle, old @pose.angle)
@@ -117,22 +163,28 @@ pub fn Brain.think(edit self, senses: Senses) -> Thought? {
         if is_out(senses) { (old @gauge).after(senses.bend) } else { old @gauge },
       )
   } else {
-    identical(@gauge, if @phase is :watching { Gauge() } else { old @gauge })
+    has_cleared_up = old @is_clearing_up() and not @is_clearing_up() and not senses.is_held
+    identical(@gauge, if @phase is :watching or has_cleared_up { Gauge() } else { old @gauge })
   }
 
   @ticks += 1
   if senses.is_held {
+    @scratch = none
     @struggle(senses.next)
     return none
   }
 
+  // A newcomer's switch waits until it can be tried afresh, from the sleeve.
+  is_all_clear = @is_clearing_up() and not senses.is_left_on
+  next = if is_all_clear { none } else { senses.next }
   match copy @phase {
-    :resting => if senses.next is not none { @begin(:rising) }
+    :resting => @rest(senses)
     :rising => @rise(senses)
-    :ready => if senses.player is :out { @choose(senses.next) } else { @offer() }
-    :swinging(switch, move) => return @swing(switch, move, senses.next)
-    :jabbing(attempt) => return @jab(@tracked(attempt, senses.bend), senses.next)
-    :recoiling(attempt) => return @recoil(@tracked(attempt, senses.bend), senses.next)
+    :ready if is_all_clear => @begin(:ducking(@pose.angle))
+    :ready => if senses.player is :out { @choose(next) } else { @offer() }
+    :swinging(switch, move) => return @swing(switch, move, next)
+    :jabbing(attempt) => return @jab(@tracked(attempt, senses.bend), next)
+    :recoiling(attempt) => return @recoil(@tracked(attempt, senses.bend), next)
     :watching => return @watch(senses)
     :ducking(from) => @duck(from)
     :struggling => @begin_watching()
@@ -150,6 +202,17 @@ fn Brain.begin(edit self, take phase: Phase) {
 fn Brain.begin_watching(edit self) {
   @gauge = Gauge()
   @begin(:watching)
+}
+
+fn Brain.rest(edit self, senses: Senses) {
+  if senses.is_left_on {
+    @scratch = @working_memory()
+  } else if @is_clearing_up() and (senses.next is not none or @ticks >= calming_ticks) {
+    // Even the pose has to go, since a duck can leave its angle at -0, which would turn a twang.
+    self = Brain { memory: @memory }
+  }
+
+  if senses.next is not none { @begin(:rising) }
 }
 
 fn Brain.rise(edit self, senses: Senses) {
@@ -176,7 +239,7 @@ fn Brain.lend(edit self, player: Player) {
 
 fn Brain.choose(edit self, next: Switch?) {
   if next is some(switch) {
-    @begin(:swinging(switch, plan(@memory.style(), @pose.angle, switch_angle(switch))))
+    @begin(:swinging(switch, plan(@working_memory().style(), @pose.angle, switch_angle(switch))))
   } else if @ticks >= linger_ticks {
     @begin(:ducking(@pose.angle))
   }
@@ -201,7 +264,8 @@ fn Brain.tracked(self, attempt: Try, bend: F64) -> Try {
 }
 
 fn Brain.jab(edit self, attempt: Try, next: Switch?) -> Thought? {
-  if next != attempt.switch {
+  // In clearing up it gives up a shaky jab, which might knock off a newcomer's switch.
+  if next != attempt.switch or (@is_clearing_up() and attempt.stray > steady_angle) {
     @begin(:recoiling(attempt.done()))
     return none
   }
@@ -235,7 +299,12 @@ fn Brain.recoil(edit self, attempt: Try, next: Switch?) -> Thought? {
 fn Brain.watch(edit self, senses: Senses) -> Thought? {
   @pose.reach = ready_reach
   if is_out(senses) and @gauge.record(senses.bend) is some(wobble) {
-    lesson = @memory.learn(wobble)
+    lesson = if edit @scratch is some(scratch) {
+      scratch.learn(wobble)
+    } else {
+      @memory.learn(wobble)
+    }
+
     @begin(:ducking(@pose.angle))
     return :measured(wobble, lesson)
   }
@@ -266,17 +335,21 @@ pub fn Brain.after(self, senses: Senses) -> Brain {
 }
 
 // Unless it's the player's turn, a brain that's ready sets off at once, from where it's pointing,
-// for the switch that's next.
+// for the switch that's next. If it's clearing up, that has to be one that was left on.
 pub proof fn it_sets_off_for_the_next_switch(brain: Brain, senses: Senses) {
   spec later = brain.after(senses)
   claim (later.phase is :swinging(_, _) and brain.phase is not :swinging(_, _))
     == (brain.phase is :ready
       and senses.next is not none
       and senses.player is :out
+      and (senses.is_left_on or not brain.is_clearing_up())
       and not senses.is_held)
   claim if brain.phase is :ready and later.phase is :swinging(switch, move) {
     later.ticks == 0
-      and identical(move, plan(brain.memory.style(), brain.pose.angle, switch_angle(switch)))
+      and identical(
+        move,
+        plan(brain.working_memory().style(), brain.pose.angle, switch_angle(switch)),
+      )
   }
 }
 

@@ -73,7 +73,7 @@ pub fn Diary.record(edit self, events: [Event], machine: Machine, hand: Hand) {
       :pushed_over(_, :stroke) => @has_hit = true
       :stroke(beat) => @record_beat(beat)
       :duel_ended(outcome) => if outcome == :won { @managed.add(:beaten) }
-      :pushed_over(_, :stray_stroke) | :switch_won(_) => {}
+      :pushed_over(_, :stray_stroke | :clearing_up) | :switch_won(_) => {}
     }
   }
 }

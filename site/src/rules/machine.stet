@@ -9,8 +9,9 @@ import ./switches { Panel, Switch }
 import ./weights { Weight, total_grams }
 
 // What was pushing the finger when it flipped a switch: the machine's jab at that switch or at
-// another, the player's hand, or the player's jab at that switch or at another.
-pub type Cause = aim | accident | player | stroke | stray_stroke
+// another, the player's hand, the player's jab at that switch or at another, or the machine as it
+// cleared up after Start over.
+pub type Cause = aim | accident | player | stroke | stray_stroke | clearing_up
 
 pub type Event =
   | pushed_over(Switch, Cause)
@@ -27,6 +28,8 @@ pub type Machine {
   pub readonly duel: Duel = Duel(),
   // The player's latest swing, which is kept when it's over.
   pub readonly stroke: Stroke? = none,
+  // The switches that have been on since before Start over. They're at the front of the line.
+  pub readonly left_on: List<Switch> = [],
   // A fingertip that has got behind a knob rides over it, and pushes nothing until it's clear.
   is_riding: Bool = false,
 }
@@ -39,9 +42,9 @@ pub type Machine {
   claim every method except [advance] {
     identical(@finger, old @finger) and @is_riding == old @is_riding
   }
-  claim every method except [forget, advance] { identical(@brain, old @brain) }
-  claim every method except [set_clipped] { @weights == old @weights }
-  claim every method except [toggle_duel, push, advance] {
+  claim every method except [forget, start_over, advance] { identical(@brain, old @brain) }
+  claim every method except [set_clipped, start_over] { @weights == old @weights }
+  claim every method except [toggle_duel, push, start_over, advance] {
     identical(@duel, old @duel) and identical(@stroke, old @stroke)
   }
 
@@ -59,6 +62,7 @@ pub fn Machine.is_asleep(self) -> Bool {
   }
 
   @brain.phase is :resting
+    and not @brain.is_clearing_up()
     and @panel.waiting.is_empty()
     and @panel.is_still()
     and @finger.is_still()
@@ -79,6 +83,7 @@ pub fn Machine.flip(edit self, switch: Switch) {
   }
 
   @panel.flip(switch)
+  @left_on.retain(other => other != switch)
 }
 
 pub fn Machine.forget(edit self) {
@@ -86,6 +91,20 @@ pub fn Machine.forget(edit self) {
 
   @brain.forget()
 }
+
+// Only a push may move a lever or the finger, so those are left for the brain to clear up.
+pub fn Machine.start_over(edit self) {
+  claim @brain.memory == Memory() and @weights.is_empty() and @duel == Duel() and @stroke is none
+  claim @brain.is_clearing_up() and @left_on == @panel.waiting
+
+  @stroke = none
+  @duel = Duel()
+  @weights = []
+  @left_on = @panel.waiting
+  @brain.start_over()
+}
+
+pub fn Machine.is_starting_over(self) -> Bool { @brain.is_clearing_up() or not @left_on.is_empty() }
 
 // Clips a weight to the fingertip or takes it off, without the machine being told.
 pub fn Machine.set_clipped(edit self, weight: Weight, is_clipped: Bool) {
@@ -114,7 +133,7 @@ pub fn Machine.toggle_duel(edit self) {
 pub fn Machine.player(self) -> Player {
   if @stroke is some(stroke) and stroke.stage != :over { return :swinging(stroke.pose) }
   switch = @panel.waiting.first() else return :out
-  if @duel.standings[switch] == :turn(:player) { :up } else { :out }
+  if @duel.standings[switch] == :turn(:player) and @left_on.is_empty() { :up } else { :out }
 }
 
 // The switch that a press would now start a swing at.
@@ -209,9 +228,10 @@ pub fn Machine.advance(edit self, grip: Grip?) -> List<Event> {
     }
   }
 
-  // The machine never takes the player's turn, and learns nothing while they swing.
+  // The machine never takes the player's turn, and learns nothing while they swing. A switch that
+  // was left on is nobody's turn until it has gone off.
   claim if @brain.phase is :swinging(switch, _) and old @brain.phase is not :swinging(_, _) {
-    @duel.standings[switch] != :turn(:player)
+    @duel.standings[switch] != :turn(:player) or @left_on.has(switch)
   }
 
   claim if @player() is :swinging(_) {
@@ -219,13 +239,15 @@ pub fn Machine.advance(edit self, grip: Grip?) -> List<Event> {
   }
 
   // The brain has one thought, and all that it's told is the front of the line, the finger's real
-  // bend and reach, whether the player really has hold, and their part in a duel.
+  // bend and reach, whether the player really has hold, their part in a duel, and whether a switch
+  // is still left on.
   claim identical(@brain, (old @brain).after(Senses {
     next: @panel.waiting.first(),
     bend: old @finger.bend(),
     reach: old @finger.root.reach,
     is_held: grip is not none,
     player: @player(),
+    is_left_on: not @left_on.is_empty(),
   }))
 
   // A finger that's held is never timed.
@@ -248,6 +270,7 @@ pub fn Machine.advance(edit self, grip: Grip?) -> List<Event> {
 
   var events = List<Event>()
   if @panel.advance(touch?.press) is some(switch) {
+    @left_on.retain(other => other != switch)
     cause = @cause_of(switch)
     events.push(:pushed_over(switch, cause))
     if cause == :aim { events += score(edit @duel, switch, :machine) }
@@ -267,9 +290,11 @@ pub fn Machine.advance(edit self, grip: Grip?) -> List<Event> {
     reach: @finger.root.reach,
     is_held: grip is not none,
     player: @player(),
+    is_left_on: not @left_on.is_empty(),
   }
 
-  if @brain.think(senses) is some(thought) {
+  // What it thinks while it clears up goes unreported.
+  if @brain.think(senses) is some(thought) and not @brain.is_clearing_up() {
     events.push(:thought(thought))
 
     // A try that's cut short, by a hold or a flip, doesn't use up the machine's turn.
@@ -284,6 +309,7 @@ pub fn Machine.advance(edit self, grip: Grip?) -> List<Event> {
 }
 
 fn Machine.cause_of(self, switch: Switch) -> Cause {
+  if @brain.is_clearing_up() { return :clearing_up }
   match @brain.phase {
     :jabbing(attempt) | :recoiling(attempt) => if attempt.switch == switch {
       :aim
