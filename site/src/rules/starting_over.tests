@@ -1,15 +1,28 @@
 // Starting over with the whole machine, a tick at a time.
 import ./brain { Brain }
+import ./diary { Diary }
 import ./finger { Grip }
+import ./hand { Hand }
 import ./machine { Event, Machine }
 import ./switches { Switch }
+import ./tape { Tape }
 import ./vector { polar }
 import ./weights { Weight }
 
-type Visit { machine: Machine = Machine(), events: List<Event> = [] }
+type Visit {
+  machine: Machine = Machine(),
+  events: List<Event> = [],
+  diary: Diary = Diary(),
+  tape: Tape = Tape(),
+}
 
 fn Visit.run(edit self, ticks: Int, grip: Grip? = none) {
-  for _ in 0..ticks { @events.append(@machine.advance(grip)) }
+  for _ in 0..ticks {
+    events = @machine.advance(grip)
+    @diary.record(events, @machine, Hand())
+    @tape.record(@machine)
+    @events.append(events)
+  }
 }
 
 fn Visit.run_until(edit self, has_come: fn(Machine) -> Bool) {
@@ -33,7 +46,7 @@ fn Visit.pull(edit self) {
 
 fn Visit.start_over(edit self) {
   @machine.start_over()
-  @events = []
+  self = Visit { machine: @machine }
 }
 
 // A machine that has timed the duck, and is about to go for these switches.
@@ -78,6 +91,10 @@ test "from any moment, it pushes off what was left on, in order, and ends up as 
     expect visit.machine.brain == Brain() and visit.machine.panel == Machine().panel
     expect visit.machine.finger.bend().abs() < 1e-9
     expect visit.machine.finger.direction(1.0).to_degrees().abs() < 0.05
+
+    // The page may run a few more ticks before it stops its clock.
+    visit.run(24)
+    expect visit.diary == Diary() and visit.tape == Tape()
     owner.run(37)
   }
 }
@@ -100,6 +117,9 @@ test "a newcomer's switch is tried as on a new machine, whenever it comes, under
     visit.settle()
     expect visit.events[..3] == cleared([5, 0, 3]) and story(visit.events) == story(fresh.events)
     expect visit.machine.brain.memory == fresh.machine.brain.memory
+    expect (visit.diary.switched_off, visit.diary.misses) == (1, fresh.diary.misses)
+    expect visit.diary.managed == fresh.diary.managed
+      and visit.tape.marks.size == fresh.tape.marks.size
     clearing.run(41)
   }
 }
@@ -124,6 +144,29 @@ test "a newcomer's pull is timed and remembered, and the clearing up goes on aft
   visit.settle()
   expect visit.events[0] is :thought(:measured(_, :first)) and visit.events[1..] == cleared([5, 0])
   expect visit.machine.brain.memory.wobble?.half_period == 70
+}
+
+test "a newcomer's hold puts no old peak or switch on the pen chart" {
+  var visit = busy([5])
+  visit.start_over()
+  visit.run(each(0, 300))
+  visit.pull()
+  expect visit.tape.now == 200 and visit.tape.marks.is_empty()
+  expect visit.tape.samples.all(sample => sample.goal is none)
+}
+
+test "all six switches are ticked only once the newcomer has turned them all on" {
+  var visit = busy([0, 1, 2, 3, 4])
+  visit.start_over()
+  visit.flip([5])
+  for switch in 0..5 {
+    visit.run(1)
+    expect not visit.diary.managed.has(:all_on)
+    visit.flip([switch, switch])
+  }
+
+  visit.run(1)
+  expect visit.diary.managed.has(:all_on)
 }
 
 test "a newcomer's duel gets no score from the switches that were left on, and then offers them" {

@@ -22,19 +22,29 @@ pub type Tape {
 pub fn Tape.new() -> Tape { Tape {} }
 
 pub fn Tape.record(edit self, machine: Machine) {
+  // The pen starts when the machine wakes, and lifts while it clears up.
+  if machine.brain.is_clearing_up() or (@now == 0 and machine.brain.phase is :resting) { return }
+
   @now += 1
   root = machine.finger.root.angle
   tip = root + machine.finger.bend()
 
+  // A hold that interrupts the clearing up finds an old turn in the gauge.
   gauge = machine.brain.gauge
-  if gauge.ticks != @gauge_ticks and gauge.has_just_turned() {
+  is_held = machine.brain.phase is :struggling
+  if gauge.ticks != @gauge_ticks and gauge.has_just_turned() and not is_held {
     @marks.push(Mark { tick: @now, tip })
   }
 
   @gauge_ticks = gauge.ticks
 
   if @now % ticks_a_sample != 0 { return }
-  goal = machine.panel.waiting.first().map(switch_angle)
+  goal = if machine.left_on.is_empty() {
+    machine.panel.waiting.first().map(switch_angle)
+  } else {
+    none
+  }
+
   @samples.push(Sample { tick: @now, root, tip, goal })
   oldest = @now - tape_ticks
   @samples.retain(sample => sample.tick >= oldest)
