@@ -13,6 +13,7 @@ import ./views/recorder { Recorder }
 import ./views/scene { Handle, Scene, Switches }
 import ./views/score { MischiefList, Swings }
 import ./views/scoreboard { DuelButton, PushButton, Scoreboard }
+import ./views/start_over { StartOver }
 import ./world
 
 // These hold for every handler and task, including those that are added later. A switch changes
@@ -26,7 +27,7 @@ claim never uses world.advance except [play.run_machine]
 claim never uses Machine.new
 claim never uses Hand.new
 
-// The machine's memory is wiped only by the button for that, so nothing else can tip it off.
+// The machine's memory is wiped only by the button for that, or by Start over, so nothing else can tip it off.
 claim never uses Machine.forget except [play.wipe_memory]
 claim never uses play.wipe_memory except [WipeButton]
 
@@ -46,6 +47,11 @@ claim never uses Machine.toggle_duel except [play.toggle_duel]
 claim never uses play.toggle_duel except [DuelButton, commands.press]
 claim never uses Machine.push except [play.push]
 claim never uses play.push except [PushButton, commands.press]
+
+// Only its own button starts over, and no key does.
+claim never uses Machine.start_over except [play.start_over]
+claim never uses Hand.start_over except [play.start_over]
+claim never uses play.start_over except [StartOver]
 
 view Page() {
   // These change seldom, so naming them saves redrawing the plan in every frame.
@@ -88,7 +94,7 @@ view Page() {
       </div>
     </div>
     <div class="below">
-      <MischiefList diary={play.notes}/>
+      <MischiefList diary={play.notes}><StartOver/></MischiefList>
       <div class="small-print"><HowToDuel/><Explanation/><Keys/></div>
     </div>
   </main>

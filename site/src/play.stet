@@ -6,7 +6,7 @@ import ./rules/duel { Record }
 import ./rules/switches { Switch }
 import ./rules/tape { Tape }
 import ./rules/vector { Vector }
-import ./rules/voice { Voice }
+import ./rules/voice { Voice, clearing_up }
 import ./rules/weights { Weight }
 import ./sound
 import ./world
@@ -20,8 +20,14 @@ const slow_motion_speed = 0.3
 const clip_range = 80.0
 
 pub var notes = Diary()
-pub var speech = Voice()
 pub var chart = Tape()
+
+// What it has to say to the player waits while it clears up.
+var remark = Voice()
+pub live speech = if world.toy.brain.is_clearing_up() { clearing_up } else { @remark }
+
+// How many times Start over has been pressed.
+pub var fresh_starts = 0
 
 live saved_record = storage.slot("duels", Record {})
 pub live record = @saved_record.value
@@ -58,7 +64,7 @@ pub fn toggle_slow_motion() { @is_slow = not @is_slow }
 
 pub fn toggle_duel() {
   world.toggle_duel()
-  @speech.toggle_duel(world.toy.duel.is_on())
+  @remark.toggle_duel(world.toy.duel.is_on())
 }
 
 // A frame is too coarse for timing a swing, so a press counts from its own tick in the coming one.
@@ -69,7 +75,17 @@ pub fn push(time_ms: F64) {
 
 pub fn wipe_memory() {
   world.forget()
-  @speech.forget()
+  @remark.forget()
+}
+
+// All of this happens at the press, so nothing that's done afterward is ever undone.
+pub fn start_over() {
+  world.start_over()
+  (@notes, @chart, @remark) = (Diary(), Tape(), Voice())
+  @carried = Map()
+  @is_slow = false
+  @fresh_starts += 1
+  @saved_record.set(Record {})
 }
 
 pub fn toggle_weight(weight: Weight) {
@@ -116,10 +132,10 @@ task run_machine {
 
 // It waits a little before it dozes off, so that there's time to read its last remark.
 task doze {
-  run while @is_quiet and @speech.mood != :asleep
+  run while @is_quiet and @remark.mood != :asleep
 
   await sleep(2s)
-  @speech.doze(@notes, world.toy.duel.is_on())
+  @remark.doze(@notes, world.toy.duel.is_on())
 }
 
 fn tick() {
@@ -127,7 +143,10 @@ fn tick() {
   events = world.advance()
   @notes.record(events, world.toy, world.hand)
   @chart.record(world.toy)
-  @speech.react(before, world.toy.brain.phase, events, @notes)
+  if not world.toy.brain.is_clearing_up() {
+    @remark.react(before, world.toy.brain.phase, events, @notes)
+  }
+
   for event in events {
     if event is :duel_ended(outcome) { @saved_record.change(record => record.add(outcome)) }
   }

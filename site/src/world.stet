@@ -29,6 +29,15 @@ pub fn forget() {
   @toy.forget()
 }
 
+pub fn start_over() {
+  // It flips no switch and doesn't move the finger.
+  claim identical(@toy.panel, old @toy.panel) and identical(@toy.finger, old @toy.finger)
+  claim identical(@toy, (old @toy).started_over()) and identical(@hand, first_hand)
+
+  @toy.start_over()
+  @hand.start_over()
+}
+
 pub fn set_clipped(weight: Weight, is_clipped: Bool) {
   claim @toy.differs_only_in_load(old @toy) and identical(@hand, old @hand)
 

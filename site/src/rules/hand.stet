@@ -31,9 +31,9 @@ pub type Hand {
   claim every method except [grab, toggle_pin, twang] {
     if old @grip is none { @grip is none }
   }
-  // Nothing else makes a pull of a hold, and only a new hold forgets one.
+  // Nothing else makes a pull of a hold, and only a new hold or Start over forgets one.
   claim every method except [drag, steer, twang] { old @has_pulled or not @has_pulled }
-  claim every method except [grab, toggle_pin] { @has_pulled or not old @has_pulled }
+  claim every method except [grab, toggle_pin, start_over] { @has_pulled or not old @has_pulled }
 
 pub fn Hand.new() -> Hand { Hand {} }
 
@@ -105,6 +105,12 @@ pub fn Hand.twang(edit self, finger: Finger) {
 
   at = polar(finger.root.angle - twang_angle.copysign(finger.root.angle), 232.0)
   self = Hand { grip: Grip { from_tip: 0.0, at }, has_pulled: true, twang_left: twang_ticks }
+}
+
+pub fn Hand.start_over(edit self) {
+  claim @grip is none and not @has_pulled
+
+  self = Hand {}
 }
 
 pub fn Hand.advance(edit self) {

@@ -360,7 +360,7 @@ pub spec fn Machine.differs_only_in_duel(self, other: Machine) -> Bool {
   identical(self, Machine { ..other, duel: @duel, stroke: @stroke })
 }
 
-// These three are for claims, which can't call a method that edits.
+// These four are for claims, which can't call a method that edits.
 pub fn Machine.advanced(self, grip: Grip?) -> Machine {
   var machine = copy self
   _ = machine.advance(grip)
@@ -370,6 +370,12 @@ pub fn Machine.advanced(self, grip: Grip?) -> Machine {
 pub fn Machine.flipped(self, switch: Switch) -> Machine {
   var machine = copy self
   machine.flip(switch)
+  machine
+}
+
+pub fn Machine.started_over(self) -> Machine {
+  var machine = copy self
+  machine.start_over()
   machine
 }
 

@@ -7,7 +7,8 @@ import ./tray { Tray }
 
 pub view Desk() {
   <div class="desk">
-    <Tray/>
+    // A new key ends any press or drag that began before Start over.
+    <Tray key={play.fresh_starts}/>
     <div class="tools" role="group" aria-label="Ways to meddle">
       <HandButtons/>
       <Button aria-pressed={play.is_slow} on.press={play.toggle_slow_motion()}>

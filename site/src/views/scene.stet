@@ -26,7 +26,11 @@ pub fn point_of(event: PointerEvent) -> Vector {
 pub view Scene() {
   <svg id="scene" viewBox="{left} {top} {width} {height}" role="group" aria-label="The box">
     <Arch/>
-    if play.chart.now == 0 { <Invitation/> }
+    if world.toy.is_starting_over() {
+      <g class="invitation"><text class="large" y="-168">"Starting over…"</text></g>
+    } else if play.chart.now == 0 {
+      <Invitation/>
+    }
     <Handle/>
     <Switches/>
     <RubberFinger finger={world.toy.finger}/>

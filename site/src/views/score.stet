@@ -51,7 +51,7 @@ view Bar(swing: Swing) {
   </li>
 }
 
-pub view MischiefList(diary: Diary) {
+pub view MischiefList(diary: Diary, children: view()) {
   <section class="sheet" aria-labelledby="mischief">
     <header>
       <h2 id="mischief">"Mischief to get up to"</h2>
@@ -67,5 +67,6 @@ pub view MischiefList(diary: Diary) {
         </li>
       }
     </ul>
+    children()
   </section>
 }
