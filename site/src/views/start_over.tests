@@ -1,7 +1,7 @@
 import test_tabs { BrowserTab, becomes_true, css, open_tab, wait }
 import ../helpers {
-  is_held, line, open_with, picture, press_by, press_keys, swing_with, text_of, wait_for_turn,
-  waiting, whole_presses,
+  drawn_tip, is_held, line, open_with, picture, press_by, press_keys, swing_with, text_of,
+  wait_for_turn, waiting, whole_presses,
 }
 
 with test_tabs
@@ -119,4 +119,138 @@ test "a weight that's clipped on before it has settled stays on" {
   wait(10s)
   expect tab.count(css(".clipped .padlock")) == 1
   expect tab.is_visible("Not yet") and tab.is_visible("Real, with 50 g")
+}
+
+fn wait_until_settled(tab: BrowserTab, within: Duration = 15s) {
+  expect becomes_true(within, () => not tab.is_visible("Starting over…"))
+}
+
+test "it says that it's starting over while it pushes off the switches, and leaves no trace" {
+  set_time_limit(120s)
+  tab = open_with("d 6 1 4 2 5 3")
+  tab.set_frame_rate(20)
+  wait(1s)
+  tab.click("Start over")
+  expect text_of(tab, ".speech") == "Starting over. Let me just tidy up."
+  var left: List<Text> = ["6", "1", "4", "2", "5", "3"]
+  while not left.is_empty() {
+    expect waiting(tab) == left
+    expect text_of(tab, ".invitation, .start-over p") == "Starting over… | Starting over…"
+    expect tab.is_visible("Not yet") and tab.is_visible("0 switched off, 0 jabs missed")
+    expect becomes_true(6s, () => waiting(tab) != left)
+    _ = left.remove(0)
+  }
+
+  wait_until_settled(tab)
+  expect_as_new(tab)
+}
+
+// What the page shows after each of a friend's games, with the way that their twang went.
+fn play_as_friend(tab: BrowserTab) -> List<Text> {
+  var seen: List<Text> = [tab.screen()]
+  tab.press("t")
+  wait(400ms)
+  seen.push("{drawn_tip(tab).0 < 0.0}")
+  for keys in ["", "d 2 6", "p 1"] {
+    press_keys(tab, keys)
+    wait(15s)
+    seen.push(tab.screen())
+  }
+
+  seen
+}
+
+test "once it has settled, it plays and talks just as it does for a first-time visitor" {
+  set_time_limit(120s)
+  var seen = List<List<Text>>()
+  for keys in ["", "p 3 1", "c v 1 h"] {
+    tab = open_tab("/", browser: "owner of {keys}")
+    tab.click("Sound")
+    tab.set_frame_rate(20)
+    if keys != "" {
+      press_keys(tab, keys)
+      wait(3s)
+      tab.click("Start over")
+      wait_until_settled(tab)
+    }
+
+    seen.push(play_as_friend(tab))
+    tab.close()
+  }
+
+  expect seen[1] == seen[0] and seen[2] == seen[0]
+}
+
+test "a switch and Slow-mo that come before it has settled count, and stay" {
+  tab = open_with("d 6 3")
+  tab.set_frame_rate(20)
+  wait(1s)
+  tab.click("Start over")
+  press_keys(tab, "1 s")
+  wait_until_settled(tab, within: 40s)
+  expect waiting(tab) == ["1"] and is_pressed(tab, "Slow-mo")
+  expect text_of(tab, ".speech") == "Oh, come on."
+  tab.press("s")
+  wait(15s)
+  expect text_of(tab, ".bars li") == "38° ● | 0° ●●"
+  expect text_of(tab, ".tally, .managed") == "1 switched off, 3 jabs missed | 2 of 9"
+}
+
+test "a twang that comes before it has settled is timed and ticked" {
+  tab = open_with("d 6 3")
+  tab.set_frame_rate(20)
+  wait(1s)
+  tab.click("Start over")
+  press_keys(tab, "p t")
+  wait(15s)
+  expect waiting(tab) == [] and tab.texts(css(".figures dd"))[0] == "1.10 s"
+  expect text_of(tab, ".done") == "Teach it its wobble with a twang (done)"
+  expect tab.is_visible("0 switched off, 0 jabs missed") and tab.count(css(".bars li")) == 0
+}
+
+test "a duel that's started before it has settled goes on, with all six still to be won" {
+  tab = open_with("v 6 3")
+  tab.set_frame_rate(20)
+  wait_for_turn(tab)
+  tab.click("Start over")
+  press_keys(tab, "d v n")
+  expect text_of(tab, ".headline") == "Flip a switch to play for it."
+  tab.press("2")
+  expect text_of(tab, ".headline") == "You're next. Get ready…"
+  swing_with(tab, 460ms)
+  wait(1s)
+  expect text_of(tab, ".owners li") == "1 – | 2 You | 3 – | 4 – | 5 – | 6 –"
+  expect waiting(tab) == [] and tab.is_visible("0 switched off, 0 jabs missed")
+}
+
+test "a touch that's on the finger or a weight at the press does nothing afterward" {
+  set_time_limit(120s)
+  grasp = each("finger", "pressed weight", "dragged weight")
+  tab = open_with("")
+  tab.resize(1280, 1400)
+  tab.set_frame_rate(10)
+  if grasp == "finger" {
+    tab.finger_down(picture, 0.0, -62.0)
+  } else {
+    tab.finger_down("Padlock, 50 g", 20.0, 20.0)
+  }
+
+  if grasp != "pressed weight" { tab.finger_move(picture, 150.0, -170.0) }
+  wait(500ms)
+  tab.finger_down("Start over", 20.0, 20.0, finger: 2)
+  tab.finger_up(finger: 2)
+  expect not is_held(tab) and tab.count(css(".drop-here")) == 0
+  if grasp != "pressed weight" { tab.finger_move(picture, 0.0, -62.0) }
+  tab.finger_up()
+  wait_until_settled(tab)
+  expect_as_new(tab)
+}
+
+test "Start over answers each way of pressing it, and leaves the sound on" {
+  set_time_limit(120s)
+  tab = open_tab("/")
+  tab.resize(1280, 1400)
+  tab.press("s")
+  press_by(tab, "Start over", each(whole_presses))
+  expect not is_pressed(tab, "Slow-mo") and is_pressed(tab, "Sound")
 }
