@@ -309,7 +309,9 @@ fn Brain.watch(edit self, senses: Senses) -> Thought? {
     return :measured(wobble, lesson)
   }
 
-  if @ticks >= longest_watch or @gauge.is_flat() { @begin(:ducking(@pose.angle)) }
+  // With no three jabs to wait through first, a heavy finger may start out bouncing off the box.
+  patience = if @is_clearing_up() { 2 * longest_watch } else { longest_watch }
+  if @ticks >= patience or @gauge.is_flat() { @begin(:ducking(@pose.angle)) }
   none
 }
 

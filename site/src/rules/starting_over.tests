@@ -99,6 +99,33 @@ test "from any moment, it pushes off what was left on, in order, and ends up as 
   }
 }
 
+// The eight loads are numbered from 0, with a bit for each weight.
+fn Visit.put_on(edit self, load: Int) {
+  for i, weight in Weight.all { @machine.set_clipped(weight, (load >> i) % 2 == 1) }
+}
+
+test "it clears up any switch under any load, whatever it had been taught" {
+  set_time_limit(120s)
+  lessons: List<Int> = each([], [0], [1], [3], [4], [7], [7, 0, 2], [0, 7, 6])
+  var owner = Visit {}
+  for load in lessons {
+    owner.put_on(load)
+    owner.pull()
+    owner.settle()
+  }
+
+  for load in 0..8 {
+    for switch in 0..6 {
+      var visit = copy owner
+      visit.flip([switch, 5 - switch])
+      visit.start_over()
+      visit.put_on(load)
+      visit.settle()
+      expect visit.events == cleared([switch, 5 - switch])
+    }
+  }
+}
+
 test "a newcomer's switch is tried as on a new machine, whenever it comes, under any weight" {
   set_time_limit(120s)
   weights: List<Weight> = each([], [:padlock], Weight.all)
