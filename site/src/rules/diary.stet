@@ -71,6 +71,7 @@ pub fn Diary.record(edit self, events: [Event], machine: Machine, hand: Hand) {
         @switched_off += 1
         @has_hit = true
       }
+      :pushed_over(_, :in_passing) => @switched_off += 1
       :thought(thought) => @record_thought(thought, hand)
       :pushed_over(_, :stroke) => @has_hit = true
       :stroke(beat) => @record_beat(beat)

@@ -9,9 +9,9 @@ import ./switches { Panel, Switch }
 import ./weights { Weight, total_grams }
 
 // What was pushing the finger when it flipped a switch: the machine's jab at that switch or at
-// another, the player's hand, the player's jab at that switch or at another, or the machine as it
-// cleared up after Start over.
-pub type Cause = aim | accident | player | stroke | stray_stroke | clearing_up
+// another, the player's hand, or the player's jab at that switch or at another. After Start over,
+// it may be clearing up a switch that was left on, or meet a new one in passing.
+pub type Cause = aim | accident | player | stroke | stray_stroke | clearing_up | in_passing
 
 pub type Event =
   | pushed_over(Switch, Cause)
@@ -270,8 +270,8 @@ pub fn Machine.advance(edit self, grip: Grip?) -> List<Event> {
 
   var events = List<Event>()
   if @panel.advance(touch?.press) is some(switch) {
-    @left_on.retain(other => other != switch)
     cause = @cause_of(switch)
+    @left_on.retain(other => other != switch)
     events.push(:pushed_over(switch, cause))
     if cause == :aim { events += score(edit @duel, switch, :machine) }
     if cause == :stroke { events += score(edit @duel, switch, :player) }
@@ -309,7 +309,10 @@ pub fn Machine.advance(edit self, grip: Grip?) -> List<Event> {
 }
 
 fn Machine.cause_of(self, switch: Switch) -> Cause {
-  if @brain.is_clearing_up() { return :clearing_up }
+  if @brain.is_clearing_up() {
+    return if @left_on.has(switch) { :clearing_up } else { :in_passing }
+  }
+
   match @brain.phase {
     :jabbing(attempt) | :recoiling(attempt) => if attempt.switch == switch {
       :aim

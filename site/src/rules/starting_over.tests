@@ -162,6 +162,23 @@ test "a switch that's flipped off and on again is the newcomer's, even in the mi
   expect visit.events.size == fresh.events.size and story(visit.events) == story(fresh.events)
 }
 
+test "a switch that's flipped straight into the fingertip goes off again, and is tallied" {
+  var visit = busy([])
+  if each(false, true) {
+    visit.run(124, grip: Grip { from_tip: 0.0, at: polar(-0.576, 320.0) })
+    visit.start_over()
+  } else {
+    visit.flip([1])
+    visit.start_over()
+    visit.run_until(it => it.panel.waiting.is_empty())
+  }
+
+  visit.flip([1])
+  visit.settle()
+  expect visit.events.last() == :pushed_over(1, :in_passing)
+  expect visit.diary.switched_off == 1 and visit.diary.managed.size == 0
+}
+
 test "a newcomer's pull is timed and remembered, and the clearing up goes on after it" {
   var visit = busy([5, 0])
   visit.start_over()

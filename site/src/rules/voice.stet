@@ -87,7 +87,8 @@ pub fn Voice.react(edit self, before: Phase, after: Phase, events: [Event], diar
     match event {
       :pushed_over(_, :player) => @say("That's cheating. But thank you.", :alarmed)
       :pushed_over(_, :accident) => @say("I meant to do that one.", :flustered)
-      :pushed_over(_, :aim | :stroke | :clearing_up) | :stroke(:pushed | :missed) => {}
+      :pushed_over(_, :aim | :stroke | :clearing_up | :in_passing)
+        | :stroke(:pushed | :missed) => {}
       :thought(thought) => @think_aloud(thought, diary)
       :pushed_over(_, :stray_stroke) => @say("Wrong switch!", :smug)
       :stroke(:finished(_, _)) => if diary.swings.last()?.is_hit == false { @pick(jeers, :smug) }
