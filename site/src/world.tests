@@ -43,6 +43,7 @@ type Move =
   | tug
   | push
   | wipe
+  | start_over
   | mute
 
 // Makes a move, while the page's clock stands still.
@@ -81,6 +82,17 @@ fn expect_only_its_own_change(tab: BrowserTab, move: Move) {
       if tab.is_enabled("Wipe memory") { tab.click("Wipe memory") }
       expected.memory = blank_memory
     }
+    :start_over => {
+      // The second step scrolls back up to the box.
+      tab.click("Start over")
+      tab.hover("Sound")
+      expected = Seen {
+        line: expected.line,
+        memory: blank_memory,
+        is_held: false,
+        is_pinned: false,
+      }
+    }
     :mute => tab.double_click("Sound")
   }
 
@@ -116,7 +128,7 @@ fn all_moves() -> List<Move> {
   for weight in Weight.all { moves += Drop.all.map(drop => Move.carry(weight, drop)) }
   for control in Control.all { moves += [:press(control, true), :press(control, false)] }
   for switch in 0..switch_count { moves += [:flip(switch, true), :flip(switch, false)] }
-  moves + [:wipe]
+  moves + [:wipe, :start_over]
 }
 
 test "every control and key changes only what it's for" {

@@ -21,6 +21,10 @@ type Game {
   swing: Swing? = none,
   // From the player's first push until a hold or the sleeve stops its wobble.
   has_players_wobble: Bool = false,
+  // The switches that have been on since Start over, and whether anyone has played since then.
+  left_on: List<Switch> = [],
+  is_untouched: Bool = false,
+  ticks_since_flip: Int = 0,
 }
 
 // The point that's `radius` from the pivot, toward a switch.
@@ -31,6 +35,8 @@ fn toward(switch: Switch, radius: F64) -> Vector {
 
 fn Game.flip(edit self, switch: Switch) {
   @machine.flip(switch)
+  (@is_untouched, @ticks_since_flip) = (false, 0)
+  @left_on.retain(other => other != switch)
   if @line.has(switch) { @line.retain(other => other != switch) } else { @line.push(switch) }
 }
 
@@ -40,8 +46,22 @@ fn Game.tick(edit self) {
   events = @machine.advance(@hand.grip)
   @hand.advance()
 
+  if is_held { @is_untouched = false }
+  if @is_untouched {
+    expect @machine.brain.memory.wobble is none
+    expect events.all(event => event is :pushed_over(_, :clearing_up))
+  }
+
   for event in events {
-    :pushed_over(switch, _) = event else continue
+    :pushed_over(switch, cause) = event else continue
+
+    // Clearing up takes only what was left on, and only a player's hand gets credit for one of
+    // those.
+    expect cause == :player or (cause == :clearing_up) == @left_on.has(switch)
+
+    // It touches another only if that was flipped straight into the fingertip.
+    if cause == :in_passing { expect @ticks_since_flip < 30 }
+    @left_on.retain(other => other != switch)
 
     // The fingertip is on the near side, and leaves no room for the knob short of the middle.
     tip = before.finger.tip()
@@ -50,6 +70,7 @@ fn Game.tick(edit self) {
     @line.retain(other => other != switch)
   }
 
+  @ticks_since_flip += 1
   expect @machine.panel.waiting == @line
   if @machine.brain.phase is :swinging(switch, _) and before.brain.phase is not :swinging(_, _) {
     expect @line.first() == switch
@@ -66,7 +87,9 @@ fn Game.tick(edit self) {
   @judge_duel(before, events, is_held)
 }
 
-fn Game.is_contested(self, switch: Switch) -> Bool { @is_dueling and not @winners.has(switch) }
+fn Game.is_contested(self, switch: Switch) -> Bool {
+  @is_dueling and not @winners.has(switch) and not @left_on.has(switch)
+}
 
 fn Game.judge_duel(edit self, before: Machine, events: [Event], is_held: Bool) {
   brain = copy @machine.brain
@@ -110,6 +133,12 @@ fn Game.toggle_duel(edit self) {
   if edit @swing is some(swing) { swing.can_score = false }
 }
 
+fn Game.start_over(edit self) {
+  @machine.start_over()
+  @hand.start_over()
+  self = Game { machine: @machine, hand: @hand, line: @line, left_on: @line, is_untouched: true }
+}
+
 fn Game.push(edit self) {
   if @hand.grip is not none { return }
   if @machine.offered() is some(switch) {
@@ -137,7 +166,7 @@ fn Game.settle(edit self) {
     expect ticks < 60 * 240
   }
 
-  expect @line == []
+  expect @line == [] and not @machine.is_starting_over()
 }
 
 type Move =
@@ -151,6 +180,7 @@ type Move =
   | steer(Direction)
   | twang
   | wipe
+  | start_over
   | settle
 
 fn Game.play(edit self, move: Move) {
@@ -168,6 +198,7 @@ fn Game.play(edit self, move: Move) {
     :steer(direction) => @hand.steer(direction)
     :twang => @hand.twang(@machine.finger)
     :wipe => @machine.forget()
+    :start_over => @start_over()
     :settle => @settle()
   }
 }
@@ -189,7 +220,8 @@ test "no play breaks a rule, or leaves it unable to learn" (moves: List<(Move, u
 }
 
 test "no move breaks a rule, at whatever moment of a busy spell it comes" {
-  move: Move = each(:flip(5), :flip(2), :clip(:padlock, true), :poke(0), :pin, :twang, :wipe)
+  move: Move =
+    each(:flip(5), :flip(2), :clip(:padlock, true), :poke(0), :pin, :twang, :wipe, :start_over)
   var busy = Game {}
   for switch in [5, 0, 3] { busy.flip(switch) }
   while not busy.line.is_empty() {
@@ -301,7 +333,9 @@ test "no play in a duel breaks a rule, or stops it from being finished" (
   }
 
   for _ in 0..20 {
-    switch = [0, 1, 2, 3, 4, 5].first_where(it => game.is_contested(it)) else return
+    if not game.is_dueling { return }
+    switch =
+      [0, 1, 2, 3, 4, 5].first_where(it => not game.winners.has(it)) else panic("all six are won")
     game.duel(:swing(switch, 90))
   }
 
@@ -318,6 +352,8 @@ test "no move breaks a rule, at whatever moment of two turns each it comes" {
     [:push],
     [:prank(:twang)],
     [:prank(:poke(0))],
+    [:prank(:start_over), :toggle, :flip(3)],
+    [:prank(:start_over), :toggle, :flip(0), :flip(0)],
   )
   var busy = Game {}, waited = 0
   busy.toggle_duel()
