@@ -27,7 +27,8 @@ claim never uses world.advance except [play.run_machine]
 claim never uses Machine.new
 claim never uses Hand.new
 
-// The machine's memory is wiped only by the button for that, or by Start over, so nothing else can tip it off.
+// The machine's memory is wiped only by the button for that, or by Start over, so nothing else can
+// tip it off.
 claim never uses Machine.forget except [play.wipe_memory]
 claim never uses play.wipe_memory except [WipeButton]
 

@@ -80,12 +80,16 @@ pub fn wipe_memory() {
 
 // All of this happens at the press, so nothing that's done afterward is ever undone.
 pub fn start_over() {
+  claim world.start_over.calls.size == 1
+  claim @notes == Diary() and identical(@chart, Tape()) and identical(@remark, Voice())
+  claim @carried.is_empty() and not @is_slow
+
+  @saved_record.set(Record {})
   world.start_over()
   (@notes, @chart, @remark) = (Diary(), Tape(), Voice())
   @carried = Map()
   @is_slow = false
   @fresh_starts += 1
-  @saved_record.set(Record {})
 }
 
 pub fn toggle_weight(weight: Weight) {

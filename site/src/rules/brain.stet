@@ -146,8 +146,16 @@ pub fn Brain.think(edit self, senses: Senses) -> Thought? {
 
   // Clearing up teaches it nothing, and touches only the switches that were left on. Unless a hold
   // interrupts that, it ends with a brain that's as good as new.
-  claim if old @is_clearing_up() { @memory == old @memory }
+  claim if old @is_clearing_up() {
+    @memory == old @memory and (result is none or @is_clearing_up())
+  }
+
+  claim if @is_clearing_up() { old @is_clearing_up() or senses.is_left_on }
   claim if @is_clearing_up() and @phase is :jabbing(_) { senses.is_left_on }
+  claim if @is_clearing_up() and @phase is :offering | :lending {
+    old @phase is :offering | :lending or (senses.is_left_on and senses.player is not :out)
+  }
+
   claim if old @is_clearing_up() and not @is_clearing_up() and not senses.is_held {
     not senses.is_left_on and identical(self, Brain {
       memory: @memory,

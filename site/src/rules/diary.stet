@@ -54,6 +54,13 @@ pub fn Diary.record(edit self, events: [Event], machine: Machine, hand: Hand) {
   // No twang is ticked unless the latest hold pulled the finger.
   claim if not hand.has_pulled { @managed.has(:twanged) == old @managed.has(:twanged) }
 
+  // Clearing up what was left on adds nothing to the tally or the bars.
+  claim if events.all(event => event is :pushed_over(_, :clearing_up)) {
+    @switched_off == old @switched_off
+      and @misses == old @misses
+      and identical(@swings, old @swings)
+  }
+
   // Switches that were left on by someone else are no mischief of this player's.
   is_all_on = machine.panel.waiting.size == switch_count and machine.left_on.is_empty()
   if is_all_on { @managed.add(:all_on) }

@@ -1,7 +1,7 @@
 // The whole machine: a brain, a finger and a panel of switches, which meet only here.
 import ./brain { Brain, Player, Senses, Thought, jabs_a_try }
 import ./contact
-import ./duel { Duel, Outcome, Side, Standing }
+import ./duel { Duel, Outcome, Side, Standing, after }
 import ./finger { Finger, Grip }
 import ./memory { Memory }
 import ./stroke { Beat, Stroke }
@@ -37,12 +37,24 @@ pub type Machine {
   claim if @stroke is some(stroke) and stroke.stage != :over {
     @brain.phase is :offering | :lending
   }
+  // The player is never offered the finger while it's clearing up.
+  claim if @brain.is_clearing_up() { @brain.phase is not :offering | :lending }
+  // Nobody has swung in a duel that began while it was starting over.
+  claim if @brain.is_clearing_up() or not @left_on.is_empty() {
+    every standing in @duel.standings { standing is :no_duel | :turn(:player) }
+  }
+  // What was left on heads the line, and the machine swings at nothing until it's clearing that up.
+  claim heads(@left_on, @panel.waiting)
+  claim @left_on.is_empty()
+    or @brain.is_clearing_up()
+    or @brain.phase is :struggling | :watching | :ducking(_) | :resting
   // Each part has only these ways to change, whatever methods are added later.
   claim every method except [flip, advance] { identical(@panel, old @panel) }
   claim every method except [advance] {
     identical(@finger, old @finger) and @is_riding == old @is_riding
   }
   claim every method except [forget, start_over, advance] { identical(@brain, old @brain) }
+  claim every method except [flip, start_over, advance] { @left_on == old @left_on }
   claim every method except [set_clipped, start_over] { @weights == old @weights }
   claim every method except [toggle_duel, push, start_over, advance] {
     identical(@duel, old @duel) and identical(@stroke, old @stroke)
@@ -60,6 +72,8 @@ pub fn Machine.is_asleep(self) -> Bool {
   claim if result {
     every switch: Switch { not @panel.is_on(switch) }
   }
+
+  claim if result { not @is_starting_over() }
 
   @brain.phase is :resting
     and not @brain.is_clearing_up()
@@ -82,6 +96,10 @@ pub fn Machine.flip(edit self, switch: Switch) {
     @panel.waiting == (old @panel.waiting).filter(other => other != switch)
   }
 
+  // From now on it's this player's switch.
+  claim @left_on == (old @left_on).filter(other => other != switch)
+
+  proof it_still_heads(@left_on, @panel.waiting, switch)
   @panel.flip(switch)
   @left_on.retain(other => other != switch)
 }
@@ -238,6 +256,29 @@ pub fn Machine.advance(edit self, grip: Grip?) -> List<Event> {
     @brain.phase is :lending and @brain.memory == old @brain.memory
   }
 
+  // A switch counts as left on until it goes off, and meanwhile nothing can happen to it in a duel.
+  claim every switch: Switch {
+    @left_on.has(switch) == (old @left_on.has(switch) and @panel.is_on(switch))
+  }
+
+  claim if not old @left_on.is_empty() { identical(@duel, old @duel) }
+
+  // Clearing up teaches nothing and scores nothing, and all that's reported is a switch going off.
+  claim if old @brain.is_clearing_up() {
+    @brain.memory == old @brain.memory
+      and identical(@duel, old @duel)
+      and (every event in result {
+        event is :pushed_over(switch, cause)
+          and cause == if old @left_on.has(switch) { :clearing_up } else { :in_passing }
+      })
+  }
+
+  // Once it has settled it stays so, and a duel that was dropped can't end.
+  claim old @is_starting_over() or not @is_starting_over()
+  claim every event in result {
+    if event is :duel_ended(_) { old @duel.is_on() }
+  }
+
   // The brain has one thought, and all that it's told is the front of the line, the finger's real
   // bend and reach, whether the player really has hold, their part in a duel, and whether a switch
   // is still left on.
@@ -270,8 +311,10 @@ pub fn Machine.advance(edit self, grip: Grip?) -> List<Event> {
 
   var events = List<Event>()
   if @panel.advance(touch?.press) is some(switch) {
-    cause = @cause_of(switch)
+    proof it_still_heads(@left_on, old @panel.waiting, switch)
+    was_left_on = @left_on.has(switch)
     @left_on.retain(other => other != switch)
+    cause = @cause_of(switch, was_left_on)
     events.push(:pushed_over(switch, cause))
     if cause == :aim { events += score(edit @duel, switch, :machine) }
     if cause == :stroke { events += score(edit @duel, switch, :player) }
@@ -293,6 +336,8 @@ pub fn Machine.advance(edit self, grip: Grip?) -> List<Event> {
     is_left_on: not @left_on.is_empty(),
   }
 
+  prove if senses.is_left_on { senses.player is :out }
+
   // What it thinks while it clears up goes unreported.
   if @brain.think(senses) is some(thought) and not @brain.is_clearing_up() {
     events.push(:thought(thought))
@@ -308,9 +353,15 @@ pub fn Machine.advance(edit self, grip: Grip?) -> List<Event> {
   events
 }
 
-fn Machine.cause_of(self, switch: Switch) -> Cause {
+fn Machine.cause_of(self, switch: Switch, was_left_on: Bool) -> Cause {
+  claim (result == :aim) == (@is_jabbing(:machine, switch) and not @brain.is_clearing_up())
+  claim (result == :stroke) == @is_jabbing(:player, switch)
+  claim if @brain.is_clearing_up() {
+    result == if was_left_on { :clearing_up } else { :in_passing }
+  }
+
   if @brain.is_clearing_up() {
-    return if @left_on.has(switch) { :clearing_up } else { :in_passing }
+    return if was_left_on { :clearing_up } else { :in_passing }
   }
 
   match @brain.phase {
@@ -340,11 +391,33 @@ spec fn Machine.is_jabbing(self, side: Side, switch: Switch) -> Bool {
 }
 
 fn score(edit duel: Duel, switch: Switch, side: Side) -> List<Event> {
+  claim result.is_empty() or (old duel).is_on()
+  claim every other: Switch {
+    duel.standings[other]
+      == if other == switch {
+        after(old duel.standings[switch], :hit(side))
+      } else {
+        old duel.standings[other]
+      }
+  }
+
   before = copy duel.standings[switch]
   duel.note(switch, :hit(side))
   if duel.standings[switch] == before { return [] }
   outcome = duel.outcome() else return [:switch_won(side)]
   [:switch_won(side), :duel_ended(outcome)]
+}
+
+spec fn heads(part: [Switch], line: [Switch]) -> Bool {
+  part.size <= line.size and line[..part.size] == part
+}
+
+proof fn it_still_heads(part: [Switch], line: [Switch], gone: Switch) {
+  require heads(part, line)
+  claim heads(part.filter(other => other != gone), line.filter(other => other != gone))
+
+  prove identical(line, part + line[part.size..])
+  proof filter_join(part, line[part.size..], other => other != gone)
 }
 
 // Whatever is clipped to the finger, the brain and the switches do the same. A weight can only

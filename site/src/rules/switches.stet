@@ -52,6 +52,7 @@ pub fn Panel.flip(edit self, switch: Switch) {
 // Moves the levers on by a tick, and returns the switch that was pushed over, if any.
 pub fn Panel.advance(edit self, press: Press?) -> Switch? {
   claim every switch: Switch { @is_on(switch) == (old @is_on(switch) and result != switch) }
+  claim @waiting == (old @waiting).filter(switch => @is_on(switch))
   claim match result {
     some(switch) => press is some(it)
       and it.switch == switch

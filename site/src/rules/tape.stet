@@ -22,6 +22,8 @@ pub type Tape {
 pub fn Tape.new() -> Tape { Tape {} }
 
 pub fn Tape.record(edit self, machine: Machine) {
+  claim if machine.brain.is_clearing_up() { identical(self, old self) }
+
   // The pen starts when the machine wakes, and lifts while it clears up.
   if machine.brain.is_clearing_up() or (@now == 0 and machine.brain.phase is :resting) { return }
 
