@@ -415,9 +415,6 @@ spec fn heads(part: [Switch], line: [Switch]) -> Bool {
 proof fn it_still_heads(part: [Switch], line: [Switch], gone: Switch) {
   require heads(part, line)
   claim heads(part.filter(other => other != gone), line.filter(other => other != gone))
-
-  prove identical(line, part + line[part.size..])
-  proof filter_join(part, line[part.size..], other => other != gone)
 }
 
 // Whatever is clipped to the finger, the brain and the switches do the same. A weight can only
