@@ -54,7 +54,8 @@ leaves the toy as a first-time visitor finds it, and keeps only the sound settin
 - **At once,** the weights come off, any hold ends, Slow-mo stops, the memory is wiped and the sheets
   are emptied. A duel is dropped uncounted, and your count of duels goes back to zero.
 - **Switches that were left on** still go off only by a real push. The machine clears them with its
-  finger, in their order, and the page says "Starting over…" until it has settled.
+  finger, in their order, and the page says "Starting over…" until it has settled. That takes about
+  3 s with none on, and 11 s with all six.
 - **Clearing up leaves no trace.** The machine times its pushes on a scratch copy of its memory, which
   it then throws away. Nothing goes on the sheets, and nothing scores.
 - **Play that comes before it has settled** counts, and stays. A new switch waits behind those that
@@ -66,9 +67,10 @@ leaves the toy as a first-time visitor finds it, and keeps only the sound settin
 **A switch flips only when something really pushes it over.**
 
 - Proved: your flip changes that one switch, and nothing else that the machine does moves a lever,
-  apart from a tick. In a tick no lever jumps, and one that's on moves toward its middle only while
-  the fingertip overlaps its knob. It goes off exactly when it's pressed all the way there, and never
-  comes on by itself. A fingertip that has got behind a knob presses nothing until it's clear of it.
+  apart from a tick. Start over doesn't. In a tick no lever jumps, and one that's on moves toward its
+  middle only while the fingertip overlaps its knob. It goes off exactly when it's pressed all the way
+  there, and never comes on by itself. A fingertip that has got behind a knob presses nothing until
+  it's clear of it.
 - Proved of the page: only the six toggles and a switch's own shortcut can flip one, and only the
   page's clock runs a tick.
 - Only tested: where the knobs are, which side is behind, how deep a touch presses, and that the
@@ -89,10 +91,12 @@ leaves the toy as a first-time visitor finds it, and keeps only the sound settin
 
 - Proved: a switch is won only in the tick that pushes it off, by the side that's jabbing at it or
   drawing back from that jab. If it's that side's turn, it does win it. It then stays won until Duel
-  is pressed. The machine starts no swing on your turn, and you start none on its turn. Your swing has
-  at most one jab, and any press but the first and the second does nothing. A duel has a result just
-  when all six are won, and that goes by who has more.
-- Proved of the page: only Duel, Push and their own shortcuts start a duel, abandon one or push.
+  or Start over is pressed. The machine starts no swing on your turn, and you start none on its turn.
+  (A switch that was left on at Start over is nobody's turn yet.) Your swing has at most one jab, and
+  any press but the first and the second does nothing. A duel has a result just when all six are won,
+  and that goes by who has more.
+- Proved of the page: only Duel, Push and their own shortcuts start a duel, abandon one or push,
+  except that Start over drops one.
 - Only tested: when the turn passes, the sizes of your pushes, the 1.5 s, the figures and the saved
   count. So is that the best gap lands a steady hit at each switch under each load, even a tick out.
   That the page finds the right tick for a press between two frames was only tried by hand.
@@ -100,21 +104,23 @@ leaves the toy as a first-time visitor finds it, and keeps only the sound settin
 **The machine times its pushes from wobbles that it has measured, and never reads the weights.**
 
 - Proved, of the weights: clipping one on changes nothing else in the machine. In a tick, the
-  controller is told just the front of the line, the finger's bend and reach, whether you really
-  have hold, and your part in a duel: whether it's your turn, or where your swing puts the motors.
-  The finger keeps no record of its load, which changes only how it swings.
+  controller is told just the front of the line, the finger's bend and reach, whether you really have
+  hold, whether a switch was left on at Start over, and your part in a duel: whether it's your turn,
+  or where your swing puts the motors. The finger keeps no record of its load, which changes only how
+  it swings.
 - Proved, of the timing: its memory changes only by a wipe, or to what its gauge has just measured.
   Each measurement starts afresh, with the root still and nobody holding the finger. The gauge notes a
   peak only where the bend turned back, and the timing is within a tick of each of the last three gaps
-  between those peaks.
-- Proved, of the pushes: a swing's pushes come from that memory, and there are three just when it has
-  been fooled twice. They add up to the whole move, come half a measured wobble apart, and cancel that
-  wobble on paper to within 0.3%. Unless you take hold, the motor follows the planned move to its end.
+  between those peaks. Its scratch memory starts as a copy, and learns from the same gauge.
+- Proved, of the pushes: a swing's pushes come from that memory, or the scratch one while it clears
+  up, and there are three just when it has been fooled twice. They add up to the whole move, come half
+  a measured wobble apart, and cancel that wobble on paper to within 0.3%. Unless you take hold, the
+  motor follows the planned move to its end.
 - Proved, of your swings, which are sized from the weights: it learns nothing during one. Unless you
   take hold, the next thing that it does is to duck, and not to time the wobble or swing on. That the
   duck brings it back to the middle, with no trace of your swing, is only tested.
-- Proved of the page: only Wipe memory wipes the memory, and only the finger's own controls take hold
-  of it, so handling a weight does neither.
+- Proved of the page: only Wipe memory and Start over wipe the memory, and only the finger's own
+  controls take hold of it, so handling a weight does neither.
 - Only tested: the finger's physics, that the gauge misses no peak and finds how fast they fade, and
   how a move turns its pushes into angles. So is what they achieve. With two pushes or three, under
   each of the eight loads, it swings from any switch to any other and hits at the first jab. A
@@ -129,7 +135,8 @@ leaves the toy as a first-time visitor finds it, and keeps only the sound settin
   moving it or letting go changes nothing in the machine until its next tick. Duel and Push change only
   the duel and your swing.
 - Proved: your hand has a grip just while a pointer, Hold it or a twang has it, and each tick gets
-  that grip. Only the finger's own controls move or end a hold, except that a twang runs out.
+  that grip. Only the finger's own controls move or end a hold, except that a twang runs out and
+  Start over lets go.
 - Only tested: which key does what, that those controls start and end a hold when they should, how
   long a twang lasts, and that a weight is never both in your hand and on the finger.
 
@@ -140,9 +147,27 @@ leaves the toy as a first-time visitor finds it, and keeps only the sound settin
 - Only tested: that the page shows it your hand, that a timing after a pull is ticked and no other is,
   and that no timing after a hold ticks "Spoil its timing with a weight".
 
-All that the page draws and says is only tested, and its layout on seven sizes of phone, both ways up.
-A test runs the sounds, but nothing checks how they sound. A screen reader's click is only imitated. A
-referee with its own line, measurements and scorecard checks every tick of generated play.
+**Start over leaves nothing from before, and undoes nothing that comes after.**
+
+- Proved, of the press: it wipes the memory, takes off the weights, lets go of the finger, drops the
+  duel and your last swing, ends Slow-mo, and puts the tally, the bars, the mischief, the pen chart
+  and the machine's remarks back as they began. It moves no lever, and not the finger. Only its own
+  button does this, and no key.
+- Proved, of the clearing up: it jabs only while a switch that was left on heads the line. It changes
+  neither the real memory nor a duel, and the pen stays up. All that it reports is a switch going off,
+  which for one that was left on adds nothing to the tally or the bars. Unless a hold interrupts it,
+  it ends with the controller as new, apart from what a newcomer has taught it. No tick changes the
+  load, and once the machine has settled, no tick unsettles it.
+- Proved: a tick reports the end of a duel only if one was on, so not one that Start over dropped.
+- Only tested: that it does settle, with the finger too still to tell from a new one, and ticks no
+  mischief on the way. So is that a newcomer's switch, twang or duel then goes as on a fresh page,
+  that a weight in mid-drag goes back, that the saved count is zeroed and grows only at a duel's
+  end, and that the sound setting stays.
+
+All that the page draws and says is only tested, and its layout on seven sizes of phone, both ways up,
+and on five short laptop screens. A test runs the sounds, but nothing checks how they sound. A screen
+reader's click is only imitated. A referee with its own line, measurements and scorecard checks every
+tick of generated play.
 
 **Where the proofs stop.** They cover calls that return, and don't show that nothing panics. Those of
 the page rest on Stet's experimental model of pages, and cover controls that are added later. Only
@@ -187,6 +212,16 @@ In a duel:
 - Abandoning a duel ends your swing, unless its jab has begun. That finishes, and scores nothing.
 - A press is timed to a tick, which is 1/240 s, since with no load a swing that's a frame out can be
   shaky. How early or late you were is the difference of the two gaps as they're shown.
+
+In starting over:
+
+- A swing of the machine's that has begun plays out. Anything else stops, and the finger ducks.
+- It gives up a shaky jab while it clears up, so that it can't knock off a newcomer's switch. One
+  that's flipped straight into the fingertip does go off again, and is tallied without a bar.
+- A switch that was left on becomes the newcomer's if they flip it off and on. Until then it doesn't
+  help toward "Get all six switches on at once". Pushing it off with the finger is their mischief.
+- The page doesn't scroll back up, so that a second press can't land on a switch.
+- Every tab shares the count of duels, so that goes to zero in all. Their machines are left alone.
 
 ## The code
 
