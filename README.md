@@ -64,19 +64,19 @@ leaves the toy as a first-time visitor finds it, and keeps only the sound settin
 
 ## The rules that it keeps
 
+The machine runs in steps of 1/240 s, called ticks. REVIEWS.md lists the bugs that are known.
+
 **A switch flips only when something really pushes it over.**
 
-- Proved: your flip changes that one switch, and nothing else that the machine does moves a lever,
-  apart from a tick. Start over doesn't. In a tick no lever jumps, and one that's on moves toward its
-  middle only while the fingertip overlaps its knob. It goes off exactly when it's pressed all the way
-  there, and never comes on by itself. A fingertip that has got behind a knob presses nothing until
-  it's clear of it.
+- Proved: your flip changes just that switch. Otherwise a lever moves only as time passes, and never
+  jumps, even at Start over. One that's on moves toward its middle only while the fingertip overlaps
+  its knob. It goes off exactly when it's pressed all the way there, and never comes on by itself. A
+  fingertip that has got behind a knob presses nothing until it's clear of it.
 - Proved of the page: only the six toggles and a switch's own shortcut can flip one, and only the
-  page's clock runs a tick.
+  page's clock moves time on.
 - Only tested: where the knobs are, which side is behind, how deep a touch presses, and that the
   fingertip and the knobs are drawn where the rules have them. So is that your own straight push flips
-  a switch at any speed, and that no pull away does. So too is which presses a toggle answers, and
-  that each toggle and key reaches the right switch.
+  a switch at any speed, that no pull away does, and that each toggle and key reaches the right switch.
 
 **Waiting switches are tried in the order they were turned on.**
 
@@ -93,25 +93,24 @@ leaves the toy as a first-time visitor finds it, and keeps only the sound settin
   drawing back from that jab. If it's that side's turn, it does win it. It then stays won until Duel
   or Start over is pressed. The machine starts no swing on your turn, and you start none on its turn.
   (A switch that was left on at Start over is nobody's turn yet.) Your swing has at most one jab, and
-  any press but the first and the second does nothing. A duel has a result just when all six are won,
-  and that goes by who has more.
+  any press but the first and the second does nothing. A duel has a result just when all six are won.
 - Proved of the page: only Duel, Push and their own shortcuts start a duel, abandon one or push,
   except that Start over drops one.
-- Only tested: when the turn passes, the sizes of your pushes, the 1.5 s, the figures and the saved
-  count. So is that the best gap lands a steady hit at each switch under each load, even a tick out.
-  That the page finds the right tick for a press between two frames was only tried by hand.
+- Only tested: that you do get your turn, when it passes, the sizes of your pushes, the 1.5 s and the
+  figures. So is adding up the score, and with it who wins the duel and what goes in your saved count.
+  So is that the best gap lands a steady hit at each switch under each load, even a tick out.
+- Only tried by hand: that the page finds the right tick for a press between two frames.
 
 **The machine times its pushes from wobbles that it has measured, and never reads the weights.**
 
-- Proved, of the weights: clipping one on changes nothing else in the machine. In a tick, the
-  controller is told just the front of the line, the finger's bend and reach, whether you really have
-  hold, whether a switch was left on at Start over, and your part in a duel: whether it's your turn,
-  or where your swing puts the motors. The finger keeps no record of its load, which changes only how
-  it swings.
-- Proved, of the timing: its memory changes only by a wipe, or to what its gauge has just measured.
-  Each measurement starts afresh, with the root still and nobody holding the finger. The gauge notes a
-  peak only where the bend turned back, and the timing is within a tick of each of the last three gaps
-  between those peaks. Its scratch memory starts as a copy, and learns from the same gauge.
+- Proved, of the weights: a weight changes only how the finger swings. The machine decides from just
+  the front of the line, the finger's bend and reach, whether you have hold, and whether a switch was
+  left on at Start over. In a duel, it's also told whether it's your turn, or where your swing puts
+  the motors.
+- Proved, of the timing: its memory changes only by a wipe, or to what it has just measured. Each
+  measurement starts afresh, with the finger's root still and nobody holding it. It notes a peak only
+  where the bend turned back, and the timing is within a tick of each of the last three gaps between
+  those peaks. Its scratch memory starts as a copy, and learns in the same way.
 - Proved, of the pushes: a swing's pushes come from that memory, or the scratch one while it clears
   up, and there are three just when it has been fooled twice. They add up to the whole move, come half
   a measured wobble apart, and cancel that wobble on paper to within 0.3%. Unless you take hold, the
@@ -121,61 +120,60 @@ leaves the toy as a first-time visitor finds it, and keeps only the sound settin
   duck brings it back to the middle, with no trace of your swing, is only tested.
 - Proved of the page: only Wipe memory and Start over wipe the memory, and only the finger's own
   controls take hold of it, so handling a weight does neither.
-- Only tested: the finger's physics, that the gauge misses no peak and finds how fast they fade, and
-  how a move turns its pushes into angles. So is what they achieve. With two pushes or three, under
-  each of the eight loads, it swings from any switch to any other and hits at the first jab. A
-  change of load costs it at most one shaky try. A small one may cost none, with two pushes or three,
-  and then goes unnoticed: taught 30 g, it hits switch 3 steadily with 45 g. Whenever it times a new
-  load, it says rightly whether that's slower or quicker.
+- Only tested: the finger's physics, that it misses no peak and finds how fast they fade, and how its
+  pushes become angles. Nothing proves that it gets a timing at all, and after a pull with 80 g or
+  more it sometimes doesn't.
+- Only tested, of its aim: once it has timed any of the eight loads, it swings from any switch to any
+  other and hits at the first jab, with two pushes or three. A change of load costs it at most one
+  shaky try. A small one may go unnoticed: taught 30 g, it hits switch 3 steadily with 45 g. Whenever
+  it times a new load, it says rightly whether that's slower or quicker.
 
 **Each control changes only what it's for.**
 
-- Proved: handling a weight changes only the load, and never the switches, their line, the memory or
-  your hold. A flip or a wipe does just that to the machine, and leaves your hold alone. Taking hold,
-  moving it or letting go changes nothing in the machine until its next tick. Duel and Push change only
-  the duel and your swing.
-- Proved: your hand has a grip just while a pointer, Hold it or a twang has it, and each tick gets
-  that grip. Only the finger's own controls move or end a hold, except that a twang runs out and
-  Start over lets go.
-- Only tested: which key does what, that those controls start and end a hold when they should, how
-  long a twang lasts, and that a weight is never both in your hand and on the finger.
+- Proved: the switches, the memory, your hold and the duel each answer only to their own controls,
+  to Start over and to time passing. So handling a weight changes none of them, and neither a flip nor
+  a wipe ends your hold.
+- Proved: the finger is held just while a pointer, Hold it or a twang has it, and the machine feels
+  that at its next tick. Time ends no hold but a twang.
+- Only tested: which key does what, that a hold starts and ends when it should, how long a twang
+  lasts, and that a weight is never both in your hand and on the finger.
+- Not proved, and only partly tested: that the other controls leave the weights alone.
 
-**A twang is ticked only after a pull.**
+**The list of mischief ticks off a twang only after a pull.**
 
-- Proved: taking hold isn't a pull. A twang is one, and so is a drag or an arrow that moves the hold,
-  and nothing else. The diary ticks no twang unless the hand that it's shown has pulled.
-- Only tested: that the page shows it your hand, that a timing after a pull is ticked and no other is,
-  and that no timing after a hold ticks "Spoil its timing with a weight".
+- Proved: a pull is Twang it, or a drag or an arrow that moves the hold. Just taking hold isn't one.
+  The list ticks off no twang unless it's told of a pull.
+- Only tested: that the page tells it of your real hold, that a timing after a pull is ticked off and
+  no other is, and that no timing after a hold ticks off "Spoil its timing with a weight".
 
 **Start over leaves nothing from before, and undoes nothing that comes after.**
 
 - Proved, of the press: it wipes the memory, takes off the weights, lets go of the finger, drops the
   duel and your last swing, ends Slow-mo, and puts the tally, the bars, the mischief, the pen chart
   and the machine's remarks back as they began. It moves no lever, and not the finger. Only its own
-  button does this, and no key.
+  button does this. It has no shortcut, but Space or Enter presses it while it has the focus, as it
+  does after a click.
 - Proved, of the clearing up: it jabs only while a switch that was left on heads the line. It changes
-  neither the real memory nor a duel, and the pen stays up. All that it reports is a switch going off,
-  which for one that was left on adds nothing to the tally or the bars. Unless a hold interrupts it,
-  it ends with the controller as new, apart from what a newcomer has taught it. No tick changes the
-  load, and once the machine has settled, no tick unsettles it.
-- Proved: a tick reports the end of a duel only if one was on, so not one that Start over dropped.
+  neither the real memory, the weights nor a duel, and the pen stays up. Clearing a switch that was
+  left on adds nothing to the tally or the bars. Unless a hold interrupts it, the machine ends up
+  knowing only what a newcomer has taught it. Once it has settled, it never starts over by itself.
+- Proved: only a duel that's on can end, so one that Start over dropped never does.
 - Only tested: that it does settle, with the finger too still to tell from a new one, and ticks no
   mischief on the way. So is that a newcomer's switch, twang or duel then goes as on a fresh page,
   that a weight in mid-drag goes back, that the saved count is zeroed and grows only at a duel's
   end, and that the sound setting stays.
 
 All that the page draws and says is only tested, and its layout on seven sizes of phone, both ways up,
-and on five short laptop screens. A test runs the sounds, but nothing checks how they sound. A screen
-reader's click is only imitated. A referee with its own line, measurements and scorecard checks every
-tick of generated play.
+and on five short laptop screens. So is what counts as a press of any control, and a touch that only
+stops a scroll is wrongly taken for one, even on Start over. A test runs the sounds, but nothing
+checks how they sound. A screen reader's click is only imitated. A referee with its own line,
+measurements and scorecard checks every tick of generated play.
 
 **Where the proofs stop.** They cover calls that return, and don't show that nothing panics. Those of
-the page rest on Stet's experimental model of pages, and cover controls that are added later. Only
-world.stet can change the machine or the hand, and no running code may call `Machine()` or `Hand()`.
-What's left is a new function in world.stet that has no claims: it could put back the first machine or
-hand, or a copy of an earlier one. world.tests would notice if one of today's controls or keys called
-it in a state that those tests reach, but not if a new control did. No rule is left to a check at run
-time.
+the page rest on Stet's experimental model of pages. They cover controls that are added later, with
+one gap: a new function in world.stet, if it had no claims, could swap the machine or the hand for an
+earlier one. The tests might notice that on one of today's controls, but not on a new one. No rule is
+left to a check at run time.
 
 ## Where the brief was silent
 
