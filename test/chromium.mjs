@@ -149,7 +149,7 @@ class Tab {
     }
   }
 
-  // `type` is "Start", "Move" or "End", and `touches` are those that it happens to.
+  // `type` is "Start", "Move", "End" or "Cancel", and `touches` are those that it happens to.
   touch(type, touches, timestamp) {
     const touchPoints = touches.map(({ x, y, id = 0, width = 2 }) => {
       return { x, y, id, radiusX: width / 2, radiusY: width / 2 };
