@@ -51,9 +51,9 @@ async function openPlayed(context) {
 const savings = ".record, .figures > :first-child dd";
 const played = "Duels: 3 won, 1 drawn, 2 lost | 0.58 s";
 
-// Flicks the page by 84 pixels in 70 ms, and touches the button for 60 ms as it glides past. The
-// glide takes real time, so it tries again if the touch comes too late or lands on nothing.
-async function stopGlideOn(tab, button) {
+// Flicks the page by 84 pixels in 70 ms, and touches the button as it glides past. The glide takes
+// real time, so it tries again if the touch comes too late or lands on nothing.
+async function stopGlideOn(tab, button, { ms = 60, others = [] } = {}) {
   for (let attempt = 0; attempt < 20; attempt++) {
     const { y } = await tab.middleOf(button);
     await tab.ask((by) => scrollBy(0, by), y - 700);
@@ -68,10 +68,9 @@ async function stopGlideOn(tab, button) {
 
     await tab.touch("End", [], start + 0.07);
     await sleep(200);
-    const touch = await tab.middleOf(button);
-    await tab.touch("Start", [touch]);
+    await tab.touch("Start", [...others, { ...(await tab.middleOf(button)), id: 1 }]);
     if (await tab.ask((it) => document.querySelector(it).contains(seen.glidingTouch), button)) {
-      await sleep(60);
+      await sleep(ms);
       await tab.touch("End", []);
       return tab.settle();
     }
@@ -101,3 +100,35 @@ test("a tap on Start over once the page is still starts over", async (context) =
   await tab.tap(await tab.middleOf(startOver));
   assert.equal(await tab.text(savings), "Duels: 0 won, 0 drawn, 0 lost | Not yet");
 });
+
+const stops = {
+  "a short touch": {},
+  "a long touch": { ms: 700 },
+  "two touches": { others: [{ x: 3, y: 300 }] },
+};
+
+// This finds the buttons on the page, so it covers any that's added.
+for (const [name, stop] of Object.entries(stops)) {
+  test(`stopping a glide with ${name} changes nothing, on any button`, async (context) => {
+    const tab = await openPlayed(context);
+    const buttons = await tab.ask(() => {
+      // The room above and below lets the first and the last button glide past too.
+      document.body.style.paddingBlock = "200vh";
+      return [...document.querySelectorAll("button")].map((button, i) => {
+        button.dataset.number = i;
+        return button.ariaLabel ?? button.textContent;
+      });
+    });
+    assert.ok(buttons.length >= 10);
+
+    const look = () => tab.ask(() => document.querySelector("main").innerHTML);
+    for (const [i, label] of buttons.entries()) {
+      await context.test(label, async () => {
+        for (let n = 0; n < 100 && !(await tab.count(".face.asleep")); n++) await sleep(100);
+        const before = await look();
+        await stopGlideOn(tab, `[data-number="${i}"]`, stop);
+        assert.ok((await look()) === before, "it was pressed");
+      });
+    }
+  });
+}
