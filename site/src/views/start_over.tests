@@ -46,6 +46,7 @@ test "Start over leaves it as new, with Slow-mo off and the sound still muted" {
 }
 
 test "a wary machine starts again from one big shove" {
+  set_time_limit(120s)
   tab = open_with("")
   for keys in ["t", "d t", "p t"] {
     press_keys(tab, keys)

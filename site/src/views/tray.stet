@@ -4,13 +4,14 @@ import ../play
 import ../rules/weights { Weight }
 import ../world
 import ./echo { Echo }
+import ./glide
 import ./scene { point_of }
 import ./trinkets { Trinket }
 
 // A press that moves fewer pixels than this is a click.
 const drag_threshold = 8.0
 
-data Press { pointer: Int, x: F64, y: F64 }
+data Press { pointer: Int, x: F64, y: F64, stops_glide: Bool }
 
 pub view Tray() {
   <div class="tray" role="group" aria-label="Weights for the fingertip">
@@ -27,19 +28,26 @@ view WeightButton(weight: Weight) {
 
   fn begin(event: PointerEvent) {
     if event.button != 0 or (@press is some(first) and first.pointer != event.id) { return }
-    @press = Press { pointer: event.id, x: event.client_x, y: event.client_y }
+    @press = Press {
+      pointer: event.id,
+      x: event.client_x,
+      y: event.client_y,
+      stops_glide: glide.is_gliding,
+    }
   }
 
   fn follow(event: PointerEvent) {
-    Press { pointer, x, y } = @press else return
+    Press { pointer, x, y, .. } = @press else return
     has_moved = (event.client_x - x).hypot(event.client_y - y) > drag_threshold
     if pointer == event.id and (has_moved or @is_carried) { play.carry(weight, point_of(event)) }
   }
 
   // This can't be left to the click, which a second touch doesn't get.
   fn finish(event: PointerEvent) {
-    if @press?.pointer != event.id { return }
+    Press { pointer, stops_glide, .. } = @press else return
+    if pointer != event.id { return }
     @press = none
+    if stops_glide and not @is_carried { return }
     @echo.expect_after(event)
     if @is_carried { play.drop(weight) } else { play.toggle_weight(weight) }
   }
