@@ -76,6 +76,15 @@ pub fn press_keys(tab: BrowserTab, keys: Str) {
   for key in keys.words() { tab.press(key) }
 }
 
+pub fn tab_to(tab: BrowserTab, control: Str) {
+  for _ in 0..30 {
+    tab.press("tab")
+    if tab.is_focused(control) { return }
+  }
+
+  panic("Tab never reached it")
+}
+
 pub fn open_with(keys: Str) -> BrowserTab {
   tab = open_muted()
   press_keys(tab, keys)

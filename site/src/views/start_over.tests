@@ -1,6 +1,6 @@
 import test_tabs { BrowserTab, becomes_true, css, open_tab, wait }
 import ../helpers {
-  drawn_tip, is_held, line, open_with, picture, press_by, press_keys, swing_with, text_of,
+  drawn_tip, is_held, line, open_with, picture, press_by, press_keys, swing_with, tab_to, text_of,
   wait_for_turn, waiting, whole_presses,
 }
 
@@ -254,4 +254,27 @@ test "Start over answers each way of pressing it, and leaves the sound on" {
   tab.press("s")
   press_by(tab, "Start over", each(whole_presses))
   expect not is_pressed(tab, "Slow-mo") and is_pressed(tab, "Sound")
+}
+
+test "Space and Enter don't press Start over or Duel again after a click" {
+  set_time_limit(120s)
+  tab = open_with("")
+  tab.set_frame_rate(20)
+  tab.click("Start over")
+  wait(5s)
+  tab.press("1")
+  wait(15s)
+  press_keys(tab, "space enter")
+  expect text_of(tab, ".tally") == "1 switched off, 3 jabs missed"
+
+  tab.click("Duel")
+  tab.press("1")
+  wait_for_turn(tab)
+  press_keys(tab, "space n")
+  expect text_of(tab, ".headline") == "Your turn: push again!"
+
+  tab_to(tab, "Start over")
+  tab.press("space")
+  expect tab.is_visible("Can you beat it? Press Duel.")
+  expect text_of(tab, ".tally") == "0 switched off, 0 jabs missed"
 }
