@@ -30,7 +30,11 @@ pub view HandButtons() {
 }
 
 pub view WipeButton() {
-  <Button disabled={world.toy.brain.memory.wobble is none} on.press={play.wipe_memory()}>
+  <Button
+    disabled={world.toy.brain.memory.wobble is none}
+    is_costly={true}
+    on.press={play.wipe_memory()}
+  >
     <Icon name={icons.eraser}/>
     "Wipe memory"
   </Button>

@@ -8,7 +8,12 @@ import ./button { Button }
 import ./echo { Echo }
 
 pub view DuelButton() {
-  <Button id="duel" aria-pressed={world.toy.duel.is_on()} on.press={play.toggle_duel()}>
+  <Button
+    id="duel"
+    aria-pressed={world.toy.duel.is_on()}
+    is_costly={true}
+    on.press={play.toggle_duel()}
+  >
     <Icon name={icons.swords}/>
     "Duel"
   </Button>

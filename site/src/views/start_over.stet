@@ -10,6 +10,8 @@ pub view StartOver() {
     <p class="note">
       if world.toy.is_starting_over() { "Starting over…" } else { "Handing it to a friend?" }
     </p>
-    <Button on.press={play.start_over()}><Icon name={icons.rotate_ccw}/>"Start over"</Button>
+    <Button is_costly={true} on.press={play.start_over()}>
+      <Icon name={icons.rotate_ccw}/>"Start over"
+    </Button>
   </div>
 }
