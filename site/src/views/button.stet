@@ -23,8 +23,9 @@ pub view Button(
     }
     on.mousedown={if is_costly { event.prevent_default() }}
     on.pointerup={
+      if not event.touch or @pointer != event.id { return }
       is_inside = 0.0 <= event.x <= event.width and 0.0 <= event.y <= event.height
-      if event.touch and @pointer == event.id and is_inside and not disabled {
+      if is_inside and not disabled {
         @echo.expect_after(event)
         on.press()
       }

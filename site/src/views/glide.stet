@@ -3,11 +3,13 @@
 
 pub live is_gliding = coast.running
 
-// A browser cancels a touch when it takes it over to scroll, which a busy page hears of sooner.
+// Every flick begins with the browser canceling a touch, which a busy page hears of before it hears
+// of any scrolling. Until the first one, there's no need to listen.
 task watch_scrolling {
+  await Window.wait_for(["pointercancel"])
   loop {
-    await Window.wait_for(["scroll", "pointercancel"])
     coast()
+    await Window.wait_for(["scroll", "pointercancel"])
   }
 }
 
