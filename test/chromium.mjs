@@ -143,10 +143,10 @@ class Tab {
     }
   }
 
-  async click({ x, y }, timestamp) {
-    for (const type of ["mousePressed", "mouseReleased"]) {
-      await this.send("Input.dispatchMouseEvent", { type, x, y, button: "left", clickCount: 1, timestamp });
-    }
+  // `type` is "Pressed" or "Released".
+  mouse(type, { x, y }, timestamp) {
+    const event = { type: `mouse${type}`, x, y, button: "left", clickCount: 1, timestamp };
+    return this.send("Input.dispatchMouseEvent", event);
   }
 
   // `type` is "Start", "Move", "End" or "Cancel", and `touches` are those that it happens to.

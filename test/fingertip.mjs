@@ -34,3 +34,79 @@ test("a wide touch on a knob flips its switch", async (context) => {
   await tab.tap({ ...(await tab.middleOf('[aria-label="Switch 4"] .knob')), width: 28 });
   assert.equal(await tab.text(".waiting .numeral"), "1 | 4");
 });
+
+// This runs in the page, and asks the drawing itself what's at a point. It picks one that's on a
+// switch's own parts, on the finger near its tip, or on either, but not on the very edge.
+function pickPoint(kind, seed) {
+  const random = () => (seed = (seed * 48271) % 2147483647) / 2147483647;
+  const covers = (shape, point) => {
+    const at = point.matrixTransform(shape.getScreenCTM().inverse());
+    if (shape.matches(".edge")) return shape.isPointInStroke(at);
+    if (!shape.matches("text")) return shape.isPointInFill(at) || shape.isPointInStroke(at);
+    const { x, y, width, height } = shape.getBBox();
+    return x <= at.x && at.x <= x + width && y <= at.y && at.y <= y + height;
+  };
+
+  const parts = [...document.querySelectorAll(".toggle :is(.knob, .plate, .lamp, .digit)")];
+  const finger = document.querySelector(".edge");
+  const ownerAt = (point) =>
+    parts.find((part) => covers(part, point))?.parentNode.ariaLabel ??
+    (covers(finger, point) ? "finger" : null);
+
+  const tip = document.querySelector(".nail").getBoundingClientRect();
+  const reach = scene.getScreenCTM().a * (kind === "switch" ? 900 : 110);
+  for (;;) {
+    const [x, y] = [tip.x + tip.width / 2, tip.y + tip.height / 2].map((middle) => {
+      return middle + (random() - 0.5) * reach;
+    });
+    const owner = ownerAt(new DOMPoint(x, y));
+    const around = [[-0.2, 0], [0.2, 0], [0, -0.2], [0, 0.2]];
+    const isClear = around.every(([dx, dy]) => ownerAt(new DOMPoint(x + dx, y + dy)) === owner);
+    const isWanted = kind === "either" || (kind === "finger") === (owner === "finger");
+    if (owner && isClear && isWanted) return { x, y, owner };
+  }
+}
+
+// Where the fingertip is left: short of a switch, at its edge, on it, and between two.
+const poses = [[-0.96, 256], [0.576, 285], [0.192, 330], [-0.384, 340], [0.86, 320]];
+
+for (const screen of [[390, 800], [320, 568], [844, 390]]) {
+  test(`a press does just what its middle is on, at ${screen}`, async (context) => {
+    const tab = await openPhone(context, ...screen);
+    const switches = () => tab.ask(() => {
+      return [...document.querySelectorAll(".toggle")].map((it) => it.ariaChecked);
+    });
+
+    const mistakes = [];
+    let seed = screen[0];
+    for (const [angle, radius] of poses) {
+      // The clock is paused, so the finger stays where it's let go.
+      await tab.load();
+      await tab.touch("Start", [await tab.placeOf(0, -62)]);
+      await tab.touch("Move", [await tab.placeOf(radius * Math.sin(angle), -radius * Math.cos(angle))]);
+      await tab.settle();
+      await tab.wait(1000);
+      await tab.touch("End", []);
+
+      for (const kind of ["finger", "finger", "either", "switch"]) {
+        for (const width of ["mouse", 2, 28, 60]) {
+          const { x, y, owner } = await tab.ask(pickPoint, kind, (seed += 7919));
+          const before = await switches();
+          const isMouse = width === "mouse";
+          await (isMouse ? tab.mouse("Pressed", { x, y }) : tab.touch("Start", [{ x, y, width }]));
+          const effects = (await tab.count(".pinch")) ? ["finger"] : [];
+
+          // A real fingertip rolls a little, so its click may go to another element.
+          if (!isMouse) await tab.touch("Move", [{ x: x + 2, y: y - 3, width }]);
+          await (isMouse ? tab.mouse("Released", { x, y }) : tab.touch("End", []));
+          await tab.settle();
+          (await switches()).forEach((now, i) => now !== before[i] && effects.push(`Switch ${i + 1}`));
+          if (await tab.count(".pinch")) effects.push("still held");
+          if (`${effects}` !== owner) mistakes.push(`${width} on ${owner} at ${x},${y}: ${effects}`);
+        }
+      }
+    }
+
+    assert.deepEqual(mistakes, []);
+  });
+}
