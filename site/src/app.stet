@@ -10,7 +10,7 @@ import ./views/desk { Desk, HandButtons, WipeButton }
 import ./views/help { Explanation, HowToDuel, Keys }
 import ./views/plan { Plan, YourSwing }
 import ./views/recorder { Recorder }
-import ./views/scene { Handle, Scene, Switches }
+import ./views/scene { Handle, Scene, Switches, land }
 import ./views/score { MischiefList, Swings }
 import ./views/scoreboard { DuelButton, PushButton, Scoreboard }
 import ./views/start_over { StartOver }
@@ -19,7 +19,8 @@ import ./world
 // These hold for every handler and task, including those that are added later. A switch changes
 // only by its own toggle, by its key, or in a tick of the page's clock.
 claim never uses Machine.flip except [play.flip]
-claim never uses play.flip except [Switches, commands.press]
+claim never uses play.flip except [Switches, land, commands.press]
+claim never uses land except [Switches, Handle]
 claim never uses Machine.advance except [world.advance]
 claim never uses world.advance except [play.run_machine]
 
@@ -33,7 +34,7 @@ claim never uses Machine.forget except [play.wipe_memory]
 claim never uses play.wipe_memory except [WipeButton]
 
 // Nor can handling a weight take hold of the finger, which would set the machine timing it again.
-claim never uses Hand.grab except [Handle]
+claim never uses Hand.grab except [land]
 claim never uses Hand.twang except [HandButtons, commands.press]
 claim never uses Hand.toggle_pin except [HandButtons, commands.press]
 

@@ -10,7 +10,7 @@ test "the finger comes out, pushes the switch off with its tip, and goes back in
   set_time_limit(120s)
   tab = open_muted()
   expect drawn_tip(tab) == (0.0, -62.0) and tab.is_visible("ALL OFF. THANK YOU.")
-  tab.click("Switch 6")
+  tab.press("6")
   expect tab.is_checked("Switch 6") and not tab.is_visible("ALL OFF. THANK YOU.")
 
   // In the last frame before it flips, the tip (radius 15) is touching the knob (radius 11).
@@ -46,7 +46,7 @@ test "each switch is drawn where the fingertip is seen to push it" {
   wait(5s)
   expect number_in(tab, ".skin", "stroke-width") == 30.0
   for number in 1..=6 {
-    tab.click("Switch {number}")
+    tab.press("{number}")
     expect number_in(tab, ".toggle.on .knob", "r") == 11.0
     var gap = 999.0
     while tab.is_checked("Switch {number}") {

@@ -1,6 +1,7 @@
 // The finger, drawn through the same joints that push the switches.
 import ../rules/contact { tip_radius }
 import ../rules/finger { Finger, Grip, joint_count }
+import ./aim { finger_outline }
 import ./drawing { moved, points, rotated }
 
 // Which joints have a knuckle's creases.
@@ -12,7 +13,7 @@ pub view RubberFinger(finger: Finger) {
 
   <g class="finger" role="img" aria-label="The rubber finger">
     <polyline class="shadow" points={@spine} transform="translate(7 9)"/>
-    <polyline class="edge" points={@spine} stroke-width={2.0 * tip_radius + 5.0}/>
+    <polyline class="edge" points={@spine} stroke-width={2.0 * (tip_radius + finger_outline)}/>
     <polyline class="skin" points={@spine} stroke-width={2.0 * tip_radius}/>
     <polyline class="sheen" points={@spine} transform="translate(-6 -4)"/>
     if finger.root.reach > 130.0 {

@@ -4,8 +4,10 @@ import ../play
 import ../rules/switches { switch_count }
 import ../rules/vector { Vector }
 import ../world
+import ./aim { Target, target_at }
 import ./cabinet { Arch, Base, Turret, WaitingLine }
 import ./drawing { moved, points }
+import ./echo { Echo }
 import ./face { Face }
 import ./rubber { Pinch, RubberFinger }
 import ./toggle { Toggle }
@@ -15,6 +17,9 @@ const left = -440.0
 const top = -434.0
 const width = 880.0
 const height = 620.0
+
+// The finger and the switches share this, since a touch on one may send its click to another.
+var echo = Echo()
 
 // Where in the picture a pointer is, whichever element heard it.
 pub fn point_of(event: PointerEvent) -> Vector {
@@ -31,8 +36,7 @@ pub view Scene() {
     } else if play.chart.now == 0 {
       <Invitation/>
     }
-    <Handle/>
-    <Switches/>
+    <Handle><Switches/></Handle>
     <RubberFinger finger={world.toy.finger}/>
     <Turret angle={world.toy.finger.root.angle}/>
     <Base/>
@@ -52,25 +56,56 @@ pub view Scene() {
   </svg>
 }
 
-// This is the only view that may flip a switch (see app.stet), so it draws nothing else.
-pub view Switches() {
-  for switch in 0..switch_count {
-    <Toggle switch={switch} lever={world.toy.panel.levers[switch]} on.flip={play.flip(switch)}/>
+// A pointer acts as it lands, since a touch gets no click while another is holding the finger.
+pub fn land(event: PointerEvent, nearest: Target) {
+  // It takes hold or flips one switch, and never both.
+  claim world.grab.calls.size + play.flip.calls.size <= 1
+  claim before world.grab(_, _) { target_at returned :finger }
+  claim before play.flip(switch) { target_at returned :switch(switch) }
+
+  if event.button != 0 { return }
+  at = point_of(event)
+  match target_at(at, world.toy.finger, nearest) {
+    :finger => world.grab(event.id, at)
+    :switch(switch) => play.flip(switch)
   }
 }
 
-// An unseen, fatter finger that's easier to catch. It lies under the switches, so that it never
-// takes a press that was meant for one.
-pub view Handle() {
-  <polyline
-    class="handle"
-    class.held={world.hand.grip is not none}
-    points={points(world.toy.finger.joints())}
-    on.pointerdown={if event.button == 0 { world.grab(event.id, point_of(event)) }}
+// This is the only view that may flip a switch by itself (see app.stet), so it draws nothing else.
+// A screen reader sends only the click.
+pub view Switches() {
+  for switch in 0..switch_count {
+    <Toggle
+      switch={switch}
+      lever={world.toy.panel.levers[switch]}
+      on.flip={play.flip(switch)}
+      on.click={if not @echo.absorbs(event) { play.flip(switch) }}
+      on.pointerdown={land(event, :switch(switch))}
+      on.pointermove={}
+    />
+  }
+}
+
+// An unseen, fatter finger that's easier to catch, which lies under the switches. A hold may begin
+// on it or on one of them. Their empty handlers make each follow its pointer, which is heard here.
+pub view Handle(children: view()) {
+  <g
     on.pointermove={world.drag(event.id, point_of(event))}
-    on.pointerup={world.release(event.id)}
+    on.pointerup={
+      world.release(event.id)
+      @echo.expect_after(event)
+    }
     on.pointercancel={world.release(event.id)}
-  />
+  >
+    <polyline
+      class="handle"
+      class.held={world.hand.grip is not none}
+      points={points(world.toy.finger.joints())}
+      on.pointerdown={land(event, :finger)}
+      on.pointermove={}
+    />
+    children()
+  </g>
 }
 
 // This shows until the machine first wakes.
