@@ -1,0 +1,49 @@
+#!/usr/bin/env node
+// How two presses of Push are timed, when they reach the page a while after they're made.
+import assert from "node:assert/strict";
+import { test } from "node:test";
+import { openPhone } from "./chromium.mjs";
+
+const ways = {
+  touch: async (tab, timestamp) => tab.tap(await tab.middleOf(".push"), timestamp),
+  key: (tab, timestamp) => tab.press("n", timestamp),
+  async mouse(tab, timestamp) {
+    const push = await tab.middleOf(".push");
+    for (const type of ["Pressed", "Released"]) await tab.mouse(type, push, timestamp);
+  },
+};
+
+// Swings at switch 1 with no weights, and gives what the page then shows. Each press is heard of
+// after its own lag, and the first is made `phase` ms after a frame.
+async function swing(tab, way, gap, { phase = 0, lags = [0, 0], frameMs = 1000 / 60 }) {
+  await tab.load();
+  await tab.press("v 1");
+  await tab.waitFor(".headline", "Your turn at switch 1");
+  const first = (await tab.ask(() => performance.timeOrigin + clock.now())) + phase;
+  await tab.wait(phase + lags[0], frameMs);
+  await ways[way](tab, first / 1000);
+  await tab.wait(gap - lags[0] + lags[1], frameMs);
+  await ways[way](tab, (first + gap) / 1000);
+  await tab.wait(800, frameMs);
+  return tab.text(".score, .timing p");
+}
+
+const won = "You 1, machine 0";
+
+for (const way of Object.keys(ways)) {
+  test(`presses by ${way} are timed as they were made, anywhere between frames`, async (context) => {
+    const tab = await openPhone(context);
+    for (const phase of [1, 5, 9, 13, 16]) {
+      // A touch is often heard of only after the next frame.
+      const timing = { phase, lags: [17, 17] };
+      assert.equal(
+        await swing(tab, way, 280, timing),
+        `${won} | 0.01 s early | Your gap 0.28 s, best 0.29 s`,
+      );
+      assert.equal(
+        await swing(tab, way, 290, timing),
+        `${won} | Spot on: 0.00 s off | Your gap 0.29 s, best 0.29 s`,
+      );
+    }
+  });
+}
