@@ -24,7 +24,7 @@ async function swing(tab, way, gap, { phase = 0, lags = [0, 0], frameMs = 1000 /
   await ways[way](tab, first / 1000);
   await tab.wait(gap - lags[0] + lags[1], frameMs);
   await ways[way](tab, (first + gap) / 1000);
-  await tab.wait(800, frameMs);
+  await tab.waitFor(".bars .you", "You");
   return tab.text(".score, .timing p");
 }
 
@@ -47,3 +47,43 @@ for (const way of Object.keys(ways)) {
     }
   });
 }
+
+const tickMs = 1000 / 240;
+
+// README.md promises the swing only up to this lag, and the gap that's shown with any.
+const longestLagMs = 40;
+
+test("any two presses show their own gap, and swing as it does to a tick", async (context) => {
+  const tab = await openPhone(context);
+  const degreesOff = () => tab.text(".bars .yours > :first-child").then(parseInt);
+  let seed = 26;
+  const below = (limit) => ((seed = (seed * 48271) % 2147483647) / 2147483647) * limit;
+
+  const mistakes = [];
+  for (let round = 0; round < 10; round++) {
+    const gap = 200 + below(200);
+    const prompt = [];
+    for (const error of [-tickMs, 0, tickMs]) {
+      await swing(tab, "key", gap + error, { frameMs: tickMs });
+      prompt.push(await degreesOff());
+    }
+
+    for (const way of Object.keys(ways)) {
+      for (const worstLag of [longestLagMs, 200]) {
+        const frameMs = [1000 / 144, 1000 / 60, 1000 / 30, 150][Math.floor(below(4))];
+        const timing = { phase: below(frameMs), lags: [below(worstLag), below(worstLag)], frameMs };
+        const shown = 1000 * (await swing(tab, way, gap, timing)).match(/Your gap (\S+)/)[1];
+        const degrees = await degreesOff();
+
+        // The figure is rounded to 10 ms, from a gap that's rounded to a tick.
+        const isShown = Math.abs(shown - gap) <= 5 + tickMs / 2;
+        const isSwung = Math.min(...prompt) <= degrees && degrees <= Math.max(...prompt);
+        if (!isShown || (worstLag === longestLagMs && !isSwung)) {
+          mistakes.push(JSON.stringify({ way, gap, ...timing, shown, degrees, prompt }));
+        }
+      }
+    }
+  }
+
+  assert.deepEqual(mistakes, []);
+});
