@@ -7,6 +7,10 @@ import { openPhone } from "./chromium.mjs";
 const ways = {
   touch: async (tab, timestamp) => tab.tap(await tab.middleOf(".push"), timestamp),
   key: (tab, timestamp) => tab.press("n", timestamp),
+  async "key on a switch"(tab, timestamp) {
+    await tab.ask(() => document.querySelector(".toggle").focus());
+    await tab.press("n", timestamp);
+  },
   async mouse(tab, timestamp) {
     const push = await tab.middleOf(".push");
     for (const type of ["Pressed", "Released"]) await tab.mouse(type, push, timestamp);
@@ -51,7 +55,7 @@ for (const way of Object.keys(ways)) {
 const tickMs = 1000 / 240;
 
 // README.md promises the swing only up to this lag, and the gap that's shown with any.
-const longestLagMs = 40;
+const longestLagMs = 30;
 
 test("any two presses show their own gap, and swing as it does to a tick", async (context) => {
   const tab = await openPhone(context);

@@ -1,4 +1,5 @@
 // The keyboard's shortcuts.
+import browser
 import widgets/shortcuts { Command }
 import ./play
 import ./rules/hand { Direction }
@@ -34,6 +35,17 @@ pub const arrows: List<Command<Direction>> = [
 
 var listener = shortcuts.Listener()
 
+// While nothing has the focus, the page is given a copy of each key's event, which has the time of
+// the copying. This is when the key really went down.
+var unfocused_key_ms: F64? = none
+
+task time_unfocused_keys {
+  window.on_keydown(
+    event => if event.target?.as<HTMLBodyElement>() is not none { @unfocused_key_ms = event.time_stamp },
+    capture: true,
+  )
+}
+
 // Only a switch's own number stands for flipping it.
 claim every command in all {
   if command.id is :flip(switch) { command.keys == "{switch + 1}" }
@@ -47,6 +59,7 @@ pub fn press(key: KeyEvent) {
   claim before play.toggle_duel() { shortcuts.Listener.press<Deed> returned :duel }
   claim before play.push(_) { shortcuts.Listener.press<Deed> returned :push }
 
+  time_ms = @unfocused_key_ms.take() else key.time_stamp
   if key.repeat { return }
   deed = @listener.press(key, all) else return
   match deed {
@@ -56,7 +69,7 @@ pub fn press(key: KeyEvent) {
     :hold => world.toggle_pin()
     :slow_motion => play.toggle_slow_motion()
     :duel => play.toggle_duel()
-    :push => play.push(key.time_stamp)
+    :push => play.push(time_ms)
   }
 }
 

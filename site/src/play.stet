@@ -44,6 +44,9 @@ live speed = if @is_slow { slow_motion_speed } else { 1.0 }
 // When the latest tick was due, on the clock of the frames and the events.
 var last_tick_ms = 0.0
 
+// When the player's latest swing was begun, on that same clock.
+var first_press_ms = 0.0
+
 // Whether a duel is on, or its result is on show.
 pub live has_duel = world.toy.duel.is_on() or world.toy.duel.outcome() is not none
 
@@ -60,17 +63,25 @@ pub fn flip(switch: Switch) {
   sound.make(:click)
 }
 
-pub fn toggle_slow_motion() { @is_slow = not @is_slow }
+pub fn toggle_slow_motion() {
+  // The part of a gap that has gone by keeps its length in the machine's time.
+  gone_by = @speed * (@last_tick_ms - @first_press_ms)
+  @is_slow = not @is_slow
+  @first_press_ms = @last_tick_ms - gone_by / @speed
+}
 
 pub fn toggle_duel() {
   world.toggle_duel()
   @remark.toggle_duel(world.toy.duel.is_on())
 }
 
-// A frame is too coarse for timing a swing, so a press counts from its own tick in the coming one.
+// A swing begins at its press's own tick in the coming frame, or at once if that has gone by. A press
+// may be heard of late, so the gap is taken from the two presses' times alone.
 pub fn push(time_ms: F64) {
-  ticks = machine_seconds(time_ms - @last_tick_ms) / tick_seconds
-  world.push(max(ticks.floor().to_int_clamped(), 0))
+  if world.toy.offered() is not none { @first_press_ms = time_ms }
+  delay = machine_seconds(time_ms - @last_tick_ms) / tick_seconds
+  gap = @speed * (time_ms - @first_press_ms) / 1000.0 / tick_seconds
+  world.push(max(delay.floor().to_int_clamped(), 0), max(gap.round().to_int_clamped(), 0))
 }
 
 pub fn wipe_memory() {

@@ -51,12 +51,13 @@ pub fn toggle_duel() {
   @toy.toggle_duel()
 }
 
-pub fn push(delay: Size) {
+pub fn push(delay: Size, gap: Size) {
   claim @toy.differs_only_in_duel(old @toy) and identical(@hand, old @hand)
   claim @hand.grip is none or identical(@toy, old @toy)
+  claim before Machine.push(_, _, passed) { passed == gap }
 
   // The machine doesn't feel a new hold until its next tick.
-  if @hand.grip is none { @toy.push(delay: delay) }
+  if @hand.grip is none { @toy.push(delay: delay, gap: gap) }
 }
 
 pub fn grab(pointer: Int, at: Vector) {

@@ -3,6 +3,7 @@ import ./brain { steady_angle }
 import ./duel { Standing }
 import ./finger { Grip }
 import ./machine { Event, Machine }
+import ./moves { push_ticks }
 import ./switches { Switch }
 import ./vector { polar }
 import ./weights { Weight }
@@ -48,14 +49,14 @@ fn Bout.run_until(edit self, has_come: fn(Machine) -> Bool) {
 
 fn Bout.wait_for_turn(edit self) { @run_until(it => it.offered() is not none) }
 
-fn Bout.push_twice(edit self, gap: Int) {
+fn Bout.push_twice(edit self, gap: Size) {
   @wait_for_turn()
   @machine.push()
   @run(gap)
-  @machine.push()
+  @machine.push(gap: gap)
 }
 
-fn Bout.swing(edit self, gap: Int) {
+fn Bout.swing(edit self, gap: Size) {
   @push_twice(gap)
   @run_until(it => it.stroke?.stage == :over)
 }
@@ -90,9 +91,35 @@ test "presses that fall between frames make the same swing as those that fall on
 
   between.machine.push(delay: first)
   between.run(first + 70 - second)
-  between.machine.push(delay: second)
+  between.machine.push(delay: second, gap: 70)
   between.run_until(it => it.stroke?.stage == :over)
   expect between.events == exact.events and between.machine.finger == exact.machine.finger
+}
+
+// Where the fingertip points `ticks` into a swing, if the second press is heard `lag` ticks late.
+fn Bout.aim_at(self, ticks: Int, gap: Size, lag: Int = 0) -> F64 {
+  var bout = copy self
+  bout.machine.push()
+  bout.run(gap + lag)
+  bout.machine.push(gap: gap)
+  bout.run(ticks - gap - lag)
+  expect bout.events.count(event => event is :stroke(:pushed)) == 2
+  bout.machine.finger.root.angle + bout.machine.finger.bend()
+}
+
+// Nine ticks are the 30 ms that README.md allows, with the rounding of both presses.
+test "a second press that's heard up to nine ticks late swings the same, to a tick" {
+  (load, switch) = (each(0..8), each(0..6))
+  var bout = dueling([switch], load: load)
+  bout.wait_for_turn()
+  for gap in [best_gaps[load] - 30, best_gaps[load], best_gaps[load] + 30] {
+    end = gap + push_ticks
+    prompt = bout.aim_at(end, gap)
+    a_tick = (bout.aim_at(end, gap + 1) - prompt).abs()
+    for lag in 1..=9 {
+      expect (bout.aim_at(end, gap, lag: lag) - prompt).abs() <= a_tick
+    }
+  }
 }
 
 test "the pushes are sized for the load at the first press, and not before or after" {

@@ -159,14 +159,20 @@ pub fn Machine.offered(self) -> Switch? {
   if @brain.phase is :offering and @player() is :up { @panel.waiting.first() } else { none }
 }
 
-// The player presses Push, `delay` ticks after the latest one.
-pub fn Machine.push(edit self, delay: Size = 0) {
+// The player presses Push. A first press counts from `delay` ticks after the latest one, and a
+// second from `gap` ticks after the first.
+pub fn Machine.push(edit self, delay: Size = 0, gap: Size = 0) {
   // A swing starts only on the player's turn at the front of the line, and suits the real load.
   claim if old @offered() is some(switch) {
     @panel.waiting.first() == switch
       and old @duel.standings[switch] == :turn(:player)
       and @stroke?.switch == switch
       and @stroke?.grams == total_grams(@weights)
+  }
+
+  // The second push follows the first by the player's own gap, however far the swing has got.
+  claim if old @stroke?.stage == :first_push {
+    @stroke is some(stroke) and stroke.move.pushes[1].start == min(gap, 360)
   }
 
   // Any press but a first or a second does nothing, and none wins or loses a switch.
@@ -180,7 +186,7 @@ pub fn Machine.push(edit self, delay: Size = 0) {
     @stroke = Stroke(switch, total_grams(@weights), delay: delay)
     @duel.note(switch, :stroke_began)
   } else if edit @stroke is some(stroke) {
-    stroke.press(delay: delay)
+    stroke.press(gap)
   }
 }
 

@@ -25,6 +25,7 @@ type Game {
   left_on: List<Switch> = [],
   is_untouched: Bool = false,
   ticks_since_flip: Int = 0,
+  ticks_since_push: Size = 0,
 }
 
 // The point that's `radius` from the pivot, toward a switch.
@@ -71,6 +72,7 @@ fn Game.tick(edit self) {
   }
 
   @ticks_since_flip += 1
+  @ticks_since_push += 1
   expect @machine.panel.waiting == @line
   if @machine.brain.phase is :swinging(switch, _) and before.brain.phase is not :swinging(_, _) {
     expect @line.first() == switch
@@ -146,9 +148,10 @@ fn Game.push(edit self) {
     expect (@machine.finger.tip() - Vector { y: -256.0 }).length() < 1.0
     @swing = Swing { side: :player, switch, can_score: true }
     @machines_turns.add(switch)
+    @ticks_since_push = 0
   }
 
-  @machine.push()
+  @machine.push(gap: @ticks_since_push)
 }
 
 fn Game.run(edit self, ticks: Int) {

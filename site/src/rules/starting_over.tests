@@ -233,7 +233,7 @@ test "a duel that's cut short never ends, even as its last jab lands" {
     owner.run_until(it => it.offered() is not none)
     owner.machine.push()
     owner.run(111)
-    owner.machine.push()
+    owner.machine.push(gap: 111)
   }
 
   while owner.machine.duel.is_on() {

@@ -43,6 +43,7 @@ pub type Stroke {
   pub readonly pose: Pose = Pose { reach: ready_reach },
   // Since the first push, or since the jab or the recoil began.
   ticks: Int = 0,
+  pushes_begun: Int = 0,
   stray: F64 = 0.0,
   // Whether it was stopped before its second push.
   is_cut_short: Bool = false,
@@ -55,13 +56,15 @@ pub fn Stroke.new(switch: Switch, grams: Int, delay: Size = 0) -> Stroke {
   Stroke { switch, grams, move, ticks: -delay }
 }
 
-// Any later press.
-pub fn Stroke.press(edit self, delay: Size = 0) {
+// Any later press, which was made `gap` ticks after the first. If that moment has already gone by,
+// the motor catches up. A push begins so gently that it has missed very little.
+pub fn Stroke.press(edit self, gap: Size) {
   claim old @stage == :first_push or identical(self, old self)
   claim @stage != :first_push
+  claim if old @stage == :first_push { @move.pushes[1].start == min(gap, longest_gap) }
 
   if @stage != :first_push { return }
-  @move.pushes[1].start = (@ticks + delay).clamp(0, longest_gap)
+  @move.pushes[1].start = min(gap, longest_gap)
   @stage = :second_push
 }
 
@@ -100,7 +103,12 @@ fn Stroke.begin(edit self, stage: Stage) { (@stage, @ticks) = (stage, 0) }
 fn Stroke.swing(edit self, next: Switch?) -> Beat? {
   @pose.angle = @move.angle_at(@ticks)
   if @ticks > longest_gap { @stage = :second_push }
-  if @move.pushes.any(push => push.start == @ticks - 1) { return :pushed }
+  begun = @move.pushes.count(push => push.start < @ticks)
+  if begun > @pushes_begun {
+    @pushes_begun = begun
+    return :pushed
+  }
+
   if @ticks >= @move.ticks() {
     @begin(if next == @switch { :jabbing } else { :recoiling })
   }

@@ -13,9 +13,9 @@ fn run(edit stroke: Stroke, ticks: Int, next: Switch?) -> List<Beat> {
 test "the second press makes the second push, a third does nothing, and there's one jab" {
   var stroke = Stroke(5, 30)
   expect run(edit stroke, 100, 5) == [:pushed]
-  stroke.press()
+  stroke.press(100)
   expect run(edit stroke, 1, 5) == [:pushed]
-  stroke.press()
+  stroke.press(101)
   expect run(edit stroke, 1000, 5) is [:missed, :finished(5, _)]
 
   // With 30 g, 91% of a swing is left in the next.
@@ -26,7 +26,7 @@ test "the second push comes by itself after a second and a half" {
   var stroke = Stroke(0, 0)
   expect run(edit stroke, 360, 0) == [:pushed]
   expect run(edit stroke, 1, 0) == [:pushed]
-  stroke.press()
+  stroke.press(361)
   expect run(edit stroke, 1000, 0) is [:missed, :finished(0, _)]
 }
 

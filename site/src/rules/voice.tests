@@ -12,7 +12,7 @@ fn overheard(gaps: [Int]) -> List<(Text, Mood)> {
     var since_push = 0
     while not machine.is_asleep() {
       if machine.offered() is not none { since_push = 0 }
-      if since_push == 0 or since_push == gap { machine.push() }
+      if since_push == 0 or since_push == gap { machine.push(gap: since_push) }
       since_push += 1
 
       before = copy machine.brain.phase

@@ -179,6 +179,18 @@ test "slow motion stretches my gap, but not the figures" {
   expect text_of(tab, ".timing p") == "0.47 s late | Your gap 0.93 s, best 0.46 s"
 }
 
+test "slow motion that starts or stops between my presses stretches only its own part" {
+  (keys, before, after) = each(("d v 1", 300ms, 1s), ("d v s 1", 1s, 300ms))
+  tab = open_with(keys)
+  wait_for_turn(tab)
+  tab.press("n")
+  wait(before)
+  tab.press("s")
+  wait(after)
+  tab.press("n")
+  expect text_of(tab, ".gaps") == "Your gap 0.60 s, best 0.46 s"
+}
+
 test "the best gap that's shown lands a steady hit, under each load" {
   set_time_limit(120s)
   (keys, gap) = each(
