@@ -1,7 +1,7 @@
 import test_tabs { BrowserTab, becomes_true, css, wait }
 import ./helpers {
-  Way, drawn_tip, is_held, number_in, open_muted, picture, press_by, tip_is_near, waiting,
-  whole_presses,
+  Way, drawn_tip, is_held, number_in, open_muted, open_with, picture, press_by, text_of,
+  tip_is_near, waiting, whole_presses,
 }
 
 with test_tabs
@@ -293,4 +293,22 @@ test "the page doesn't scroll sideways at 320 wide" {
   tab = open_muted()
   tab.resize(320, 568)
   expect not tab.overflows_horizontally(css("html"))
+}
+
+test "a twang teaches it under the heaviest load, with an end switch on" {
+  tab = open_with("c d p 6")
+  tab.set_frame_rate(20)
+  wait(1s)
+  tab.press("t")
+  wait(100ms)
+  misses = text_of(tab, ".tally").cut(',').1
+  bars = tab.count(css(".bars li"))
+  expect becomes_true(10s, () => tab.texts(css(".figures dd"))[0] != "Not yet")
+  expect tab.texts(css(".figures dd"))[0] is "1.39 s" | "1.40 s" | "1.41 s"
+  expect tab.texts(css(".done")).has("Teach it its wobble with a twang (done)")
+  expect tab.count(css(".bars li")) == bars
+
+  wait(5s)
+  expect waiting(tab) == [] and tab.texts(css(".bars .dots"))[bars..] == ["●●"]
+  expect text_of(tab, ".tally").cut(',').1 == misses
 }
