@@ -13,6 +13,11 @@ pub const recoil_ticks = 44
 const duck_ticks = 190
 const linger_ticks = 2 * ticks_a_second
 const longest_watch = 4 * ticks_a_second
+const twitch_ticks = 15
+const twitch_speed = 0.01
+
+// A hold that bends the finger further than this is a twang or a hard pull.
+const hard_bend = 0.2
 
 // After this long at rest, the last of a ripple is too small to be drawn.
 const calming_ticks = 2 * ticks_a_second
@@ -52,6 +57,7 @@ pub type Phase =
   | jabbing(Try)
   | recoiling(Try)
   | watching
+  | twitching(speed: F64)
   | ducking(from: F64)
   | struggling
   // It keeps the finger still in the middle, and then lets the player work the motors.
@@ -69,6 +75,8 @@ pub type Brain {
   pub readonly gauge: Gauge = Gauge(),
   // How long it has been in this phase.
   ticks: Int = 0,
+  // From a twang or a hard pull until it twitches or ducks.
+  was_pulled: Bool = false,
 }
 
 pub fn Brain.new() -> Brain { Brain {} }
@@ -176,6 +184,7 @@ pub fn Brain.think(edit self, senses: Senses) -> Thought? {
   }
 
   @ticks += 1
+  if @phase is :struggling and senses.bend.abs() > hard_bend { @was_pulled = true }
   if senses.is_held {
     @scratch = none
     @struggle(senses.next)
@@ -194,6 +203,7 @@ pub fn Brain.think(edit self, senses: Senses) -> Thought? {
     :jabbing(attempt) => return @jab(@tracked(attempt, senses.bend), next)
     :recoiling(attempt) => return @recoil(@tracked(attempt, senses.bend), next)
     :watching => return @watch(senses)
+    :twitching(speed) => @twitch(speed)
     :ducking(from) => @duck(from)
     :struggling => @begin_watching()
     :offering | :lending => @lend(senses.player)
@@ -318,13 +328,30 @@ fn Brain.watch(edit self, senses: Senses) -> Thought? {
   }
 
   // With no three jabs to wait through first, a heavy finger may start out bouncing off the box.
-  patience = if @is_clearing_up() { 2 * longest_watch } else { longest_watch }
-  if @ticks >= patience or @gauge.is_flat() { @begin(:ducking(@pose.angle)) }
+  patience = if @is_clearing_up() or @was_pulled { 2 * longest_watch } else { longest_watch }
+  if @ticks < patience and not @gauge.is_flat() { return none }
+
+  @begin(
+    if @was_pulled {
+      :twitching(twitch_speed.copysign(-@pose.angle))
+    } else {
+      :ducking(@pose.angle)
+    }
+  )
   none
+}
+
+// A pull can leave the finger hanging still, if the motor has tugged its way under the hand. So it
+// makes a wobble of its own, toward the middle, and watches once more.
+fn Brain.twitch(edit self, speed: F64) {
+  @was_pulled = false
+  @pose.angle += speed
+  if @ticks >= twitch_ticks { @begin_watching() }
 }
 
 // Timed pushes can't cancel a wobble that's already there, so it lets the sleeve stop that one.
 fn Brain.duck(edit self, from: F64) {
+  @was_pulled = false
   @pose = Pose { angle: from * (1.0 - eased(@ticks - 50, 80)), reach: tucked_reach }
   if @ticks >= duck_ticks { @begin(:resting) }
 }

@@ -47,7 +47,7 @@ pub type Machine {
   claim heads(@left_on, @panel.waiting)
   claim @left_on.is_empty()
     or @brain.is_clearing_up()
-    or @brain.phase is :struggling | :watching | :ducking(_) | :resting
+    or @brain.phase is :struggling | :watching | :twitching(_) | :ducking(_) | :resting
   // Each part has only these ways to change, whatever methods are added later.
   claim every method except [flip, advance] { identical(@panel, old @panel) }
   claim every method except [advance] {

@@ -89,7 +89,7 @@ test "any pull that bends it by a quarter of a radian is timed" (
 
 // Its motor tugs toward its switch, and here that ends up right under the hand.
 test "a twang is timed even if the finger is hanging still when it's let go" {
-  var machine = each(pestered(1, [0, 3], 1245), pestered(0, [0, 5], 1950))
+  var machine = each(pestered(1, [0, 3], 1245), pestered(1, [0, 5], 1950))
   twang(edit machine)
   expect machine.finger.bend().abs() < 0.02
   expect ticks_to_time(edit machine) is not none
