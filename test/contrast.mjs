@@ -82,3 +82,63 @@ for (const theme of ["light", "dark"]) {
     assert.deepEqual(marks, [...inks, hit, miss, dots]);
   });
 }
+
+// This runs in the page, and gives the contrast of each run of words and of each shape that's only
+// a background. It finds them for itself, so it covers any that's added.
+function measureEverything() {
+  const found = [];
+  for (const element of document.querySelectorAll("main *:not(#scene *, .sr-only, :disabled, :disabled *)")) {
+    const name = `${element.tagName}.${element.getAttribute("class") ?? ""} ${element.textContent}`;
+    const { x, y, width, height } = element.getBoundingClientRect();
+    if (width === 0) continue;
+    for (const node of element.childNodes) {
+      if (node.nodeType !== Node.TEXT_NODE || !node.data.trim()) continue;
+      const range = new Range();
+      range.selectNode(node);
+      found.push([name, contrastIn(range.getBoundingClientRect())]);
+    }
+
+    if (element instanceof HTMLElement && !element.hasChildNodes()) {
+      found.push([name, contrastIn({ x, y: y - 1, width: width + 2, height: height + 1 })]);
+    }
+
+    const mark = getComputedStyle(element, "::before");
+    if (mark.content === '""' && mark.position === "static") {
+      found.push([`mark of ${name}`, contrastIn({ x, y, width: parseFloat(mark.width), height })]);
+    }
+  }
+
+  return found;
+}
+
+for (const theme of ["light", "dark"]) {
+  test(`all that shows in the ordinary look shows with forced colors, in ${theme}`, async (context) => {
+    const tab = await openPlayed(context);
+    await tab.press("v 2");
+    await tab.waitFor(".headline", "Your turn at switch 2");
+    await tab.press("n");
+    await tab.waitFor(".bars .you", "You");
+    await tab.press("5");
+    await tab.waitFor(".headline", "Your turn at switch 5");
+
+    const pushColor = () => tab.ask(() => {
+      const { x, y } = document.querySelector(".push").getBoundingClientRect();
+      return colorAt(x + 15, y + 15);
+    });
+    await takePicture(tab, theme);
+    const ready = await pushColor();
+
+    // Every button that can be down is down.
+    await tab.press("c p s h");
+    await tab.wait(100);
+    await takePicture(tab, theme, "none");
+    const ordinary = await tab.ask(measureEverything);
+    await takePicture(tab, theme);
+    const forced = await tab.ask(measureEverything);
+    assert.ok(forced.length === ordinary.length && forced.length > 100);
+
+    const faded = forced.filter(([, contrast], i) => contrast < Math.min(0.9 * ordinary[i][1], 3));
+    if ((await pushColor()) === ready) faded.push(["that Push is ready"]);
+    assert.deepEqual(faded.map(([name]) => name), []);
+  });
+}
