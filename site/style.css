@@ -45,3 +45,9 @@ html, body { background: var(--wall) }
 .legend li { margin: 0; color: var(--muted-foreground); font-size: 0.8rem }
 .legend li::before { content: ""; display: inline-block; width: 0.6rem; height: 0.6rem; margin-right: 0.3rem; border-radius: 2px; background: var(--color) }
 .legend .dot::before { width: 6px; height: 6px; border-radius: 50%; background: var(--foreground); vertical-align: middle }
+
+/* Forced colors would drop a mark's background, though they leave its chart alone. */
+@media (forced-colors: active) {
+  .legend li::before { forced-color-adjust: none }
+  .legend .dot::before { background: CanvasText }
+}

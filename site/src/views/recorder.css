@@ -6,3 +6,7 @@ polyline { fill: none; stroke-width: 1.8; stroke-linejoin: round }
 .tip-line { stroke: var(--tip) }
 .root-line { stroke: var(--root) }
 .mark { fill: var(--foreground) }
+
+@media (forced-colors: active) {
+  .mark { fill: CanvasText }
+}

@@ -14,3 +14,7 @@
 .mischief { grid-template-columns: repeat(auto-fill, minmax(min(17rem, 100%), 1fr)); gap: 0.5rem 1rem }
 .mischief li { display: flex; align-items: center; gap: 0.5rem; margin: 0 }
 .done { color: var(--root); font-weight: 600 }
+
+@media (forced-colors: active) {
+  .bar { forced-color-adjust: none }
+}

@@ -39,3 +39,7 @@
 @media (min-width: 35rem) and (max-height: 30rem) {
   .scoreboard { padding: 0.4rem 0.5rem }
 }
+
+@media (forced-colors: active) {
+  .push.ready { forced-color-adjust: none; border-color: CanvasText; background: Highlight; color: HighlightText }
+}

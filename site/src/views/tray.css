@@ -40,3 +40,8 @@ small { color: inherit }
   svg { height: min(3.4rem, 30dvh - 3.25rem) }
   span { text-align: center; line-height: 1.2 }
 }
+
+/* Stet's look gives a pressed button the words to go on a highlight, and this one has none. */
+@media (forced-colors: active) {
+  button[aria-pressed="true"] { color: CanvasText }
+}
