@@ -37,9 +37,9 @@ const won = "You 1, machine 0";
 for (const way of Object.keys(ways)) {
   test(`presses by ${way} are timed as they were made, anywhere between frames`, async (context) => {
     const tab = await openPhone(context);
-    for (const phase of [1, 5, 9, 13, 16]) {
-      // A touch is often heard of only after the next frame.
-      const timing = { phase, lags: [17, 17] };
+    // A touch is often heard of only after the next frame, or the one after that.
+    const lags = [[17, 17], [0, 33], [33, 0]];
+    for (const timing of [1, 5, 9, 13, 16].flatMap((phase) => lags.map((lags) => ({ phase, lags })))) {
       assert.equal(
         await swing(tab, way, 280, timing),
         `${won} | 0.01 s early | Your gap 0.28 s, best 0.29 s`,
@@ -55,7 +55,7 @@ for (const way of Object.keys(ways)) {
 const tickMs = 1000 / 240;
 
 // README.md promises the swing only up to this lag, and the gap that's shown with any.
-const longestLagMs = 30;
+const longestLagMs = 60;
 
 test("any two presses show their own gap, and swing as it does to a tick", async (context) => {
   const tab = await openPhone(context);
