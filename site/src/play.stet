@@ -16,6 +16,10 @@ const longest_frame_ms = 100.0
 
 const slow_motion_speed = 0.3
 
+// A touch may be heard of two frames after it's made. The player's swing runs this far behind their
+// presses, so that the second is still in time for its push.
+const push_lag_ms = 1000.0 / 30.0
+
 // A weight that's dropped this near any part of the finger is clipped to its tip.
 const clip_range = 80.0
 
@@ -75,11 +79,10 @@ pub fn toggle_duel() {
   @remark.toggle_duel(world.toy.duel.is_on())
 }
 
-// A swing begins at its press's own tick in the coming frame, or at once if that has gone by. A press
-// may be heard of late, so the gap is taken from the two presses' times alone.
+// A press may be heard of late, so the gap is taken from the two presses' times alone.
 pub fn push(time_ms: F64) {
   if world.toy.offered() is not none { @first_press_ms = time_ms }
-  delay = machine_seconds(time_ms - @last_tick_ms) / tick_seconds
+  delay = machine_seconds(time_ms + push_lag_ms - @last_tick_ms) / tick_seconds
   gap = @speed * (time_ms - @first_press_ms) / 1000.0 / tick_seconds
   world.push(max(delay.floor().to_int_clamped(), 0), max(gap.round().to_int_clamped(), 0))
 }

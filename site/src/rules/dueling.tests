@@ -107,7 +107,7 @@ fn Bout.aim_at(self, ticks: Int, gap: Size, lag: Int = 0) -> F64 {
   bout.machine.finger.root.angle + bout.machine.finger.bend()
 }
 
-// Nine ticks are the 30 ms that README.md allows, with the rounding of both presses.
+// With the lag that play.stet allows for, nine ticks cover the 60 ms that README.md gives.
 test "a second press that's heard up to nine ticks late swings the same, to a tick" {
   (load, switch) = (each(0..8), each(0..6))
   var bout = dueling([switch], load: load)
