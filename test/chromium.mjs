@@ -21,7 +21,8 @@ const server = createServer(async (request, response) => {
 await once(server.listen(0, "127.0.0.1"), "listening");
 
 const profile = await mkdtemp(join(tmpdir(), "floppy-"));
-const flags = ["--headless", "--remote-debugging-pipe", "--mute-audio", `--user-data-dir=${profile}`];
+const flags = ["--headless", "--remote-debugging-pipe", "--mute-audio"];
+flags.push(`--user-data-dir=${profile}`);
 
 // Root can't have Chromium's own sandbox, and says so here as it does for the page tests.
 if (process.env.STET_NO_BROWSER_SANDBOX === "1") flags.push("--no-sandbox");
@@ -177,7 +178,8 @@ export async function openPhone(context, width = 390, height = 800) {
   const tab = new Tab((await send("Target.attachToTarget", { targetId, flatten: true })).sessionId);
   await tab.send("Page.enable");
   await tab.send("Page.addScriptToEvaluateOnNewDocument", { source: `(${installClock})()` });
-  await tab.send("Emulation.setDeviceMetricsOverride", { width, height, deviceScaleFactor: 1, mobile: true });
+  const screen = { width, height, deviceScaleFactor: 1, mobile: true };
+  await tab.send("Emulation.setDeviceMetricsOverride", screen);
   await tab.send("Emulation.setTouchEmulationEnabled", { enabled: true, maxTouchPoints: 5 });
   await tab.load();
   return tab;

@@ -21,7 +21,8 @@ async function keepPicture(png) {
     const { data } = pen.getImageData(x, y, width, height);
     let [darkest, lightest] = [1, 0];
     for (let i = 0; i < data.length; i += 4) {
-      const light = 0.2126 * linear(data[i]) + 0.7152 * linear(data[i + 1]) + 0.0722 * linear(data[i + 2]);
+      const [red, green, blue] = [data[i], data[i + 1], data[i + 2]].map(linear);
+      const light = 0.2126 * red + 0.7152 * green + 0.0722 * blue;
       [darkest, lightest] = [Math.min(darkest, light), Math.max(lightest, light)];
     }
 
@@ -30,7 +31,10 @@ async function keepPicture(png) {
 }
 
 async function takePicture(tab, theme, forced = "active") {
-  const features = [{ name: "forced-colors", value: forced }, { name: "prefers-color-scheme", value: theme }];
+  const features = [
+    { name: "forced-colors", value: forced },
+    { name: "prefers-color-scheme", value: theme },
+  ];
   await tab.send("Emulation.setEmulatedMedia", { features });
   await tab.settle();
   await tab.ask(() => document.getAnimations().forEach((it) => it.finish()));
@@ -60,11 +64,12 @@ for (const theme of ["light", "dark"]) {
     assert.ok(contrasts.every((it) => it > 7), `${contrasts}`);
   });
 
-  test(`each swing has a bar, and each legend has its chart's colors, in ${theme}`, async (context) => {
+  test(`each swing has a bar, and each legend its colors, in ${theme}`, async (context) => {
     const tab = await openPlayed(context);
     await takePicture(tab, theme);
     const { bars, marks, inks, dots, paper } = await tab.ask(() => {
-      const boxes = (it) => [...document.querySelectorAll(it)].map((it) => it.getBoundingClientRect());
+      const all = (selector) => [...document.querySelectorAll(selector)];
+      const boxes = (selector) => all(selector).map((it) => it.getBoundingClientRect());
       const inkOf = (it, part = "stroke") => getComputedStyle(document.querySelector(it))[part];
       return {
         bars: boxes(".bar").map((it) => colorAt(it.x + it.width / 2, it.y + it.height / 2)),
@@ -87,7 +92,8 @@ for (const theme of ["light", "dark"]) {
 // a background. It finds them for itself, so it covers any that's added.
 function measureEverything() {
   const found = [];
-  for (const element of document.querySelectorAll("main *:not(#scene *, .sr-only, :disabled, :disabled *)")) {
+  const selector = "main *:not(#scene *, .sr-only, :disabled, :disabled *)";
+  for (const element of document.querySelectorAll(selector)) {
     const name = `${element.tagName}.${element.getAttribute("class") ?? ""} ${element.textContent}`;
     const { x, y, width, height } = element.getBoundingClientRect();
     if (width === 0) continue;
@@ -112,7 +118,7 @@ function measureEverything() {
 }
 
 for (const theme of ["light", "dark"]) {
-  test(`all that shows in the ordinary look shows with forced colors, in ${theme}`, async (context) => {
+  test(`all that usually shows does so with forced colors, in ${theme}`, async (context) => {
     const tab = await openPlayed(context);
     await tab.press("v 2");
     await tab.waitFor(".headline", "Your turn at switch 2");

@@ -83,7 +83,8 @@ for (const screen of [[390, 800], [320, 568], [844, 390]]) {
       // The clock is paused, so the finger stays where it's let go.
       await tab.load();
       await tab.touch("Start", [await tab.placeOf(0, -62)]);
-      await tab.touch("Move", [await tab.placeOf(radius * Math.sin(angle), -radius * Math.cos(angle))]);
+      const goal = await tab.placeOf(radius * Math.sin(angle), -radius * Math.cos(angle));
+      await tab.touch("Move", [goal]);
       await tab.settle();
       await tab.wait(1000);
       await tab.touch("End", []);
@@ -100,9 +101,12 @@ for (const screen of [[390, 800], [320, 568], [844, 390]]) {
           if (!isMouse) await tab.touch("Move", [{ x: x + 2, y: y - 3, width }]);
           await (isMouse ? tab.mouse("Released", { x, y }) : tab.touch("End", []));
           await tab.settle();
-          (await switches()).forEach((now, i) => now !== before[i] && effects.push(`Switch ${i + 1}`));
+          for (const [i, isOn] of (await switches()).entries()) {
+            if (isOn !== before[i]) effects.push(`Switch ${i + 1}`);
+          }
+
           if (await tab.count(".pinch")) effects.push("still held");
-          if (`${effects}` !== owner) mistakes.push(`${width} on ${owner} at ${x},${y}: ${effects}`);
+          if (`${effects}` !== owner) mistakes.push({ width, x, y, owner, effects });
         }
       }
     }

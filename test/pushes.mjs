@@ -35,11 +35,13 @@ async function swing(tab, way, gap, { phase = 0, lags = [0, 0], frameMs = 1000 /
 const won = "You 1, machine 0";
 
 for (const way of Object.keys(ways)) {
-  test(`presses by ${way} are timed as they were made, anywhere between frames`, async (context) => {
+  test(`presses by ${way} are timed as made, anywhere between frames`, async (context) => {
     const tab = await openPhone(context);
     // A touch is often heard of only after the next frame, or the one after that.
-    const lags = [[17, 17], [0, 33], [33, 0]];
-    for (const timing of [1, 5, 9, 13, 16].flatMap((phase) => lags.map((lags) => ({ phase, lags })))) {
+    const timings = [1, 5, 9, 13, 16].flatMap((phase) => {
+      return [[17, 17], [0, 33], [33, 0]].map((lags) => ({ phase, lags }));
+    });
+    for (const timing of timings) {
       assert.equal(
         await swing(tab, way, 280, timing),
         `${won} | 0.01 s early | Your gap 0.28 s, best 0.29 s`,

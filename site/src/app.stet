@@ -17,7 +17,8 @@ import ./views/start_over { StartOver }
 import ./world
 
 // These hold for every handler and task, including those that are added later. A switch changes
-// only by its own toggle, by its key, or in a tick of the page's clock.
+// only by its own toggle, by a pointer that lands on it, by its key, or in a tick of the page's
+// clock.
 claim never uses Machine.flip except [play.flip]
 claim never uses play.flip except [Switches, land, commands.press]
 claim never uses land except [Switches, Handle]

@@ -40,10 +40,11 @@ var listener = shortcuts.Listener()
 var unfocused_key_ms: F64? = none
 
 task time_unfocused_keys {
-  window.on_keydown(
-    event => if event.target?.as<HTMLBodyElement>() is not none { @unfocused_key_ms = event.time_stamp },
-    capture: true,
-  )
+  window.on_keydown(event => note_if_unfocused(event), capture: true)
+}
+
+fn note_if_unfocused(event: KeyboardEvent) {
+  if event.target?.as<HTMLBodyElement>() is not none { @unfocused_key_ms = event.time_stamp }
 }
 
 // Only a switch's own number stands for flipping it.

@@ -170,7 +170,8 @@ pub fn Machine.push(edit self, delay: Size = 0, gap: Size = 0) {
       and @stroke?.grams == total_grams(@weights)
   }
 
-  // The second push follows the first by the player's own gap, however far the swing has got.
+  // The second push follows the first by the player's own gap, up to 1.5 s, however far the swing
+  // has got.
   claim if old @stroke?.stage == :first_push {
     @stroke is some(stroke) and stroke.move.pushes[1].start == min(gap, 360)
   }
