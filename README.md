@@ -17,14 +17,14 @@ It fits a phone from 320 pixels wide. Held sideways, the speech and the desk go 
 that you can play without scrolling, and the sheets go below. A whole duel fits on one screen at 1280
 by 800, 390 by 800 and 844 by 390. On a phone the weights lose their pictures to make room for the
 scoreboard, and a smaller one may have to scroll. On a laptop of 1366 by 650, the switches and the
-whole desk are in sight.
+whole desk are in sight. In high contrast, the bars, the charts and their legends keep their colors.
 
 It's written in Stet, whose pages are experimental. It has been tried only in Chromium.
 
-    stet run --watch    # serves it at http://127.0.0.1:8080, and needs Node 22.15 or later
-    stet test           # runs the tests
-    stet prove          # proves the claims
-    stet release        # writes the site to site/dist
+    stet run --watch       # serves it at http://127.0.0.1:8080, and needs Node 22.15 or later
+    stet test --scripts    # runs the tests, and those in test/, which drive Chromium
+    stet prove             # proves the claims
+    stet release           # writes the site to site/dist
 
 ## The duel
 
@@ -62,9 +62,35 @@ leaves the toy as a first-time visitor finds it, and keeps only the sound settin
   were left on, and is then tried as on a fresh page. A new hold interrupts the clearing up, and is
   timed as usual. In a new duel, a switch that was left on is nobody's turn until it has gone off.
 
+## What counts as a press
+
+- **A touch that only stops the page gliding** presses no button and no weight. The switches, the
+  finger and Push answer as a touch lands, even then. Any button can be tapped while another touch
+  holds the finger.
+- **Start over, Duel and Wipe memory** don't keep the focus after a click or a tap, so Space and Enter
+  press one only when Tab has reached it.
+- **On the box, the middle of a press decides,** however wide it is. On a switch's knob, plate, lamp or
+  number it flips that switch, even under the finger. Anywhere else on the finger, as it's drawn, it
+  takes hold and flips nothing. One that's on neither goes to whichever is near, with switches first.
+- **Your gap is the time between your two presses,** to a tick, by touch, mouse or key. Your swing runs
+  1/30 s behind them, to give each time to reach the page. A slow device has a limit (see below).
+
+## Known limits
+
+- If a device takes over 60 ms to tell the page of your second press, that push may be swung more than
+  a tick late, though the gap that's shown is still right. From about 40 ms, a gap that only just wins
+  may miss.
+- About one twang in 30,000 grazes the box, and is timed about 0.01 s short.
+- At 1280 by 800, with both a touch screen and a scrollbar, Slow-mo and Wipe memory are mostly below
+  the window's edge. So are Push and the four buttons in a duel at 960 by 650.
+- The pushes' shares are rounded one by one, and can show 101% in all.
+- A drag stays stuck if the mouse's release is lost.
+- On a French keyboard the digits need Shift, and on a Russian one the letters may do nothing.
+- Nothing checks that every other control leaves the weights alone, though today's do.
+
 ## The rules that it keeps
 
-The machine runs in steps of 1/240 s, called ticks. REVIEWS.md lists the bugs that are known.
+The machine runs in steps of 1/240 s, called ticks.
 
 **A switch flips only when something really pushes it over.**
 
@@ -72,11 +98,13 @@ The machine runs in steps of 1/240 s, called ticks. REVIEWS.md lists the bugs th
   jumps, even at Start over. One that's on moves toward its middle only while the fingertip overlaps
   its knob. It goes off exactly when it's pressed all the way there, and never comes on by itself. A
   fingertip that has got behind a knob presses nothing until it's clear of it.
-- Proved of the page: only the six toggles and a switch's own shortcut can flip one, and only the
-  page's clock moves time on.
+- Proved of the page: only the six toggles, a pointer that lands on or by the finger, and a switch's
+  own shortcut can flip one, and only the page's clock moves time on. As a pointer lands, it takes
+  hold or flips one switch, and never both.
 - Only tested: where the knobs are, which side is behind, how deep a touch presses, and that the
   fingertip and the knobs are drawn where the rules have them. So is that your own straight push flips
   a switch at any speed, that no pull away does, and that each toggle and key reaches the right switch.
+  So is which of the two a pointer does, and that the click that follows it flips nothing.
 
 **Waiting switches are tried in the order they were turned on.**
 
@@ -96,10 +124,13 @@ The machine runs in steps of 1/240 s, called ticks. REVIEWS.md lists the bugs th
   any press but the first and the second does nothing. A duel has a result just when all six are won.
 - Proved of the page: only Duel, Push and their own shortcuts start a duel, abandon one or push,
   except that Start over drops one.
-- Only tested: that you do get your turn, when it passes, the sizes of your pushes, the 1.5 s and the
-  figures. So is adding up the score, and with it who wins the duel and what goes in your saved count.
-  So is that the best gap lands a steady hit at each switch under each load, even a tick out.
-- Only tried by hand: that the page finds the right tick for a press between two frames.
+- Only tested: that you do get your turn, when it passes, the sizes of your pushes, that the second
+  comes by itself, and the figures. So is adding up the score, and with it who wins the duel and what
+  goes in your saved count. So is that the best gap lands a steady hit at each switch under each load,
+  even a tick out.
+- Proved: your second push is set to follow the first by the gap that the rules are given, up to
+  1.5 s, however far the swing has got. Working that gap out from your presses is only tested, and so
+  is the swing when a press is heard of late.
 
 **The machine times its pushes from wobbles that it has measured, and never reads the weights.**
 
@@ -118,11 +149,11 @@ The machine runs in steps of 1/240 s, called ticks. REVIEWS.md lists the bugs th
 - Proved, of your swings, which are sized from the weights: it learns nothing during one. Unless you
   take hold, the next thing that it does is to duck, and not to time the wobble or swing on. That the
   duck brings it back to the middle, with no trace of your swing, is only tested.
-- Proved of the page: only Wipe memory and Start over wipe the memory, and only the finger's own
-  controls take hold of it, so handling a weight does neither.
+- Proved of the page: only Wipe memory and Start over wipe the memory, and only Twang it, Hold it
+  and a pointer on the finger or a switch can take hold, so handling a weight does neither.
 - Only tested: the finger's physics, that it misses no peak and finds how fast they fade, and how its
-  pushes become angles. Nothing proves that it gets a timing at all, and after a pull with 80 g or
-  more it sometimes doesn't.
+  pushes become angles. So is that it gets a timing at all: left alone after a twang or a hard pull,
+  it has one before it swings again, with any load and any switch on.
 - Only tested, of its aim: once it has timed any of the eight loads, it swings from any switch to any
   other and hits at the first jab, with two pushes or three. A change of load costs it at most one
   shaky try. A small one may go unnoticed: taught 30 g, it hits switch 3 steadily with 45 g. Whenever
@@ -151,8 +182,7 @@ The machine runs in steps of 1/240 s, called ticks. REVIEWS.md lists the bugs th
 - Proved, of the press: it wipes the memory, takes off the weights, lets go of the finger, drops the
   duel and your last swing, ends Slow-mo, and puts the tally, the bars, the mischief, the pen chart
   and the machine's remarks back as they began. It moves no lever, and not the finger. Only its own
-  button does this. It has no shortcut, but Space or Enter presses it while it has the focus, as it
-  does after a click.
+  button does this. It has no shortcut.
 - Proved, of the clearing up: it jabs only while a switch that was left on heads the line. It changes
   neither the real memory, the weights nor a duel, and the pen stays up. Clearing a switch that was
   left on adds nothing to the tally or the bars. Unless a hold interrupts it, the machine ends up
@@ -164,10 +194,10 @@ The machine runs in steps of 1/240 s, called ticks. REVIEWS.md lists the bugs th
   end, and that the sound setting stays.
 
 All that the page draws and says is only tested, and its layout on seven sizes of phone, both ways up,
-and on five short laptop screens. So is what counts as a press of any control, and a touch that only
-stops a scroll is wrongly taken for one, even on Start over. A test runs the sounds, but nothing
-checks how they sound. A screen reader's click is only imitated. A referee with its own line,
-measurements and scorecard checks every tick of generated play.
+and on five short laptop screens. So is what counts as a press of any control, where the focus goes,
+and what shows in high contrast. Touches, a screen reader's click and forced colors are only imitated,
+and no real phone was tried. A test runs the sounds, but nothing checks how they sound. A referee with
+its own line, measurements and scorecard checks every tick of generated play.
 
 **Where the proofs stop.** They cover calls that return, and don't show that nothing panics. Those of
 the page rest on Stet's experimental model of pages. They cover controls that are added later, with
@@ -188,6 +218,8 @@ left to a check at run time.
   its sleeve to stop the shaking, and tries the switch at the front of the line.
 - After a steady hit it doesn't time the wobble again, even if the load has changed. So the sheet can
   show an old timing beside the real one.
+- It watches a wobble for up to 4 s, or 8 s after a twang or a hard pull, which is any hold that bends
+  it by more than about 11°. If one of those leaves no wobble to time, it twitches to make one.
 - It learns from a twang too. It has been fooled when a wobble's time is more than a sixtieth of a
   second from the last one. Once that has happened twice, it uses three pushes in place of two.
 - The list of mischief ticks a twang only for a timing that follows a pull: Twang it, or a hold that
@@ -208,8 +240,7 @@ In a duel:
 - A hold that ends your swing is timed afterward, like any hold. That swing gets no bar, and has no
   figures unless its second push had come.
 - Abandoning a duel ends your swing, unless its jab has begun. That finishes, and scores nothing.
-- A press is timed to a tick, which is 1/240 s, since with no load a swing that's a frame out can be
-  shaky. How early or late you were is the difference of the two gaps as they're shown.
+- How early or late you were is the difference of the two gaps as they're shown.
 
 In starting over:
 
@@ -228,7 +259,7 @@ measures with gauge.stet and plans with moves.stet. In a duel, duel.stet keeps t
 brain lends the motors to stroke.stet, which is your swing. site/src/world.stet holds the machine and
 the player's hand, and alone can change them. site/src/play.stet has the rest of the page's state and
 its loop, and site/src/views/ has the drawings. The claims about the whole page are in
-site/src/app.stet.
+site/src/app.stet. test/ has the tests that need more of a browser than a page test has.
 
 The page uses Stet's look, icons and shortcuts. It leaves out widgets/toasts, since the machine's
 speech bubble already reports what happens, and a toast would cover the charts or the weights. It

@@ -1,5 +1,8 @@
 # Reviews
 
+These say what was found at the time. Bugs 1, 2 and 4 to 7 have since been mended, as has the focus on
+Start over and Duel. README.md has the rest, under Known limits.
+
 ## 2027-01-09, of b42ccdd
 
 Tried on the page, in Chromium: real mouse, key and touch events, a duel timed by the real clock,
