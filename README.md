@@ -78,7 +78,7 @@ leaves the toy as a first-time visitor finds it, and keeps only the sound settin
 ## Known limits
 
 - If a device takes over 60 ms to tell the page of your second press, that push may be swung more than
-  a tick late, though the gap that's shown is still right. From about 40 ms, a gap that only just wins
+  a tick late, though the gap that's shown is still right. Past about 30 ms, a gap that only just wins
   may miss.
 - About one twang in 30,000 grazes the box, and is timed about 0.01 s short.
 - At 1280 by 800, with both a touch screen and a scrollbar, Slow-mo and Wipe memory are mostly below
