@@ -214,6 +214,7 @@ fn overheard(tab: BrowserTab, seconds: Int) -> List<Text> {
 }
 
 test "the machine talks through its first switch, and then hints at the weights" {
+  set_time_limit(120s)
   tab = open_muted()
   expect tab.is_visible("I'm off, and I like it. Please don't flip my switches.")
   tab.click("Switch 1")

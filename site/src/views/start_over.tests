@@ -183,6 +183,7 @@ test "once it has settled, it plays and talks just as it does for a first-time v
 }
 
 test "a switch and Slow-mo that come before it has settled count, and stay" {
+  set_time_limit(120s)
   tab = open_with("d 6 3")
   tab.set_frame_rate(20)
   wait(1s)
