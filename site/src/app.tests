@@ -1,7 +1,7 @@
 import test_tabs { BrowserTab, becomes_true, css, wait }
 import ./helpers {
-  Way, drawn_tip, is_held, number_in, open_muted, open_with, picture, press_by, text_of,
-  tip_is_near, waiting, whole_presses,
+  Way, drawn_tip, is_held, is_pressed, number_in, open_muted, open_with, picture, press_by,
+  press_keys, text_of, ticked, timed_wobble, tip_is_near, waiting, whole_presses,
 }
 
 with test_tabs
@@ -170,11 +170,12 @@ test "one touch holds the finger while another flips a switch, until the touch i
 }
 
 test "Hold it keeps the finger from its switch until it's pressed again" {
+  set_time_limit(120s)
   tab = open_muted()
   tab.click("Hold it")
   tab.click("Switch 2")
   wait(15s)
-  expect tab.is_checked("Switch 2") and tab.attribute("Hold it", "aria-pressed") == "true"
+  expect tab.is_checked("Switch 2") and is_pressed(tab, "Hold it")
   tab.click("Hold it")
   expect becomes_true(15s, () => not tab.is_checked("Switch 2"))
 }
@@ -196,7 +197,7 @@ test "Twang it takes over from Hold it, and lets go by itself" {
   tab.click("Hold it")
   tab.click("Twang it")
   wait(400ms)
-  expect tab.attribute("Hold it", "aria-pressed") == "false" and tip_is_near(tab, -158.0, -170.0)
+  expect not is_pressed(tab, "Hold it") and tip_is_near(tab, -158.0, -170.0)
   wait(200ms)
   expect not is_held(tab)
 }
@@ -206,7 +207,7 @@ fn overheard(tab: BrowserTab, seconds: Int) -> List<Text> {
   var remarks = List<Text>()
   for _ in 0..seconds * 10 {
     wait(100ms)
-    words = tab.texts(css(".speech"))[0]
+    words = text_of(tab, ".speech")
     if remarks.last() != words { remarks.push(words) }
   }
 
@@ -242,12 +243,11 @@ test "it says nothing about a weight until it has felt the difference" {
 }
 
 test "it owns up to the small change from 45 to 50 g, once it has timed it" {
-  tab = open_muted()
-  for key in ["c", "d", "t"] { tab.press(key) }
+  tab = open_with("c d t")
   expect overheard(tab, 6).has("One wobble takes 1.06 s. Now I know when to push.")
-  for key in ["c", "d", "p", "6"] { tab.press(key) }
+  press_keys(tab, "c d p 6")
   expect overheard(tab, 8).has("1.10 s? That's slower. Who's been hanging things on me?")
-  expect tab.texts(css(".done")).has("Spoil its timing with a weight (done)")
+  expect ticked(tab).has("Spoil its timing with a weight (done)")
 }
 
 test "the invitation goes once the machine wakes" {
@@ -256,14 +256,6 @@ test "the invitation goes once the machine wakes" {
   tab.click("Switch 2")
   wait(100ms)
   expect not tab.is_visible("Flip a switch. Go on.")
-}
-
-test "the page fits a phone, with the weights on the first screen" {
-  tab = open_muted()
-  tab.resize(360, 740)
-  expect not tab.overflows_horizontally(css("html"))
-  desk = tab.bounding_box(css(".desk"))
-  expect desk.y + desk.height < 740.0
 }
 
 test "random use never breaks the page" {
@@ -281,21 +273,6 @@ test "the sleeve points at the switch, and a weight rides on the fingertip" {
   expect tab.attribute(css(".clipped"), "transform") == "translate({x.to_fixed(1)} {y.to_fixed(1)})"
 }
 
-test "a phone that's held sideways shows the face and the desk without scrolling" {
-  tab = open_muted()
-  tab.resize(844, 390)
-  for part in [".face", ".speech", ".desk"] {
-    box = tab.bounding_box(css(part))
-    expect box.y + box.height <= 390.0
-  }
-}
-
-test "the page doesn't scroll sideways at 320 wide" {
-  tab = open_muted()
-  tab.resize(320, 568)
-  expect not tab.overflows_horizontally(css("html"))
-}
-
 test "a twang teaches it under the heaviest load, with an end switch on" {
   tab = open_with("c d p 6")
   tab.set_frame_rate(20)
@@ -304,9 +281,9 @@ test "a twang teaches it under the heaviest load, with an end switch on" {
   wait(100ms)
   misses = text_of(tab, ".tally").cut(',').1
   bars = tab.count(css(".bars li"))
-  expect becomes_true(10s, () => tab.texts(css(".figures dd"))[0] != "Not yet")
-  expect tab.texts(css(".figures dd"))[0] is "1.39 s" | "1.40 s" | "1.41 s"
-  expect tab.texts(css(".done")).has("Teach it its wobble with a twang (done)")
+  expect becomes_true(10s, () => timed_wobble(tab) != "Not yet")
+  expect timed_wobble(tab) is "1.39 s" | "1.40 s" | "1.41 s"
+  expect ticked(tab).has("Teach it its wobble with a twang (done)")
   expect tab.count(css(".bars li")) == bars
 
   wait(5s)

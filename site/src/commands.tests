@@ -1,11 +1,12 @@
 import test_tabs { css, wait }
-import ./helpers { drawn_tip, is_held, open_muted, tip_is_near, waiting }
+import ./helpers {
+  drawn_tip, is_held, is_pressed, open_muted, open_with, ticked, timed_wobble, tip_is_near, waiting,
+}
 
 with test_tabs
 
 test "each number flips its own switch, and holding it down flips only once" {
-  tab = open_muted()
-  for key in ["h", "3", "1", "6", "2", "5"] { tab.press(key) }
+  tab = open_with("h 3 1 6 2 5")
   tab.key_down("4")
   tab.key_repeat("4")
   expect waiting(tab) == ["3", "1", "6", "2", "5", "4"] and is_held(tab)
@@ -20,16 +21,15 @@ test "letters clip the weights and twang the finger" {
 
   tab.press("t")
   wait(6s)
-  expect tab.texts(css(".figures dd"))[0] == "1.21 s"
+  expect timed_wobble(tab) == "1.21 s"
 }
 
 test "the keyboard alone can push a switch off with the machine's own finger" {
-  tab = open_muted()
-  for key in ["h", "4", "right", "right", "right", "right"] { tab.press(key) }
+  tab = open_with("h 4 right right right right")
   for _ in 0..16 { tab.press("up") }
   wait(1s)
   expect waiting(tab) == []
-  expect tab.texts(css(".done")) == ["Push a switch off with its own finger (done)"]
+  expect ticked(tab) == ["Push a switch off with its own finger (done)"]
 }
 
 test "the arrow keys take a held fingertip to wherever a pointer can" {
@@ -81,7 +81,7 @@ test "the arrows scroll the page, except while they're steering" {
 test "slow motion runs at three tenths of the speed" {
   tab = open_muted()
   tab.press("s")
-  expect tab.attribute("Slow-mo", "aria-pressed") == "true"
+  expect is_pressed(tab, "Slow-mo")
   tab.press("1")
   wait(1s)
 

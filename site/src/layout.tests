@@ -35,6 +35,29 @@ fn expect_nothing_sticks_out(tab: BrowserTab) {
   for button in tab.bounding_boxes(css(".desk button")) { expect is_inside(button, desk) }
 }
 
+test "the page fits a phone, with the weights on the first screen" {
+  tab = open_muted()
+  tab.resize(360, 740)
+  expect not tab.overflows_horizontally(css("html"))
+  desk = tab.bounding_box(css(".desk"))
+  expect desk.y + desk.height < 740.0
+}
+
+test "a phone that's held sideways shows the face and the desk without scrolling" {
+  tab = open_muted()
+  tab.resize(844, 390)
+  for part in [".face", ".speech", ".desk"] {
+    box = tab.bounding_box(css(part))
+    expect box.y + box.height <= 390.0
+  }
+}
+
+test "the page doesn't scroll sideways at 320 wide" {
+  tab = open_muted()
+  tab.resize(320, 568)
+  expect not tab.overflows_horizontally(css("html"))
+}
+
 test "on any upright phone, nothing sticks out of the page, the desk or a button" {
   set_time_limit(120s)
   tab = open_played(each(false, true))

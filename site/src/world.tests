@@ -2,7 +2,9 @@
 // function in world.stet that had no claims.
 import random
 import test_tabs { BrowserTab, css, wait }
-import ./helpers { is_held, open_muted, picture, waiting }
+import ./helpers {
+  is_held, is_pressed, make_wary, open_muted, picture, press_keys, text_of, timed_wobble, waiting,
+}
 import ./rules/switches { switch_count }
 
 with test_tabs
@@ -15,9 +17,9 @@ fn look(tab: BrowserTab) -> Seen {
   expect tab.texts(css(".toggle.on .digit")) == line.sorted()
   Seen {
     line,
-    memory: tab.texts(css("#plan, .figures > :first-child dd")),
+    memory: [text_of(tab, "#plan"), timed_wobble(tab)],
     is_held: is_held(tab),
-    is_pinned: tab.attribute("Hold it", "aria-pressed") == "true",
+    is_pinned: is_pressed(tab, "Hold it"),
   }
 }
 
@@ -107,14 +109,9 @@ fn open(opening: Opening) -> BrowserTab {
   tab.set_frame_rate(10)
   if opening == :fresh { return tab }
 
-  for keys in ["t", "p t", "p t"] {
-    for key in keys.words() { tab.press(key) }
-    wait(6s)
-  }
-
-  expect tab.is_visible("Next move: three wary pushes")
+  make_wary(tab)
   if opening == :swamped {
-    for key in ["h", "5", "1", "6", "2", "4"] { tab.press(key) }
+    press_keys(tab, "h 5 1 6 2 4")
     wait(200ms)
   }
 

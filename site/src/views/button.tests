@@ -1,5 +1,5 @@
-import test_tabs { BrowserTab, wait }
-import ../helpers { Way, open_with, press_by, tab_to }
+import test_tabs { BrowserTab }
+import ../helpers { Way, is_pressed, open_muted, press_by, tab_to, teach }
 
 with test_tabs
 
@@ -7,15 +7,14 @@ with test_tabs
 const costly_buttons: List<Text> = ["Start over", "Duel", "Wipe memory"]
 
 fn open_tall() -> BrowserTab {
-  tab = open_with("")
+  tab = open_muted()
   tab.resize(1280, 1400)
   tab.set_frame_rate(4)
   tab
 }
 
-fn teach(tab: BrowserTab) {
-  tab.press("t")
-  wait(8s)
+fn give_it_a_memory(tab: BrowserTab) {
+  teach(tab)
   expect tab.is_enabled("Wipe memory")
 }
 
@@ -24,11 +23,11 @@ test "however a pointer has been on a costly button, Space and Enter then lose n
   button = each(costly_buttons)
   way: Way = each(:mouse, :touch, :second_touch, :slid_off, :interrupted)
   tab = open_tall()
-  teach(tab)
+  give_it_a_memory(tab)
   for had_focus in [false, true] {
     if had_focus { tab_to(tab, button) }
     press_by(tab, button, way)
-    teach(tab)
+    give_it_a_memory(tab)
     before = tab.screen()
     for key in ["space", "enter"] {
       tab.press(key)
@@ -41,10 +40,10 @@ test "Space and Enter press a costly button that Tab has reached, even after a c
   set_time_limit(120s)
   button = each(costly_buttons)
   tab = open_tall()
-  teach(tab)
+  give_it_a_memory(tab)
   tab.click(button)
   for key in ["space", "enter"] {
-    teach(tab)
+    give_it_a_memory(tab)
     tab_to(tab, button)
     before = tab.screen()
     tab.press(key)
@@ -53,8 +52,8 @@ test "Space and Enter press a costly button that Tab has reached, even after a c
 }
 
 test "any other button keeps the focus after a click" {
-  tab = open_with("")
+  tab = open_muted()
   tab.click("Slow-mo")
   tab.press("space")
-  expect tab.attribute("Slow-mo", "aria-pressed") == "false"
+  expect not is_pressed(tab, "Slow-mo")
 }

@@ -1,5 +1,5 @@
 import test_tabs { css, wait }
-import ../helpers { is_held, open_muted, picture, press_by, whole_presses }
+import ../helpers { is_held, is_pressed, open_muted, picture, press_by, whole_presses }
 
 with test_tabs
 
@@ -16,9 +16,9 @@ test "every button answers each way of pressing it, just once" {
   expect tab.is_visible("Next move: one big shove")
 
   for button in ["Hold it", "Slow-mo", "Padlock, 50 g", "Sound"] {
-    for is_on in ["true", "false"] {
+    for is_on in [true, false] {
       press_by(tab, button, way)
-      expect (button, tab.attribute(button, "aria-pressed")) == (button, is_on)
+      expect (button, is_pressed(tab, button)) == (button, is_on)
     }
   }
 }

@@ -1,9 +1,7 @@
 import test_tabs { BrowserTab, css, wait }
-import ../helpers { line, open_muted }
+import ../helpers { figures, line, open_muted }
 
 with test_tabs
-
-fn figures(tab: BrowserTab) -> List<Text> { tab.texts(css(".figures dd")) }
 
 // The height of the added-up wobble in the right half of its picture.
 fn late_wobble(tab: BrowserTab) -> F64 {

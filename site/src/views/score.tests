@@ -1,5 +1,5 @@
 import test_tabs { BrowserTab, css, wait }
-import ../helpers { open_muted, picture }
+import ../helpers { open_muted, picture, ticked, timed_wobble }
 
 with test_tabs
 
@@ -14,7 +14,7 @@ test "the score shows a wild swing and then a steady one" {
   expect tab.texts(css(".bars li")) == ["38° ●", "0° ●●"]
   expect tab.name_of(css(".bars li.hit")) == "Switch 6, 2 pushes, hit, 0° off"
   expect tab.attribute(css(".bars li:first-child .bar"), "style") == "height: 32px;"
-  expect tab.texts(css(".done")) == ["Make it miss (done)", "Let it land a steady swing (done)"]
+  expect ticked(tab) == ["Make it miss (done)", "Let it land a steady swing (done)"]
   expect tab.texts(css(".managed")) == ["2 of 9"]
 }
 
@@ -24,11 +24,9 @@ test "a hold that never moves is timed, but isn't a twang" {
   wait(1.5s)
   tab.click("Hold it")
   wait(8s)
-  expect tab.texts(css(".figures dd"))[0] == "0.58 s"
+  expect timed_wobble(tab) == "0.58 s"
   expect tab.texts(css(".managed")) == ["0 of 9"]
 }
-
-fn ticked(tab: BrowserTab) -> List<Text> { tab.texts(css(".done")) }
 
 const twang_ticked: List<Text> = ["Teach it its wobble with a twang (done)"]
 
@@ -73,6 +71,6 @@ test "a new load that's timed after a hold that never moved ticks nothing" {
   wait(1.5s)
   tab.click("Hold it")
   wait(8s)
-  expect tab.texts(css(".figures dd"))[0] == "1.10 s"
+  expect timed_wobble(tab) == "1.10 s"
   expect ticked(tab) == ["Make it miss (done)", "Let it land a steady swing (done)"]
 }

@@ -1,6 +1,7 @@
-import test_tabs { BrowserTab, becomes_true, css, open_tab, wait }
+import test_tabs { BrowserTab, becomes_true, css, wait }
 import ../helpers {
-  line, open_with, press_by, press_keys, swing_with, text_of, wait_for_turn, waiting, whole_presses,
+  figures, is_pressed, line, open_muted, open_with, play_for, press_by, press_keys, swing_with,
+  teach, text_of, ticked, timed_wobble, wait_for_turn, waiting, whole_presses,
 }
 
 with test_tabs
@@ -10,7 +11,7 @@ test "Duel starts a duel and abandons it, and changes no switch" {
   expect tab.count(css(".owners, .push")) == 0
   tab.click("Duel")
   expect text_of(tab, ".owners li") == "1 – | 2 – | 3 – | 4 – | 5 – | 6 –"
-  expect tab.attribute("Duel", "aria-pressed") == "true" and tab.is_visible("Push")
+  expect is_pressed(tab, "Duel") and tab.is_visible("Push")
   expect text_of(tab, ".headline") == "You're next. Get ready…" and waiting(tab) == ["5", "2"]
   tab.click("Duel")
   expect tab.count(css(".owners")) == 0 and waiting(tab) == ["5", "2"]
@@ -44,9 +45,8 @@ test "switches are won in the line's order, and one that's won is left to the ma
 test "a twang leaves the turn mine, and a switch that I flip off isn't won" {
   tab = open_with("d v 3")
   wait_for_turn(tab)
-  tab.press("t")
-  wait(8s)
-  expect tab.texts(css(".figures dd"))[0] == "0.92 s"
+  teach(tab)
+  expect timed_wobble(tab) == "0.92 s"
   expect text_of(tab, ".headline") == "Your turn at switch 3"
   press_keys(tab, "3 n")
   wait(500ms)
@@ -108,7 +108,7 @@ test "the finger waits for me, and the best gap wins without teaching or countin
   expect tab.name_of(css(".bars li")) == "Your swing at switch 3, 2 pushes, hit, 0° off"
   expect text_of(tab, ".score") == "You 1, machine 0"
   expect text_of(tab, ".gaps").ends_with("best 0.46 s")
-  expect tab.texts(css(".figures dd"))[0] == "Not yet"
+  expect timed_wobble(tab) == "Not yet"
   expect text_of(tab, ".tally, .managed") == "0 switched off, 0 jabs missed | 0 of 9"
 }
 
@@ -122,7 +122,7 @@ test "we take turns at missing, until the machine has learned enough to win" {
 
   wait_for_turn(tab)
   expect text_of(tab, ".tally") == "0 switched off, 3 jabs missed"
-  expect tab.texts(css(".figures dd"))[0] == "0.92 s" and text_of(tab, ".verdict") == "0.47 s late"
+  expect timed_wobble(tab) == "0.92 s" and text_of(tab, ".verdict") == "0.47 s late"
   tab.press("n")
   expect tab.count(css(".verdict")) == 0
   wait(8s)
@@ -133,14 +133,14 @@ test "we take turns at missing, until the machine has learned enough to win" {
 }
 
 test "a weight that's added after my miss spoils its swing, and leaves my figures alone" {
-  tab = open_with("d t")
-  wait(8s)
+  tab = open_with("d")
+  teach(tab)
   press_keys(tab, "v 1")
   swing_with(tab, 930ms)
   expect becomes_true(1s, () => tab.count(css(".bars .yours")) == 1)
   tab.press("p")
   expect becomes_true(5s, () => tab.count(css(".bars li")) == 2)
-  expect tab.texts(css(".figures dd"))[0] == "0.92 s" and tab.is_visible("Real, with 80 g")
+  expect timed_wobble(tab) == "0.92 s" and tab.is_visible("Real, with 80 g")
   expect text_of(tab, ".bars .dots") == "●●" and not tab.is_visible("0°")
   expect text_of(tab, ".gaps") == "Your gap 0.93 s, best 0.46 s"
   expect text_of(tab, ".your-swing header p") == "With 30 g, 91% shaking left"
@@ -219,18 +219,10 @@ test "the best gap that's shown lands a steady hit, under each load" {
 
 // A machine that has timed the duck, so that it wins any switch that the player misses.
 fn open_taught() -> BrowserTab {
-  tab = open_with("d t")
+  tab = open_with("d")
   tab.set_frame_rate(20)
-  wait(8s)
+  teach(tab)
   tab
-}
-
-fn play_for(tab: BrowserTab, switches: Str, gap: Duration) {
-  for switch in switches.words() {
-    tab.press(switch)
-    swing_with(tab, gap)
-    expect becomes_true(10s, () => waiting(tab) == [])
-  }
 }
 
 const summary = ".headline, .score, .record"
@@ -246,7 +238,7 @@ test "a duel that I win is announced, ticked and counted, and only the count out
   result = "You won the duel! | You 4, machine 2 | Duels: 1 won, 0 drawn, 0 lost"
   expect text_of(tab, summary) == result
   expect text_of(tab, ".owners li") == "1 It | 2 You | 3 You | 4 You | 5 You | 6 It"
-  expect tab.texts(css(".done")).has("Beat it in a duel (done)")
+  expect ticked(tab).has("Beat it in a duel (done)")
 
   // The machine is back to normal, and the result stays.
   tab.press("3")
@@ -273,15 +265,14 @@ test "a draw and a loss are announced and counted, and tick nothing" {
   play_for(tab, "1 2 5 6", 930ms)
   expect text_of(tab, summary)
     == "The machine won the duel. | You 2, machine 4 | Duels: 0 won, 1 drawn, 1 lost"
-  expect not tab.texts(css(".done")).has("Beat it in a duel (done)")
+  expect not ticked(tab).has("Beat it in a duel (done)")
 }
 
 test "after a duel is abandoned, the machine does just what it does without one" {
   set_time_limit(120s)
-  var seen = List<Text>()
+  var seen = List<List<Text>>()
   for has_dueled in [false, true] {
-    tab = open_tab("/", browser: "{has_dueled}")
-    tab.click("Sound")
+    tab = open_muted(browser: "{has_dueled}")
     press_keys(tab, if has_dueled { "v 1" } else { "1" })
     if has_dueled {
       wait_for_turn(tab)
@@ -290,7 +281,7 @@ test "after a duel is abandoned, the machine does just what it does without one"
 
     wait(10s)
     expect waiting(tab) == [] and text_of(tab, ".record") == "Duels: 0 won, 0 drawn, 0 lost"
-    seen.push(text_of(tab, ".bars li, .tally, .figures dd, .done"))
+    seen.push(figures(tab) + ticked(tab) + [text_of(tab, ".bars li, .tally")])
     tab.close()
   }
 

@@ -1,7 +1,8 @@
 import test_tabs { BrowserTab, becomes_true, css, open_tab, wait }
 import ../helpers {
-  drawn_tip, is_held, line, open_with, picture, press_by, press_keys, swing_with, tab_to, text_of,
-  wait_for_turn, waiting, whole_presses,
+  drawn_tip, is_held, is_pressed, line, make_wary, open_muted, open_with, picture, play_for,
+  press_by, press_keys, swing_with, tab_to, text_of, timed_wobble, wait_for_turn, waiting,
+  whole_presses,
 }
 
 with test_tabs
@@ -32,10 +33,6 @@ fn expect_as_new(tab: BrowserTab) {
   expect tab.count(css(".face.asleep")) == 1 and not tab.is_visible("Starting over…")
 }
 
-fn is_pressed(tab: BrowserTab, button: Str) -> Bool {
-  tab.attribute(button, "aria-pressed") == "true"
-}
-
 test "Start over leaves it as new, with Slow-mo off and the sound still muted" {
   tab = open_with("d 1")
   wait(15s)
@@ -47,18 +44,12 @@ test "Start over leaves it as new, with Slow-mo off and the sound still muted" {
 
 test "a wary machine starts again from one big shove" {
   set_time_limit(120s)
-  tab = open_with("")
-  for keys in ["t", "d t", "p t"] {
-    press_keys(tab, keys)
-    wait(8s)
-  }
-
-  expect tab.is_visible("Next move: three wary pushes")
+  tab = open_muted()
+  make_wary(tab, weight_keys: "d p")
   start_over(tab)
   tab.press("1")
   wait(15s)
-  expect text_of(tab, ".bars li") == "38° ● | 0° ●●"
-    and tab.texts(css(".figures dd"))[0] == "0.58 s"
+  expect text_of(tab, ".bars li") == "38° ● | 0° ●●" and timed_wobble(tab) == "0.58 s"
   expect text_of(tab, ".tally, .managed") == "1 switched off, 3 jabs missed | 2 of 9"
 }
 
@@ -79,21 +70,12 @@ test "Start over ends a hold, which is neither timed nor ticked" {
   expect_as_new(tab)
 }
 
-fn win(tab: BrowserTab, switches: Str) {
-  for switch in switches.words() {
-    tab.press(switch)
-    swing_with(tab, 460ms)
-    expect becomes_true(10s, () => waiting(tab) == [])
-  }
-
-  wait(5s)
-}
-
 test "a duel's result goes, and the count stays at zero after a reload" {
   set_time_limit(120s)
   tab = open_with("d v")
   tab.set_frame_rate(20)
-  win(tab, "1 2 3 4 5 6")
+  play_for(tab, "1 2 3 4 5 6", 460ms)
+  wait(5s)
   expect tab.is_visible("Duels: 1 won, 0 drawn, 0 lost") and tab.is_visible("Your last swing")
   start_over(tab)
   expect_as_new(tab)
@@ -103,7 +85,8 @@ test "a duel's result goes, and the count stays at zero after a reload" {
 
 test "two presses drop a duel that I'm leading, and the next starts level" {
   tab = open_with("d v")
-  win(tab, "3")
+  play_for(tab, "3", 460ms)
+  wait(5s)
   expect text_of(tab, ".score") == "You 1, machine 0"
   tab.click("Start over")
   start_over(tab)
@@ -165,8 +148,7 @@ test "once it has settled, it plays and talks just as it does for a first-time v
   set_time_limit(120s)
   var seen = List<List<Text>>()
   for keys in ["", "p 3 1", "c v 1 h"] {
-    tab = open_tab("/", browser: "owner of {keys}")
-    tab.click("Sound")
+    tab = open_muted(browser: "owner of {keys}")
     tab.set_frame_rate(20)
     if keys != "" {
       press_keys(tab, keys)
@@ -205,7 +187,7 @@ test "a twang that comes before it has settled is timed and ticked" {
   tab.click("Start over")
   press_keys(tab, "p t")
   wait(15s)
-  expect waiting(tab) == [] and tab.texts(css(".figures dd"))[0] == "1.10 s"
+  expect waiting(tab) == [] and timed_wobble(tab) == "1.10 s"
   expect text_of(tab, ".done") == "Teach it its wobble with a twang (done)"
   expect tab.is_visible("0 switched off, 0 jabs missed") and tab.count(css(".bars li")) == 0
 }
@@ -228,7 +210,7 @@ test "a duel that's started before it has settled goes on, with all six still to
 test "a touch that's on the finger or a weight at the press does nothing afterward" {
   set_time_limit(120s)
   grasp = each("finger", "pressed weight", "dragged weight")
-  tab = open_with("")
+  tab = open_muted()
   tab.resize(1280, 1400)
   tab.set_frame_rate(10)
   if grasp == "finger" {
@@ -259,7 +241,7 @@ test "Start over answers each way of pressing it, and leaves the sound on" {
 
 test "Space and Enter don't press Start over or Duel again after a click" {
   set_time_limit(120s)
-  tab = open_with("")
+  tab = open_muted()
   tab.set_frame_rate(20)
   tab.click("Start over")
   wait(5s)

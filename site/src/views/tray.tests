@@ -1,5 +1,7 @@
 import test_tabs { BrowserTab, css, wait }
-import ../helpers { is_held, open_muted, picture, press_by, waiting }
+import ../helpers {
+  figures, is_held, make_wary, open_muted, picture, press_by, text_of, timed_wobble, waiting,
+}
 
 with test_tabs
 
@@ -86,9 +88,7 @@ test "a weight's key doesn't clip on a second copy while it's being dragged" {
 }
 
 // What the machine has timed, and what it's saying.
-fn mind(tab: BrowserTab) -> List<Text> {
-  [tab.texts(css(".figures dd"))[0], tab.texts(css(".speech"))[0]]
-}
+fn mind(tab: BrowserTab) -> List<Text> { [timed_wobble(tab), text_of(tab, ".speech")] }
 
 test "a sleeping machine doesn't notice a weight, however it comes or goes" {
   tab = open_muted()
@@ -126,15 +126,11 @@ test "a dropped weight leaves the switches and their line alone" {
 test "a weight leaves a wary machine's memory alone" {
   tab = open_muted()
   tab.set_frame_rate(10)
-  for keys in ["t", "p t", "p t"] {
-    for key in keys.words() { tab.press(key) }
-    wait(10s)
-  }
-
-  expect tab.is_visible("Next move: three wary pushes") and mind(tab)[0] == "0.58 s"
+  make_wary(tab)
+  expect timed_wobble(tab) == "0.58 s"
   tab.press("d")
   expect tab.is_visible("Next move: three wary pushes") and tab.is_visible("Real, with 30 g")
-  expect tab.texts(css(".figures dd"))[..2] == ["0.58 s", "0.93 s"]
+  expect figures(tab)[..2] == ["0.58 s", "0.93 s"]
 }
 
 test "a dropped weight doesn't end a hold" {
@@ -143,5 +139,5 @@ test "a dropped weight doesn't end a hold" {
   tab.click("Hold it")
   drag_to(tab, padlock, 0.0, -62.0)
   wait(5s)
-  expect is_held(tab) and tab.is_visible("Real, with 50 g") and mind(tab)[0] == "Not yet"
+  expect is_held(tab) and tab.is_visible("Real, with 50 g") and timed_wobble(tab) == "Not yet"
 }
