@@ -1,25 +1,19 @@
-import ./diary { Diary }
-import ./hand { Hand }
-import ./machine { Machine }
+import ./rig { carrying, just_duck }
 
-// Plays for each switch in turn with these gaps, and gives all that the machine says.
+// Plays for each switch in turn with these gaps and the duck, and gives all that the machine says.
 fn overheard(gaps: [Int]) -> List<(Text, Mood)> {
-  var machine = Machine(), diary = Diary(), voice = Voice(), remarks = List<(Text, Mood)>()
-  machine.set_clipped(:duck, true)
-  machine.toggle_duel()
+  var rig = carrying(just_duck), remarks = List<(Text, Mood)>()
+  rig.machine.toggle_duel()
   for i, gap in gaps {
-    machine.flip([0, 5, 1, 4, 2, 3][i])
+    rig.machine.flip([0, 5, 1, 4, 2, 3][i])
     var since_push = 0
-    while not machine.is_asleep() {
-      if machine.offered() is not none { since_push = 0 }
-      if since_push == 0 or since_push == gap { machine.push(gap: since_push) }
+    while not rig.machine.is_asleep() {
+      if rig.machine.offered() is not none { since_push = 0 }
+      if since_push == 0 or since_push == gap { rig.machine.push(gap: since_push) }
       since_push += 1
 
-      before = copy machine.brain.phase
-      events = machine.advance(none)
-      diary.record(events, machine, Hand())
-      voice.react(before, machine.brain.phase, events, diary)
-      if remarks.last()?.0 != voice.words { remarks.push((voice.words, voice.mood)) }
+      rig.run(1)
+      if remarks.last()?.0 != rig.voice.words { remarks.push((rig.voice.words, rig.voice.mood)) }
     }
   }
 
