@@ -56,6 +56,23 @@ test "from any moment, it pushes off what was left on, in order, and ends up as 
   }
 }
 
+test "at any tick of a twitch, it pushes off what was left on, and reports nothing else" {
+  var owner = Rig {}
+  owner.machine.set_clipped(:peg, true)
+  owner.flip([0, 3])
+  owner.run(1245)
+  owner.twang()
+  owner.run_until(it => it.brain.phase is :twitching(_))
+  while owner.machine.brain.phase is :twitching(_) {
+    var rig = copy owner
+    rig.start_over()
+    rig.run(8 * 240)
+    expect rig.events == cleared([3]) and rig.machine.is_asleep()
+    expect rig.machine.brain.memory.wobble is none and rig.diary == Diary()
+    owner.run(1)
+  }
+}
+
 test "it clears up any switch under any load, whatever it had been taught" {
   set_time_limit(120s)
   lessons: List<Load> = each([], [0], [1], [3], [4], [7], [7, 0, 2], [0, 7, 6])

@@ -1,5 +1,8 @@
 import test_tabs { css, wait }
-import ../helpers { is_held, is_pressed, open_muted, picture, press_by, whole_presses }
+import ../helpers {
+  is_held, is_pressed, open_muted, open_with, picture, press_by, teach, text_of, timed_wobble,
+  whole_presses,
+}
 
 with test_tabs
 
@@ -35,4 +38,15 @@ test "a touch does nothing on a button that's disabled, or that it has slid off"
   tab.finger_move(picture, 200.0, 100.0, finger: 2)
   tab.finger_up(finger: 2)
   expect not is_held(tab)
+}
+
+test "Wipe memory leaves the weight on, and the mischief ticked" {
+  tab = open_with("d")
+  teach(tab)
+  expect timed_wobble(tab) == "0.92 s"
+  tab.click("Wipe memory")
+  expect tab.is_visible("Next move: one big shove") and timed_wobble(tab) == "Not yet"
+  expect tab.is_visible("Real, with 30 g")
+  expect text_of(tab, ".tray small") == "Clip on 15 g | Take off | Clip on 50 g"
+  expect text_of(tab, ".managed") == "1 of 9"
 }

@@ -1,5 +1,5 @@
 import test_tabs { BrowserTab, css, wait }
-import ../helpers { open_muted, picture, ticked, timed_wobble }
+import ../helpers { open_muted, open_with, picture, press_keys, text_of, ticked, timed_wobble }
 
 with test_tabs
 
@@ -73,4 +73,31 @@ test "a new load that's timed after a hold that never moved ticks nothing" {
   wait(8s)
   expect timed_wobble(tab) == "1.10 s"
   expect ticked(tab) == ["Make it miss (done)", "Let it land a steady swing (done)"]
+}
+
+test "a still hold that it tugs hard against is watched for over 4 s, and is no twang" {
+  set_time_limit(120s)
+  tab = open_with("c d p 1 h")
+  wait(1s)
+  tab.press("h")
+  wait(4.5s)
+  expect text_of(tab, ".speech") == "Wait. Let me time this wobble."
+  wait(1.5s)
+  expect timed_wobble(tab) == "1.41 s"
+  wait(9s)
+  expect text_of(tab, ".tally") == "1 switched off, 0 jabs missed"
+  expect ticked(tab) == ["Let it land a steady swing (done)"]
+}
+
+// This is the example in README.md.
+test "it misses, learns and hits, and does it all again when the duck is clipped on" {
+  set_time_limit(120s)
+  tab = open_with("1")
+  wait(12s)
+  expect text_of(tab, ".tally") == "1 switched off, 3 jabs missed" and timed_wobble(tab) == "0.58 s"
+  press_keys(tab, "d 1")
+  wait(12s)
+  expect text_of(tab, ".tally") == "2 switched off, 6 jabs missed" and timed_wobble(tab) == "0.92 s"
+  expect text_of(tab, ".bars li > :first-child") == "38° | 0° | 30° | 0°"
+  expect text_of(tab, ".managed") == "3 of 9"
 }

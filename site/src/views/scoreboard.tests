@@ -288,6 +288,20 @@ test "after a duel is abandoned, the machine does just what it does without one"
   expect seen[0] == seen[1]
 }
 
+test "giving up between my two pushes leaves no gap, no bar of mine and no count" {
+  tab = open_with("v 1")
+  wait(2s)
+  tab.press("n")
+  expect text_of(tab, ".headline") == "Your turn: push again!"
+  wait(150ms)
+  tab.press("v")
+  expect text_of(tab, ".speech") == "Giving up? Very wise." and tab.count(css(".gaps")) == 0
+  wait(12s)
+  expect text_of(tab, ".tally") == "1 switched off, 3 jabs missed"
+  expect text_of(tab, ".bars li") == "38° ● | 0° ●●" and tab.count(css(".bars .yours")) == 0
+  expect text_of(tab, ".record") == "Duels: 0 won, 0 drawn, 0 lost"
+}
+
 test "a reload abandons a duel that I'm leading, and doesn't count it" {
   tab = open_with("d v")
   play_for(tab, "3", 460ms)

@@ -83,6 +83,21 @@ test "a duel's result goes, and the count stays at zero after a reload" {
   expect_as_new(tab)
 }
 
+test "Start over in the middle of a second duel zeroes the count, also after a reload" {
+  set_time_limit(120s)
+  tab = open_with("d v")
+  tab.set_frame_rate(20)
+  play_for(tab, "1 2 3 4 5 6", 460ms)
+  expect text_of(tab, ".record") == "Duels: 1 won, 0 drawn, 0 lost"
+  tab.press("v")
+  play_for(tab, "3", 460ms)
+  expect text_of(tab, ".score") == "You 1, machine 0"
+  tab.click("Start over")
+  expect text_of(tab, ".record") == "Duels: 0 won, 0 drawn, 0 lost"
+  tab.reload()
+  expect text_of(tab, ".record") == "Duels: 0 won, 0 drawn, 0 lost"
+}
+
 test "two presses drop a duel that I'm leading, and the next starts level" {
   tab = open_with("d v")
   play_for(tab, "3", 460ms)

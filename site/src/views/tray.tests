@@ -1,6 +1,7 @@
 import test_tabs { BrowserTab, css, wait }
 import ../helpers {
-  figures, is_held, make_wary, open_muted, picture, press_by, text_of, timed_wobble, waiting,
+  figures, is_held, make_wary, open_muted, open_with, picture, press_by, teach, text_of,
+  timed_wobble, waiting,
 }
 
 with test_tabs
@@ -140,4 +141,32 @@ test "a dropped weight doesn't end a hold" {
   drag_to(tab, padlock, 0.0, -62.0)
   wait(5s)
   expect is_held(tab) and tab.is_visible("Real, with 50 g") and timed_wobble(tab) == "Not yet"
+}
+
+test "the other buttons and keys leave the weights alone" {
+  set_time_limit(120s)
+  tab = open_with("c p")
+  tab.set_frame_rate(10)
+  teach(tab)
+  for control in [
+    "Duel",
+    "Switch 3",
+    "Push",
+    "Slow-mo",
+    "Hold it",
+    "Twang it",
+    "Sound",
+    "Wipe memory",
+    "Duel",
+  ] {
+    tab.click(control)
+    wait(1.5s)
+    expect (control, tab.is_visible("Real, with 65 g")) == (control, true)
+  }
+
+  for key in ["v", "4", "n", "s", "h", "up", "t", "v"] {
+    tab.press(key)
+    wait(1.5s)
+    expect (key, tab.is_visible("Real, with 65 g")) == (key, true)
+  }
 }
