@@ -17,14 +17,14 @@ pub var hand = first_hand
 pub fn flip(switch: Switch) {
   claim before Machine.flip(_, flipped) { flipped == switch }
   claim Machine.flip.calls.size == 1
-  claim identical(@toy, (old @toy).flipped(switch)) and identical(@hand, old @hand)
+  claim identical(@toy, (old @toy).after_flip(switch)) and identical(@hand, old @hand)
 
   @toy.flip(switch)
 }
 
 pub fn forget() {
   claim identical(@toy.panel, old @toy.panel) and @toy.brain.memory.wobble is none
-  claim identical(@toy, (old @toy).wiped()) and identical(@hand, old @hand)
+  claim identical(@toy, (old @toy).after_forget()) and identical(@hand, old @hand)
 
   @toy.forget()
 }
@@ -32,7 +32,7 @@ pub fn forget() {
 pub fn start_over() {
   // It flips no switch and doesn't move the finger.
   claim identical(@toy.panel, old @toy.panel) and identical(@toy.finger, old @toy.finger)
-  claim identical(@toy, (old @toy).started_over()) and identical(@hand, first_hand)
+  claim identical(@toy, (old @toy).after_start_over()) and identical(@hand, first_hand)
 
   @toy.start_over()
   @hand.start_over()
@@ -101,7 +101,7 @@ pub fn twang() {
 
 pub fn advance() -> List<Event> {
   // It has exactly one tick, with the grip that the player really has.
-  claim identical(@toy, (old @toy).advanced(old @hand.grip))
+  claim identical(@toy, (old @toy).after_advance(old @hand.grip))
   claim @hand.is_pinning == old @hand.is_pinning and @hand.pointer == old @hand.pointer
   claim @hand.grip is none or identical(@hand.grip, old @hand.grip)
 

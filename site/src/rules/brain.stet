@@ -12,7 +12,8 @@ pub const jab_speed = 1.6
 pub const recoil_ticks = 44
 const duck_ticks = 190
 const linger_ticks = 2 * ticks_a_second
-const longest_watch = 4 * ticks_a_second
+const usual_watch_ticks = 4 * ticks_a_second
+const longest_watch_ticks = 8 * ticks_a_second
 const twitch_ticks = 15
 const twitch_speed = 0.01
 
@@ -75,8 +76,9 @@ pub type Brain {
   pub readonly gauge: Gauge = Gauge(),
   // How long it has been in this phase.
   ticks: Int = 0,
-  // From a twang or a hard pull until it twitches or ducks.
-  was_pulled: Bool = false,
+  // From a hold that bends it past `hard_bend` until it twitches or ducks. The motor's own tugging
+  // can do that, so the player may never have pulled.
+  was_bent_hard: Bool = false,
 }
 
 pub fn Brain.new() -> Brain { Brain {} }
@@ -142,14 +144,14 @@ pub fn Brain.think(edit self, senses: Senses) -> Thought? {
       and not senses.is_held
       and wobble_of(@gauge.turns) is some(wobble)
       and @memory.wobble == wobble
-      and @memory == (old @memory).taught(wobble))
+      and @memory == (old @memory).after_learn(wobble))
 
   // So does its scratch memory, which starts as a copy of the real one.
   claim if @scratch is some(scratch) {
     scratch == (old self).working_memory()
       or (old @phase is :watching
         and wobble_of(@gauge.turns) is some(wobble)
-        and scratch == (old self).working_memory().taught(wobble))
+        and scratch == (old self).working_memory().after_learn(wobble))
   }
 
   // Clearing up teaches it nothing, and touches only the switches that were left on. Unless a hold
@@ -176,7 +178,7 @@ pub fn Brain.think(edit self, senses: Senses) -> Thought? {
     identical(@pose.angle, old @pose.angle)
       and identical(
         @gauge,
-        if is_out(senses) { (old @gauge).after(senses.bend) } else { old @gauge },
+        if is_out(senses) { (old @gauge).after_record(senses.bend) } else { old @gauge },
       )
   } else {
     has_cleared_up = old @is_clearing_up() and not @is_clearing_up() and not senses.is_held
@@ -184,7 +186,7 @@ pub fn Brain.think(edit self, senses: Senses) -> Thought? {
   }
 
   @ticks += 1
-  if @phase is :struggling and senses.bend.abs() > hard_bend { @was_pulled = true }
+  if @phase is :struggling and senses.bend.abs() > hard_bend { @was_bent_hard = true }
   if senses.is_held {
     @scratch = none
     @struggle(senses.next)
@@ -328,11 +330,11 @@ fn Brain.watch(edit self, senses: Senses) -> Thought? {
   }
 
   // With no three jabs to wait through first, a heavy finger may start out bouncing off the box.
-  patience = if @is_clearing_up() or @was_pulled { 2 * longest_watch } else { longest_watch }
-  if @ticks < patience and not @gauge.is_flat() { return none }
+  limit = if @is_clearing_up() or @was_bent_hard { longest_watch_ticks } else { usual_watch_ticks }
+  if @ticks < limit and not @gauge.is_flat() { return none }
 
   @begin(
-    if @was_pulled {
+    if @was_bent_hard {
       :twitching(twitch_speed.copysign(-@pose.angle))
     } else {
       :ducking(@pose.angle)
@@ -344,14 +346,14 @@ fn Brain.watch(edit self, senses: Senses) -> Thought? {
 // A pull can leave the finger hanging still, if the motor has tugged its way under the hand. So it
 // makes a wobble of its own, toward the middle, and watches once more.
 fn Brain.twitch(edit self, speed: F64) {
-  @was_pulled = false
+  @was_bent_hard = false
   @pose.angle += speed
   if @ticks >= twitch_ticks { @begin_watching() }
 }
 
 // Timed pushes can't cancel a wobble that's already there, so it lets the sleeve stop that one.
 fn Brain.duck(edit self, from: F64) {
-  @was_pulled = false
+  @was_bent_hard = false
   @pose = Pose { angle: from * (1.0 - eased(@ticks - 50, 80)), reach: tucked_reach }
   if @ticks >= duck_ticks { @begin(:resting) }
 }
@@ -364,8 +366,8 @@ fn Brain.struggle(edit self, next: Switch?) {
   @pose.angle += (goal - @pose.angle).clamp(-0.012, 0.012)
 }
 
-// The brain a tick later. This is for claims, which can't call a method that edits.
-pub fn Brain.after(self, senses: Senses) -> Brain {
+// This is for claims, which can't call a method that edits.
+pub fn Brain.after_think(self, senses: Senses) -> Brain {
   var brain = copy self
   _ = brain.think(senses)
   brain
@@ -374,7 +376,7 @@ pub fn Brain.after(self, senses: Senses) -> Brain {
 // Unless it's the player's turn, a brain that's ready sets off at once, from where it's pointing,
 // for the switch that's next. If it's clearing up, that has to be one that was left on.
 pub proof fn it_sets_off_for_the_next_switch(brain: Brain, senses: Senses) {
-  spec later = brain.after(senses)
+  spec later = brain.after_think(senses)
   claim (later.phase is :swinging(_, _) and brain.phase is not :swinging(_, _))
     == (brain.phase is :ready
       and senses.next is not none
@@ -395,7 +397,7 @@ pub proof fn it_sets_off_for_the_next_switch(brain: Brain, senses: Senses) {
 pub proof fn a_swing_plays_out(brain: Brain, senses: Senses) {
   require not senses.is_held, brain.ticks < Int.max_value()
 
-  spec later = brain.after(senses)
+  spec later = brain.after_think(senses)
   claim if brain.phase is :swinging(_, move) {
     identical(later.pose, Pose { ..brain.pose, angle: move.angle_at(brain.ticks + 1) })
       and if later.phase is :swinging(_, _) {
@@ -409,7 +411,7 @@ pub proof fn a_swing_plays_out(brain: Brain, senses: Senses) {
 // The finger is sent out toward the switches only in a jab, and that goes where the swing went.
 // `Stroke.advance` claims the same of the poses that the player sends while it's lent.
 pub proof fn it_jabs_where_it_swung(brain: Brain, senses: Senses) {
-  spec later = brain.after(senses)
+  spec later = brain.after_think(senses)
   claim later.phase is :jabbing(_) | :lending
     or later.pose.reach <= ready_reach
     or identical(later.pose.reach, brain.pose.reach)

@@ -20,8 +20,9 @@ pub table Mischief | label: Str {
 
 pub const swings_kept = 12
 
-// How one swing went. `stray` is the furthest that the tip was off its mark afterward.
-pub data Swing {
+// How one swing went, by either side. `stray` is the furthest that the tip was off its mark
+// afterward.
+pub data Entry {
   key number: Int,
   side: Side,
   switch: Switch,
@@ -30,12 +31,12 @@ pub data Swing {
   is_hit: Bool,
 }
 
-pub fn Swing.is_steady(self) -> Bool { @stray <= steady_angle }
+pub fn Entry.is_steady(self) -> Bool { @stray <= steady_angle }
 
 pub type Diary {
   pub readonly switched_off: Int = 0,
   pub readonly misses: Int = 0,
-  pub readonly swings: List<Swing> = [],
+  pub readonly swings: List<Entry> = [],
   pub readonly managed: Set<Mischief> = Set(),
   // Since either side last pushed.
   has_hit: Bool = false,
@@ -118,7 +119,7 @@ fn Diary.record_beat(edit self, beat: Beat) {
 
 fn Diary.add(edit self, side: Side, switch: Switch, pushes: Int, stray: F64) {
   number = (@swings.last()?.number else 0) + 1
-  swing = Swing { number, side, switch, pushes, stray, is_hit: @has_hit }
+  swing = Entry { number, side, switch, pushes, stray, is_hit: @has_hit }
   if side == :machine and swing.is_hit and swing.is_steady() { @managed.add(:steady) }
   @swings.push(swing)
   if @swings.size > swings_kept { _ = @swings.remove(0) }

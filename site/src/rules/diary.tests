@@ -32,7 +32,7 @@ test "a switch that the player turns off isn't a hit" {
   rig.machine.flip(0)
   rig.run(100)
   rig.pester([0])
-  expect rig.diary.swings is [Swing { is_hit: false, .. }]
+  expect rig.diary.swings is [Entry { is_hit: false, .. }]
   expect rig.diary.switched_off == 0 and rig.diary.misses == 0
 }
 

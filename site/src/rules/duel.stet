@@ -14,7 +14,7 @@ pub type Play = stroke_began | stroke_ended | three_misses | hit(Side)
 pub type Outcome = won | drawn | lost
 
 // A swing from before the duel finds that it's the player's turn, and so changes nothing.
-pub table after(standing: Standing, play: Play) -> Standing {
+pub table next_standing(standing: Standing, play: Play) -> Standing {
   :turn(:player)  | :stroke_began  => :in_stroke
   :in_stroke      | :hit(:player)  => :won(:player)
   :in_stroke      | :stroke_ended  => :turn(:machine)
@@ -54,7 +54,7 @@ pub fn Duel.note(edit self, switch: Switch, play: Play) {
   claim if was is :won(_) | :no_duel { @standings[switch] == was }
   claim if @standings[switch] is :won(side) { was == :won(side) or play == :hit(side) }
 
-  @standings[switch] = after(@standings[switch], play)
+  @standings[switch] = next_standing(@standings[switch], play)
 }
 
 pub fn Duel.score(self, side: Side) -> Int { @standings.count(standing => standing == :won(side)) }

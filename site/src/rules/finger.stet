@@ -26,14 +26,14 @@ pub const joint_count = 16
 pub data Grip { from_tip: F64, at: Vector }
 
 // An angle, and how fast it's changing.
-data Swing { angle: F64 = 0.0, speed: F64 = 0.0 }
+data Motion { angle: F64 = 0.0, speed: F64 = 0.0 }
 
 pub type Finger {
   pub readonly root: Pose = Pose {},
   // The direction from the pivot to the tip.
-  lean: Swing = Swing {},
+  lean: Motion = Motion {},
   // A quicker ripple, which curls the end one way and the middle the other.
-  ripple: Swing = Swing {},
+  ripple: Motion = Motion {},
 }
 
 pub fn Finger.new() -> Finger { Finger {} }
@@ -161,20 +161,20 @@ pub fn Finger.grip_at(self, at: Vector) -> Grip {
 // The finger keeps no record of its load, and its motors don't feel it. All that a load can change
 // is how it swings, and while it's held, not even that.
 pub proof fn a_load_only_changes_the_swing(finger: Finger, wanted: Pose, grams: Int, grip: Grip?) {
-  spec loaded = finger.advanced(wanted, grams, grip)
-  spec bare = finger.advanced(wanted, 0, grip)
+  spec loaded = finger.after_advance(wanted, grams, grip)
+  spec bare = finger.after_advance(wanted, 0, grip)
   claim identical(loaded, Finger { ..bare, lean: loaded.lean, ripple: loaded.ripple })
   claim if grip is not none { identical(loaded, bare) }
 }
 
 // These two are for claims, which can't call a method that edits.
-pub fn Finger.advanced(self, wanted: Pose, grams: Int, grip: Grip?) -> Finger {
+pub fn Finger.after_advance(self, wanted: Pose, grams: Int, grip: Grip?) -> Finger {
   var finger = copy self
   finger.advance(wanted, grams, grip)
   finger
 }
 
-pub fn Finger.nudged(self, speed: F64) -> Finger {
+pub fn Finger.after_nudge(self, speed: F64) -> Finger {
   var finger = copy self
   finger.nudge(speed)
   finger

@@ -64,8 +64,8 @@ pub fn Gauge.record(edit self, bend: F64) -> Wobble? {
   if has_turned { wobble_of(@turns) } else { none }
 }
 
-// The gauge a reading later. This is for claims, which can't call a method that edits.
-pub fn Gauge.after(self, bend: F64) -> Gauge {
+// This is for claims, which can't call a method that edits.
+pub fn Gauge.after_record(self, bend: F64) -> Gauge {
   var gauge = copy self
   _ = gauge.record(bend)
   gauge

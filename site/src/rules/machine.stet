@@ -1,7 +1,7 @@
 // The whole machine: a brain, a finger and a panel of switches, which meet only here.
 import ./brain { Brain, Player, Senses, Thought, jabs_a_try }
 import ./contact
-import ./duel { Duel, Outcome, Side, Standing, after }
+import ./duel { Duel, Outcome, Side, Standing, next_standing }
 import ./finger { Finger, Grip }
 import ./memory { Memory }
 import ./stroke { Beat, Stroke }
@@ -289,7 +289,7 @@ pub fn Machine.advance(edit self, grip: Grip?) -> List<Event> {
   // The brain has one thought, and all that it's told is the front of the line, the finger's real
   // bend and reach, whether the player really has hold, their part in a duel, and whether a switch
   // is still left on.
-  claim identical(@brain, (old @brain).after(Senses {
+  claim identical(@brain, (old @brain).after_think(Senses {
     next: @panel.waiting.first(),
     bend: old @finger.bend(),
     reach: old @finger.root.reach,
@@ -308,7 +308,7 @@ pub fn Machine.advance(edit self, grip: Grip?) -> List<Event> {
   spec skid = met?.skid else 0.0
   claim identical(
     @finger,
-    (old @finger).nudged(skid).advanced(@brain.pose, total_grams(@weights), grip),
+    (old @finger).after_nudge(skid).after_advance(@brain.pose, total_grams(@weights), grip),
   )
 
   tip = @finger.tip()
@@ -402,7 +402,7 @@ fn score(edit duel: Duel, switch: Switch, side: Side) -> List<Event> {
   claim every other: Switch {
     duel.standings[other]
       == if other == switch {
-        after(old duel.standings[switch], :hit(side))
+        next_standing(old duel.standings[switch], :hit(side))
       } else {
         old duel.standings[other]
       }
@@ -427,8 +427,8 @@ proof fn it_still_heads(part: [Switch], line: [Switch], gone: Switch) {
 // Whatever is clipped to the finger, the brain and the switches do the same. A weight can only
 // reach them later, by how it makes the finger swing (see `a_load_only_changes_the_swing`).
 pub proof fn weights_are_hidden(machine: Machine, weights: List<Weight>, grip: Grip?) {
-  spec one = machine.advanced(grip)
-  spec other = Machine { ..machine, weights }.advanced(grip)
+  spec one = machine.after_advance(grip)
+  spec other = Machine { ..machine, weights }.after_advance(grip)
   claim identical(one.brain, other.brain) and identical(one.panel, other.panel)
 }
 
@@ -441,25 +441,25 @@ pub spec fn Machine.differs_only_in_duel(self, other: Machine) -> Bool {
 }
 
 // These four are for claims, which can't call a method that edits.
-pub fn Machine.advanced(self, grip: Grip?) -> Machine {
+pub fn Machine.after_advance(self, grip: Grip?) -> Machine {
   var machine = copy self
   _ = machine.advance(grip)
   machine
 }
 
-pub fn Machine.flipped(self, switch: Switch) -> Machine {
+pub fn Machine.after_flip(self, switch: Switch) -> Machine {
   var machine = copy self
   machine.flip(switch)
   machine
 }
 
-pub fn Machine.started_over(self) -> Machine {
+pub fn Machine.after_start_over(self) -> Machine {
   var machine = copy self
   machine.start_over()
   machine
 }
 
-pub fn Machine.wiped(self) -> Machine {
+pub fn Machine.after_forget(self) -> Machine {
   var machine = copy self
   machine.forget()
   machine

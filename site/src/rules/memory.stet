@@ -3,7 +3,7 @@ import ./gauge { Wobble }
 import ./moves { Style }
 
 // After being caught out this many times, it stops trusting its timing to be exact.
-const patience = 2
+const times_until_wary = 2
 
 // How a new measurement compares with the one before.
 pub type Lesson = first | same | slower | quicker
@@ -27,13 +27,13 @@ pub fn Memory.learn(edit self, wobble: Wobble) -> Lesson {
     else => :quicker
   }
 
-  if lesson is :slower | :quicker { @times_fooled = min(@times_fooled + 1, patience) }
+  if lesson is :slower | :quicker { @times_fooled = min(@times_fooled + 1, times_until_wary) }
   @wobble = wobble
   lesson
 }
 
 // This is for claims, which can't call a method that edits.
-pub fn Memory.taught(self, wobble: Wobble) -> Memory {
+pub fn Memory.after_learn(self, wobble: Wobble) -> Memory {
   var memory = copy self
   _ = memory.learn(wobble)
   memory
@@ -49,5 +49,5 @@ pub fn Memory.style(self) -> Style {
   claim (result is :three_pushes(_)) == (@wobble is not none and @times_fooled >= 2)
 
   wobble = @wobble else return :one_shove
-  if @times_fooled < patience { :two_pushes(wobble) } else { :three_pushes(wobble) }
+  if @times_fooled < times_until_wary { :two_pushes(wobble) } else { :three_pushes(wobble) }
 }

@@ -1,6 +1,6 @@
 // How the machine is doing, and how the player is.
 import icons { Icon }
-import ../rules/diary { Diary, Mischief, Swing, swings_kept }
+import ../rules/diary { Diary, Entry, Mischief, swings_kept }
 
 // A bar is full at this many degrees off the mark.
 const worst_degrees = 45.0
@@ -28,7 +28,7 @@ pub view Swings(diary: Diary) {
   </section>
 }
 
-view Bar(swing: Swing) {
+view Bar(swing: Entry) {
   live degrees = swing.stray.to_degrees()
   live outcome = if swing.is_hit { "hit" } else { "no hit" }
   live subject = if swing.side == :player { "Your swing at switch" } else { "Switch" }
