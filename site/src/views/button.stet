@@ -1,7 +1,6 @@
 // A button that can be tapped while another touch holds the finger, when a browser sends no click.
 import browser
-import ./echo { Echo }
-import ./glide
+import ./press { ButtonPress }
 
 // A pointer doesn't leave the focus on a costly one, where a later Space or Enter would press it.
 pub view Button(
@@ -11,26 +10,17 @@ pub view Button(
   is_costly: Bool = false,
   ...button,
 ) {
-  var echo = Echo()
-  // The latest pointer to land on it, unless the page was gliding.
-  var pointer: Int? = none
+  var press = ButtonPress()
 
   <button
     disabled={disabled}
     on.pointerdown={
-      @pointer = if glide.is_gliding { none } else { event.id }
+      @press.down(event)
       if is_costly { drop_focus(event) }
     }
     on.mousedown={if is_costly { event.prevent_default() }}
-    on.pointerup={
-      if not event.touch or @pointer != event.id { return }
-      is_inside = 0.0 <= event.x <= event.width and 0.0 <= event.y <= event.height
-      if is_inside and not disabled {
-        @echo.expect_after(event)
-        on.press()
-      }
-    }
-    on.click={if not @echo.absorbs(event) { on.press() }}
+    on.pointerup={if not disabled and @press.up(event) { on.press() }}
+    on.click={if @press.click(event) { on.press() }}
     ...
   >
     children()

@@ -1,5 +1,4 @@
-// Whether the page is gliding. A touch that lands then may only mean to stop it, so a button leaves
-// that one to the browser, which sends a click only if it's a press.
+// Whether the page is still gliding after a flick. press.stet says what that does to a touch.
 
 pub live is_gliding = coast.running
 

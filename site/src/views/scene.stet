@@ -7,8 +7,8 @@ import ../world
 import ./aim { Target, target_at }
 import ./cabinet { Arch, Base, Turret, WaitingLine }
 import ./drawing { moved, points }
-import ./echo { Echo }
 import ./face { Face }
+import ./press { InstantPress }
 import ./rubber { Pinch, RubberFinger }
 import ./toggle { Toggle }
 import ./trinkets { Clipped, Trinket }
@@ -19,7 +19,7 @@ const width = 880.0
 const height = 620.0
 
 // The finger and the switches share this, since a touch on one may send its click to another.
-var echo = Echo()
+var press = InstantPress()
 
 // Where in the picture a pointer is, whichever element heard it.
 pub fn point_of(event: PointerEvent) -> Vector {
@@ -63,7 +63,7 @@ pub fn land(event: PointerEvent, nearest: Target) {
   claim before world.grab(_, _) { target_at returned :finger }
   claim before play.flip(switch) { target_at returned :switch(switch) }
 
-  if event.button != 0 { return }
+  if not @press.down(event) { return }
   at = point_of(event)
   match target_at(at, world.toy.finger, nearest) {
     :finger => world.grab(event.id, at)
@@ -79,7 +79,7 @@ pub view Switches() {
       switch={switch}
       lever={world.toy.panel.levers[switch]}
       on.flip={play.flip(switch)}
-      on.click={if not @echo.absorbs(event) { play.flip(switch) }}
+      on.click={if @press.click(event) { play.flip(switch) }}
       on.pointerdown={land(event, :switch(switch))}
       on.pointermove={}
     />
@@ -93,7 +93,7 @@ pub view Handle(children: view()) {
     on.pointermove={world.drag(event.id, point_of(event))}
     on.pointerup={
       world.release(event.id)
-      @echo.expect_after(event)
+      @press.up(event)
     }
     on.pointercancel={world.release(event.id)}
   >

@@ -5,7 +5,7 @@ import ../rules/duel { Standing }
 import ../rules/machine { Machine }
 import ../world
 import ./button { Button }
-import ./echo { Echo }
+import ./press { InstantPress }
 
 pub view DuelButton() {
   <Button
@@ -95,20 +95,22 @@ view Owners(standings: [Standing]) {
   </ol>
 }
 
-// It pushes as it goes down. A screen reader sends only the click. It's never really disabled, so
-// that it keeps the focus between turns.
+// It pushes as a pointer or a key goes down. It's never really disabled, so that it keeps the focus
+// between turns.
 pub view PushButton() {
-  var echo = Echo()
+  var press = InstantPress()
   live is_ready = world.toy.offered() is not none or world.toy.stroke?.stage == :first_push
 
   <button
     class="plain push"
     class.ready={@is_ready}
-    on.pointerdown={if event.button == 0 { play.push(event.time_stamp) }}
-    on.pointerup={@echo.expect_after(event)}
-    on.click={if not @echo.absorbs(event) { play.push(event.time_stamp) }}
+    on.pointerdown={if @press.down(event) { play.push(event.time_stamp) }}
+    on.pointerup={@press.up(event)}
+    on.click={if @press.click(event) { play.push(event.time_stamp) }}
     on.keydown.enter.prevent={if not event.repeat { play.push(event.time_stamp) }}
     on.keydown.space.prevent={if not event.repeat { play.push(event.time_stamp) }}
+    // Some browsers click as Space comes up even if its keydown was prevented, which would push
+    // again.
     on.keyup.space.prevent={}
   >
     "Push"
