@@ -10,7 +10,8 @@ import ./views/desk { Desk, HandButtons, WipeButton }
 import ./views/help { Explanation, HowToDuel, Keys }
 import ./views/plan { Plan, YourSwing }
 import ./views/recorder { Recorder }
-import ./views/scene { Handle, Scene, Switches, land }
+import ./views/scene { Scene }
+import ./views/scene_controls { Handle, Switches, land }
 import ./views/score { MischiefList, Swings }
 import ./views/scoreboard { DuelButton, PushButton, Scoreboard }
 import ./views/start_over { StartOver }

@@ -1,8 +1,10 @@
 // The finger, drawn through the same joints that push the switches.
 import ../rules/contact { tip_radius }
 import ../rules/finger { Finger, Grip, joint_count }
-import ./aim { finger_outline }
 import ./drawing { moved, points, rotated }
+
+// How far the ink stands out from the finger.
+pub const finger_outline = 2.5
 
 // Which joints have a knuckle's creases.
 const knuckles = [4, 8, 12]

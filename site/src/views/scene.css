@@ -9,9 +9,6 @@ svg {
   -webkit-tap-highlight-color: transparent;
 }
 
-.handle { fill: none; stroke: transparent; stroke-width: 96; stroke-linecap: round; cursor: grab }
-.handle.held { cursor: grabbing }
-
 .drop-here { fill: none; stroke: white; stroke-width: 3; stroke-dasharray: 8 7; pointer-events: none }
 .drop-here.near { fill: rgb(255 255 255 / 0.3); stroke-dasharray: none }
 

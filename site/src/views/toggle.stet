@@ -1,12 +1,21 @@
-// One switch, with its lamp and its number.
+// The drawing of one switch, with its lamp and its number.
 import ../rules/blueprint { switch_angle, switch_radius }
 import ../rules/contact { knob_radius, lever_scale }
 import ../rules/switches { Position, Switch }
-import ./aim { Shape, plate, surround }
 import ./drawing { rotated }
 
-// `on.flip` is for the keys. A pointer may be meant for the finger, so scene.stet answers those.
-pub view Toggle(switch: Switch, lever: Position, on.flip, ...g) {
+// A rectangle with round corners, measured from the middle of a switch.
+pub data Shape { x: F64, y: F64, width: F64, height: F64, radius: F64 }
+
+// The knob stays on the plate. The surround takes in the lamp and the number, which are further out
+// than the finger reaches.
+pub const plate = Shape { x: -21.0, y: -37.0, width: 42.0, height: 74.0, radius: 12.0 }
+pub const surround = Shape { x: -54.0, y: -78.0, width: 108.0, height: 124.0, radius: 14.0 }
+
+// How far the ink stands out from the plate, which is half of its stroke in toggle.css.
+pub const plate_outline = 1.25
+
+pub view Toggle(switch: Switch, lever: Position, ...g) {
   live knob_y = -F64(lever) / lever_scale
 
   <g
@@ -17,8 +26,6 @@ pub view Toggle(switch: Switch, lever: Position, on.flip, ...g) {
     tabindex="0"
     aria-label="Switch {switch + 1}"
     aria-checked={lever < 0}
-    on.keydown.enter={if not event.repeat { on.flip() }}
-    on.keydown.space.prevent={if not event.repeat { on.flip() }}
     ...
   >
     <Rounded class="target" shape={surround}/>

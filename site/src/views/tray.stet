@@ -3,8 +3,8 @@
 import ../play
 import ../rules/weights { Weight }
 import ../world
+import ./frame { point_of }
 import ./press { DragPress }
-import ./scene { point_of }
 import ./trinkets { Trinket }
 
 pub view Tray() {
