@@ -49,7 +49,8 @@ claim never uses Hand.advance except [play.run_machine]
 // Only the duel's own buttons and keys start one, abandon one or push.
 claim never uses Machine.toggle_duel except [play.toggle_duel]
 claim never uses play.toggle_duel except [DuelButton, commands.press]
-claim never uses Machine.push except [play.push]
+claim never uses Machine.first_push except [play.push]
+claim never uses Machine.second_push except [play.push]
 claim never uses play.push except [PushButton, commands.press]
 
 // Only its own button starts over, and no key does.

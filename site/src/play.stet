@@ -3,6 +3,7 @@ import storage
 import ./rules/blueprint { tick_seconds }
 import ./rules/diary { Diary }
 import ./rules/duel { Record }
+import ./rules/stopwatch { Stopwatch }
 import ./rules/switches { Switch }
 import ./rules/tape { Tape }
 import ./rules/vector { Vector }
@@ -48,8 +49,7 @@ live speed = if @is_slow { slow_motion_speed } else { 1.0 }
 // When the latest tick was due, on the clock of the frames and the events.
 var last_tick_ms = 0.0
 
-// When the player's latest swing was begun, on that same clock.
-var first_press_ms = 0.0
+var since_first_press = Stopwatch(0.0)
 
 // Whether a duel is on, or its result is on show.
 pub live has_duel = world.toy.duel.is_on() or world.toy.duel.outcome() is not none
@@ -68,10 +68,8 @@ pub fn flip(switch: Switch) {
 }
 
 pub fn toggle_slow_motion() {
-  // The part of a gap that has gone by keeps its length in the machine's time.
-  gone_by = @speed * (@last_tick_ms - @first_press_ms)
+  @since_first_press.count_up_to(@last_tick_ms, @speed)
   @is_slow = not @is_slow
-  @first_press_ms = @last_tick_ms - gone_by / @speed
 }
 
 pub fn toggle_duel() {
@@ -79,12 +77,20 @@ pub fn toggle_duel() {
   @remark.toggle_duel(world.toy.duel.is_on())
 }
 
-// A press may be heard of late, so the gap is taken from the two presses' times alone.
+// A press may be heard of late, so it goes by `time_ms`, which is when it was made.
 pub fn push(time_ms: F64) {
-  if world.toy.offered() is not none { @first_press_ms = time_ms }
-  delay = machine_seconds(time_ms + push_lag_ms - @last_tick_ms) / tick_seconds
-  gap = @speed * (time_ms - @first_press_ms) / 1000.0 / tick_seconds
-  world.push(max(delay.floor().to_int_clamped(), 0), max(gap.round().to_int_clamped(), 0))
+  // It starts a swing just when one is on offer, and otherwise can only be a second press.
+  spec is_first = old world.toy.offered() is not none
+  claim world.first_push.calls.size == if is_first { 1 } else { 0 }
+  claim world.second_push.calls.size == if is_first { 0 } else { 1 }
+
+  if world.toy.offered() is not none {
+    @since_first_press = Stopwatch(time_ms)
+    delay = machine_seconds(time_ms + push_lag_ms - @last_tick_ms) / tick_seconds
+    world.first_push(max(delay.floor().to_int_clamped(), 0))
+  } else {
+    world.second_push(@since_first_press.ticks_at(time_ms, @speed))
+  }
 }
 
 pub fn wipe_memory() {

@@ -51,13 +51,20 @@ pub fn toggle_duel() {
   @toy.toggle_duel()
 }
 
-pub fn push(delay: Size, gap: Size) {
+// A hold stops both pushes here, since the machine doesn't feel a new one until its next tick.
+pub fn first_push(delay: Size) {
   claim @toy.differs_only_in_duel(old @toy) and identical(@hand, old @hand)
   claim @hand.grip is none or identical(@toy, old @toy)
-  claim before Machine.push(_, _, passed) { passed == gap }
 
-  // The machine doesn't feel a new hold until its next tick.
-  if @hand.grip is none { @toy.push(delay: delay, gap: gap) }
+  if @hand.grip is none { @toy.first_push(delay) }
+}
+
+pub fn second_push(gap: Size) {
+  claim @toy.differs_only_in_duel(old @toy) and identical(@hand, old @hand)
+  claim @hand.grip is none or identical(@toy, old @toy)
+  claim before Machine.second_push(_, passed) { passed == gap }
+
+  if @hand.grip is none { @toy.second_push(gap) }
 }
 
 pub fn grab(pointer: Int, at: Vector) {

@@ -48,9 +48,9 @@ test "presses that fall between frames make the same swing as those that fall on
   exact.run(first)
   exact.swing(70)
 
-  between.machine.push(delay: first)
+  between.machine.first_push(first)
   between.run(first + 70 - second)
-  between.machine.push(delay: second, gap: 70)
+  between.machine.second_push(70)
   between.run_until(it => it.stroke?.stage == :over)
   expect between.events == exact.events and between.machine.finger == exact.machine.finger
 }
@@ -58,9 +58,9 @@ test "presses that fall between frames make the same swing as those that fall on
 // Where the fingertip points `ticks` into a swing, if the second press is heard `lag` ticks late.
 fn aim_at(waiting: Rig, ticks: Int, gap: Size, lag: Int = 0) -> F64 {
   var rig = copy waiting
-  rig.machine.push()
+  rig.machine.first_push(0)
   rig.run(gap + lag)
-  rig.machine.push(gap: gap)
+  rig.machine.second_push(gap)
   rig.run(ticks - gap - lag)
   expect rig.events.count(event => event is :stroke(:pushed)) == 2
   rig.machine.finger.root.angle + rig.machine.finger.bend()
@@ -145,7 +145,7 @@ test "a switch that's flipped off and on, or a hold, at any moment of its try le
 test "a hold at any moment of the player's swing ends it, and the machine swings next" {
   var swinging = dueling([0])
   swinging.wait_for_turn()
-  swinging.machine.push()
+  swinging.machine.first_push(0)
   while standing(swinging, 0) == :in_stroke {
     var rig = Rig { machine: swinging.machine }
     rig.pull()
@@ -175,7 +175,8 @@ test "a swing from an abandoned duel wins nothing in the next, and doesn't use u
     var rig = copy swinging
     rig.machine.toggle_duel()
     rig.machine.toggle_duel()
-    rig.machine.push()
+    rig.machine.first_push(0)
+    rig.machine.second_push(0)
     rig.run(600)
     expect standing(rig, 0) == :turn(:player)
     expect not rig.events.any(event => event is :thought(_) | :pushed_over(_, :player))

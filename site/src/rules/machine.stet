@@ -56,8 +56,11 @@ pub type Machine {
   claim every method except [forget, start_over, advance] { identical(@brain, old @brain) }
   claim every method except [flip, start_over, advance] { @left_on == old @left_on }
   claim every method except [set_clipped, start_over] { @weights == old @weights }
-  claim every method except [toggle_duel, push, start_over, advance] {
-    identical(@duel, old @duel) and identical(@stroke, old @stroke)
+  claim every method except [toggle_duel, first_push, start_over, advance] {
+    identical(@duel, old @duel)
+  }
+  claim every method except [toggle_duel, first_push, second_push, start_over, advance] {
+    identical(@stroke, old @stroke)
   }
 
 pub fn Machine.new() -> Machine {
@@ -159,9 +162,8 @@ pub fn Machine.offered(self) -> Switch? {
   if @brain.phase is :offering and @player() is :up { @panel.waiting.first() } else { none }
 }
 
-// The player presses Push. A first press counts from `delay` ticks after the latest one, and a
-// second from `gap` ticks after the first.
-pub fn Machine.push(edit self, delay: Size = 0, gap: Size = 0) {
+// The player's first press of Push. Its push begins `delay` ticks after the latest tick.
+pub fn Machine.first_push(edit self, delay: Size) {
   // A swing starts only on the player's turn at the front of the line, and suits the real load.
   claim if old @offered() is some(switch) {
     @panel.waiting.first() == switch
@@ -170,25 +172,30 @@ pub fn Machine.push(edit self, delay: Size = 0, gap: Size = 0) {
       and @stroke?.grams == total_grams(@weights)
   }
 
+  // At any other time it does nothing, and it never wins or loses a switch.
+  claim old @offered() is not none or identical(self, old self)
+  claim every switch: Switch {
+    @duel.standings[switch]
+      == if old @offered() == switch { :in_stroke } else { old @duel.standings[switch] }
+  }
+
+  switch = @offered() else return
+  @stroke = Stroke(switch, total_grams(@weights), delay)
+  @duel.note(switch, :stroke_began)
+}
+
+// The player's second press, which was made `gap` ticks after the first.
+pub fn Machine.second_push(edit self, gap: Size) {
   // The second push follows the first by the player's own gap, up to 1.5 s, however far the swing
   // has got.
   claim if old @stroke?.stage == :first_push {
     @stroke is some(stroke) and stroke.move.pushes[1].start == min(gap, 360)
   }
 
-  // Any press but a first or a second does nothing, and none wins or loses a switch.
-  claim old @offered() is not none or old @stroke?.stage == :first_push or identical(self, old self)
-  claim every switch: Switch {
-    @duel.standings[switch]
-      == if old @offered() == switch { :in_stroke } else { old @duel.standings[switch] }
-  }
+  // At any other time it does nothing.
+  claim old @stroke?.stage == :first_push or identical(self, old self)
 
-  if @offered() is some(switch) {
-    @stroke = Stroke(switch, total_grams(@weights), delay: delay)
-    @duel.note(switch, :stroke_began)
-  } else if edit @stroke is some(stroke) {
-    stroke.press(gap)
-  }
+  if edit @stroke is some(stroke) { stroke.press(gap) }
 }
 
 // Moves everything on by a tick, while the player holds the finger by `grip`, or doesn't.

@@ -149,9 +149,10 @@ fn Game.push(edit self) {
     @swing = Swing { side: :player, switch, can_score: true }
     @machines_turns.add(switch)
     @ticks_since_push = 0
+    @machine.first_push(0)
+  } else {
+    @machine.second_push(@ticks_since_push)
   }
-
-  @machine.push(gap: @ticks_since_push)
 }
 
 fn Game.run(edit self, ticks: Int) {

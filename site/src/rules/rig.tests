@@ -107,9 +107,9 @@ pub fn Rig.wait_for_turn(edit self) { @run_until(it => it.offered() is not none)
 
 pub fn Rig.push_twice(edit self, gap: Size) {
   @wait_for_turn()
-  @machine.push()
+  @machine.first_push(0)
   @run(gap)
-  @machine.push(gap: gap)
+  @machine.second_push(gap)
 }
 
 // Takes the player's next turn in a duel, to the end of its jab.

@@ -49,8 +49,8 @@ pub type Stroke {
   is_cut_short: Bool = false,
 }
 
-// The player's first press, which came `delay` ticks after the machine's latest.
-pub fn Stroke.new(switch: Switch, grams: Int, delay: Size = 0) -> Stroke {
+// The first push begins `delay` ticks after the machine's latest tick.
+pub fn Stroke.new(switch: Switch, grams: Int, delay: Size) -> Stroke {
   var move = plan(:two_pushes(real_wobble(grams)), 0.0, switch_angle(switch))
   move.pushes[1].start = longest_gap
   Stroke { switch, grams, move, ticks: -delay }

@@ -11,7 +11,7 @@ fn run(edit stroke: Stroke, ticks: Int, next: Switch?) -> List<Beat> {
 }
 
 test "the second press makes the second push, a third does nothing, and there's one jab" {
-  var stroke = Stroke(5, 30)
+  var stroke = Stroke(5, 30, 0)
   expect run(edit stroke, 100, 5) == [:pushed]
   stroke.press(100)
   expect run(edit stroke, 1, 5) == [:pushed]
@@ -23,7 +23,7 @@ test "the second press makes the second push, a third does nothing, and there's 
 }
 
 test "the second push comes by itself after a second and a half" {
-  var stroke = Stroke(0, 0)
+  var stroke = Stroke(0, 0, 0)
   expect run(edit stroke, 360, 0) == [:pushed]
   expect run(edit stroke, 1, 0) == [:pushed]
   stroke.press(361)
@@ -31,7 +31,7 @@ test "the second push comes by itself after a second and a half" {
 }
 
 test "it doesn't jab at a switch that's no longer the next" {
-  var stroke = Stroke(5, 30)
+  var stroke = Stroke(5, 30, 0)
   while stroke.stage != :over {
     expect not run(edit stroke, 1, 2).has(:missed)
     expect stroke.pose.reach == ready_reach

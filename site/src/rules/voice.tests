@@ -8,8 +8,12 @@ fn overheard(gaps: [Int]) -> List<(Text, Mood)> {
     rig.machine.flip([0, 5, 1, 4, 2, 3][i])
     var since_push = 0
     while not rig.machine.is_asleep() {
-      if rig.machine.offered() is not none { since_push = 0 }
-      if since_push == 0 or since_push == gap { rig.machine.push(gap: since_push) }
+      if rig.machine.offered() is not none {
+        rig.machine.first_push(0)
+        since_push = 0
+      }
+
+      if since_push == gap { rig.machine.second_push(gap) }
       since_push += 1
 
       rig.run(1)
