@@ -47,6 +47,15 @@ fn note_if_unfocused(event: KeyboardEvent) {
   if event.target?.as<HTMLBodyElement>() is not none { @unfocused_key_ms = event.time_stamp }
 }
 
+fn time_of(key: KeyEvent) -> F64 {
+  original_ms = @unfocused_key_ms.take() else return key.time_stamp
+
+  // The browser's own events are stamped by the real clock, even when a page test gives the page
+  // another. The original's time is only any use if the two agree about the copy.
+  is_same_clock = browser.event_of(key.handle)?.time_stamp == key.time_stamp
+  if is_same_clock { original_ms } else { key.time_stamp }
+}
+
 // Only a switch's own number stands for flipping it.
 claim every command in all {
   if command.id is :flip(switch) { command.keys == "{switch + 1}" }
@@ -60,7 +69,7 @@ pub fn press(key: KeyEvent) {
   claim before play.toggle_duel() { shortcuts.Listener.press<Deed> returned :duel }
   claim before play.push(_) { shortcuts.Listener.press<Deed> returned :push }
 
-  time_ms = @unfocused_key_ms.take() else key.time_stamp
+  time_ms = time_of(key)
   if key.repeat { return }
   deed = @listener.press(key, all) else return
   match deed {

@@ -1,6 +1,7 @@
 import test_tabs { css, wait }
 import ./helpers {
-  drawn_tip, is_held, is_pressed, open_muted, open_with, ticked, timed_wobble, tip_is_near, waiting,
+  drawn_tip, is_held, is_pressed, open_muted, open_with, swing_with, text_of, ticked, timed_wobble,
+  tip_is_near, waiting,
 }
 
 with test_tabs
@@ -99,4 +100,19 @@ test "a wiped machine goes back to shoving, and there's nothing to wipe twice" {
   expect tab.is_visible("Wobble? What wobble?")
   wait(3s)
   expect tab.count(css(".face.asleep")) == 1
+}
+
+test "N is timed by the test's clock in Chromium, though nothing has the focus" {
+  set_time_limit(120s)
+  tab = open_with("d 1 2")
+  tab.set_frame_rate(20)
+
+  // The first step moves the test to Chromium, and the second drops the focus.
+  _ = tab.bounding_box("Duel")
+  tab.click("Duel")
+  expect tab.count(css(":focus")) == 0
+  for (gap, shown) in [(460ms, "0.46 s"), (1.2s, "1.20 s")] {
+    swing_with(tab, gap)
+    expect text_of(tab, ".gaps") == "Your gap {shown}, best 0.46 s"
+  }
 }
