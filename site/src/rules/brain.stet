@@ -1,15 +1,13 @@
 // The machine's controller. All that it knows of the world comes in through `Senses`, so this file
 // imports neither the finger nor the weights.
-import ./blueprint { Pose, jab_reach, ready_reach, switch_angle, ticks_a_second, tucked_reach }
+import ./blueprint { Pose, ready_reach, switch_angle, ticks_a_second, tucked_reach }
 import ./gauge { Gauge, Wobble, wobble_of }
+import ./jab { draw_back, stray_after, thrust }
 import ./memory { Lesson, Memory }
 import ./moves { Move, eased, plan }
 import ./switches { Switch }
 
 pub const jabs_a_try = 3
-pub const jab_ticks = 52
-pub const jab_speed = 1.6
-pub const recoil_ticks = 44
 const duck_ticks = 190
 const linger_ticks = 2 * ticks_a_second
 const usual_watch_ticks = 4 * ticks_a_second
@@ -279,32 +277,28 @@ fn Brain.swing(edit self, switch: Switch, move: Move, next: Switch?) -> Thought?
 fn Try.done(self) -> Try { Try { ..self, is_done: true } }
 
 fn Brain.tracked(self, attempt: Try, bend: F64) -> Try {
-  off_mark = (@pose.angle + bend - switch_angle(attempt.switch)).abs()
-  Try { ..attempt, stray: max(attempt.stray, off_mark) }
+  Try { ..attempt, stray: stray_after(attempt.stray, @pose, bend, attempt.switch) }
 }
 
 fn Brain.jab(edit self, attempt: Try, next: Switch?) -> Thought? {
   // In clearing up it gives up a shaky jab, which might knock off a newcomer's switch.
-  if next != attempt.switch or (@is_clearing_up() and attempt.stray > steady_angle) {
-    @begin(:recoiling(attempt.done()))
-    return none
+  is_too_shaky = @is_clearing_up() and attempt.stray > steady_angle
+  match thrust(edit @pose, @ticks, next == attempt.switch and not is_too_shaky) {
+    :going => @phase = :jabbing(attempt)
+    :called_off => @begin(:recoiling(attempt.done()))
+    :missed => {
+      missed = Try { ..attempt, misses: attempt.misses + 1 }
+      @begin(:recoiling(missed))
+      return :missed(missed)
+    }
   }
 
-  if @ticks >= jab_ticks {
-    missed = Try { ..attempt, misses: attempt.misses + 1 }
-    @begin(:recoiling(missed))
-    return :missed(missed)
-  }
-
-  @pose.reach = min(@pose.reach + jab_speed, jab_reach)
-  @phase = :jabbing(attempt)
   none
 }
 
 fn Brain.recoil(edit self, attempt: Try, next: Switch?) -> Thought? {
-  @pose.reach = ready_reach
   @phase = :recoiling(attempt)
-  if @ticks < recoil_ticks { return none }
+  if not draw_back(edit @pose, @ticks) { return none }
 
   if not attempt.is_done and next == attempt.switch and attempt.misses < jabs_a_try {
     @begin(:jabbing(attempt))

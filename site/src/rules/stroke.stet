@@ -1,9 +1,9 @@
 // The player's swing in a duel: two pushes that the player times, and then one jab. It's sized from
 // the real load, so the brain never sees it, and only passes its poses on to the motors.
-import ./blueprint { Pose, jab_reach, ready_reach, switch_angle, tick_seconds, ticks_a_second }
-import ./brain { jab_speed, jab_ticks, recoil_ticks }
+import ./blueprint { Pose, ready_reach, switch_angle, tick_seconds, ticks_a_second }
 import ./finger { fade_rate, wobble_seconds }
 import ./gauge { Wobble }
+import ./jab { draw_back, stray_after, thrust }
 import ./moves { Move, Push, plan }
 import ./switches { Switch }
 
@@ -94,7 +94,7 @@ pub fn Stroke.advance(edit self, next: Switch?, bend: F64) -> Beat? {
   @ticks += 1
   if @stage is :first_push | :second_push { return @swing(next) }
 
-  @stray = max(@stray, (@pose.angle + bend - switch_angle(@switch)).abs())
+  @stray = stray_after(@stray, @pose, bend, @switch)
   if @stage == :jabbing { @jab(next) } else { @recoil() }
 }
 
@@ -117,18 +117,13 @@ fn Stroke.swing(edit self, next: Switch?) -> Beat? {
 }
 
 fn Stroke.jab(edit self, next: Switch?) -> Beat? {
-  if next == @switch and @ticks < jab_ticks {
-    @pose.reach = min(@pose.reach + jab_speed, jab_reach)
-    return none
-  }
-
-  @begin(:recoiling)
-  if next == @switch { :missed } else { none }
+  progress = thrust(edit @pose, @ticks, next == @switch)
+  if progress != :going { @begin(:recoiling) }
+  if progress == :missed { :missed } else { none }
 }
 
 fn Stroke.recoil(edit self) -> Beat? {
-  @pose.reach = ready_reach
-  if @ticks < recoil_ticks { return none }
+  if not draw_back(edit @pose, @ticks) { return none }
   @stop()
   :finished(@switch, @stray)
 }
