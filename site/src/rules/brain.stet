@@ -34,8 +34,8 @@ pub data Senses {
   reach: F64,
   is_held: Bool,
   player: Player = :out,
-  // Whether the next switch has been on since before Start over.
-  is_left_on: Bool = false,
+  // Whether `next` has been on since before Start over.
+  is_next_left_on: Bool = false,
 }
 
 // One swing at a switch, and the jabs that follow. `stray` is the furthest the tip was off its
@@ -65,12 +65,15 @@ pub type Phase =
 
 pub type Thought = pushed | missed(Try) | tried(Try) | measured(Wobble, Lesson)
 
+// After Start over it clears up: it pushes off the switches that were left on, and settles. It then
+// plans from a scratch memory and learns into that, so that the real one stays blank.
+pub type Job = playing | clearing_up(scratch: Memory)
+
 pub type Brain {
   pub readonly phase: Phase = :resting,
   pub readonly pose: Pose = Pose {},
   pub readonly memory: Memory = Memory(),
-  // While it clears up after Start over, it plans from this and learns into it, and not `memory`.
-  pub readonly scratch: Memory? = none,
+  job: Job = :playing,
   pub readonly gauge: Gauge = Gauge(),
   // How long it has been in this phase.
   ticks: Int = 0,
@@ -87,20 +90,22 @@ pub fn Brain.forget(edit self) {
   @memory = Memory()
 }
 
-pub fn Brain.is_clearing_up(self) -> Bool { @scratch is not none }
+pub fn Brain.is_clearing_up(self) -> Bool { @job is :clearing_up(_) }
 
-pub fn Brain.working_memory(self) -> Memory { @scratch else @memory }
+pub fn Brain.working_memory(self) -> Memory {
+  if @job is :clearing_up(scratch) { scratch } else { @memory }
+}
 
 // It drops whatever it's doing and ducks, except that a swing always plays out.
 pub fn Brain.start_over(edit self) {
-  claim @memory == Memory() and @scratch == (old self).working_memory()
+  claim @memory == Memory() and @job == :clearing_up((old self).working_memory())
   claim if old @phase is :swinging(_, _) {
-    identical(self, Brain { ..old self, memory: @memory, scratch: @scratch })
+    identical(self, Brain { ..old self, memory: @memory, job: @job })
   } else {
     @phase is :ducking(_)
   }
 
-  @scratch = @working_memory()
+  @begin_clearing_up()
   @memory = Memory()
   if @phase is not :swinging(_, _) { @begin(:ducking(@pose.angle)) }
 }
@@ -115,15 +120,6 @@ pub fn Brain.think(edit self, senses: Senses) -> Thought? {
   }
 
   claim if @phase is :jabbing(attempt) { senses.next == attempt.switch }
-
-  // It goes on to the next switch only after a steady try, and otherwise stops to time the wobble.
-  claim if result is some(:tried(attempt)) {
-    if attempt.is_done and attempt.stray <= steady_angle {
-      @phase is :ready
-    } else {
-      @phase is :watching
-    }
-  }
 
   claim (@phase is :struggling) == senses.is_held
   claim if senses.is_held { identical(@gauge, old @gauge) }
@@ -145,27 +141,24 @@ pub fn Brain.think(edit self, senses: Senses) -> Thought? {
       and @memory == (old @memory).after_learn(wobble))
 
   // So does its scratch memory, which starts as a copy of the real one.
-  claim if @scratch is some(scratch) {
+  claim if @job is :clearing_up(scratch) {
     scratch == (old self).working_memory()
       or (old @phase is :watching
         and wobble_of(@gauge.turns) is some(wobble)
         and scratch == (old self).working_memory().after_learn(wobble))
   }
 
-  // Clearing up teaches it nothing, and touches only the switches that were left on. Unless a hold
-  // interrupts that, it ends with a brain that's as good as new.
-  claim if old @is_clearing_up() {
-    @memory == old @memory and (result is none or @is_clearing_up())
-  }
-
-  claim if @is_clearing_up() { old @is_clearing_up() or senses.is_left_on }
-  claim if @is_clearing_up() and @phase is :jabbing(_) { senses.is_left_on }
+  // Clearing up teaches it nothing, goes unreported, and touches only the switches that were left
+  // on. Unless a hold interrupts that, it ends with a brain that's as good as new.
+  claim if old @is_clearing_up() { @memory == old @memory and result is none }
+  claim if @is_clearing_up() { old @is_clearing_up() or senses.is_next_left_on }
+  claim if @is_clearing_up() and @phase is :jabbing(_) { senses.is_next_left_on }
   claim if @is_clearing_up() and @phase is :offering | :lending {
-    old @phase is :offering | :lending or (senses.is_left_on and senses.player is not :out)
+    old @phase is :offering | :lending or (senses.is_next_left_on and senses.player is not :out)
   }
 
   claim if old @is_clearing_up() and not @is_clearing_up() and not senses.is_held {
-    not senses.is_left_on and identical(self, Brain {
+    not senses.is_next_left_on and identical(self, Brain {
       memory: @memory,
       phase: if senses.next is none { :resting } else { :rising },
     })
@@ -185,17 +178,52 @@ pub fn Brain.think(edit self, senses: Senses) -> Thought? {
 
   @ticks += 1
   if @phase is :struggling and senses.bend.abs() > hard_bend { @was_bent_hard = true }
+  @choose_job(senses)
+  thought = @act(senses)
+
+  // It keeps its thoughts to itself while it clears up.
+  if @is_clearing_up() { none } else { thought }
+}
+
+// Apart from Start over itself, this is all that begins or ends the clearing up. A hold interrupts
+// it at once, and it's otherwise taken up again or finished only at rest.
+fn Brain.choose_job(edit self, senses: Senses) {
   if senses.is_held {
-    @scratch = none
+    @job = :playing
+  } else if @phase is :resting and senses.is_next_left_on {
+    @begin_clearing_up()
+  } else if @phase is :resting and @is_clearing_up() {
+    // A newcomer's switch isn't kept waiting for the last of a ripple.
+    if senses.next is not none or @ticks >= calming_ticks { @finish_clearing_up() }
+  }
+}
+
+fn Brain.begin_clearing_up(edit self) { @job = :clearing_up(@working_memory()) }
+
+// Even the pose has to go, since a duck can leave its angle at -0, which would turn a twang.
+fn Brain.finish_clearing_up(edit self) { self = Brain { memory: @memory } }
+
+// Carries on with the phase that it's in.
+fn Brain.act(edit self, senses: Senses) -> Thought? {
+  // It goes on to the next switch only after a steady try, and otherwise stops to time the wobble.
+  claim if result is some(:tried(attempt)) {
+    if attempt.is_done and attempt.stray <= steady_angle {
+      @phase is :ready
+    } else {
+      @phase is :watching
+    }
+  }
+
+  if senses.is_held {
     @struggle(senses.next)
     return none
   }
 
   // A newcomer's switch waits until it can be tried afresh, from the sleeve.
-  is_all_clear = @is_clearing_up() and not senses.is_left_on
+  is_all_clear = @is_clearing_up() and not senses.is_next_left_on
   next = if is_all_clear { none } else { senses.next }
   match copy @phase {
-    :resting => @rest(senses)
+    :resting => if next is not none { @begin(:rising) }
     :rising => @rise(senses)
     :ready if is_all_clear => @begin(:ducking(@pose.angle))
     :ready => if senses.player is :out { @choose(next) } else { @offer() }
@@ -220,17 +248,6 @@ fn Brain.begin(edit self, take phase: Phase) {
 fn Brain.begin_watching(edit self) {
   @gauge = Gauge()
   @begin(:watching)
-}
-
-fn Brain.rest(edit self, senses: Senses) {
-  if senses.is_left_on {
-    @scratch = @working_memory()
-  } else if @is_clearing_up() and (senses.next is not none or @ticks >= calming_ticks) {
-    // Even the pose has to go, since a duck can leave its angle at -0, which would turn a twang.
-    self = Brain { memory: @memory }
-  }
-
-  if senses.next is not none { @begin(:rising) }
 }
 
 fn Brain.rise(edit self, senses: Senses) {
@@ -313,32 +330,34 @@ fn Brain.recoil(edit self, attempt: Try, next: Switch?) -> Thought? {
 fn Brain.watch(edit self, senses: Senses) -> Thought? {
   @pose.reach = ready_reach
   if is_out(senses) and @gauge.record(senses.bend) is some(wobble) {
-    lesson = if edit @scratch is some(scratch) {
-      scratch.learn(wobble)
-    } else {
-      @memory.learn(wobble)
-    }
-
     @begin(:ducking(@pose.angle))
-    return :measured(wobble, lesson)
+    return :measured(wobble, @learn(wobble))
   }
 
-  // With no three jabs to wait through first, a heavy finger may start out bouncing off the box.
-  limit = if @is_clearing_up() or @was_bent_hard { longest_watch_ticks } else { usual_watch_ticks }
-  if @ticks < limit and not @gauge.is_flat() { return none }
-
-  @begin(
-    if @was_bent_hard {
-      :twitching(twitch_speed.copysign(-@pose.angle))
-    } else {
-      :ducking(@pose.angle)
-    }
-  )
+  if @ticks >= @watch_ticks() or @gauge.is_flat() { @give_up_watching() }
   none
 }
 
-// A pull can leave the finger hanging still, if the motor has tugged its way under the hand. So it
-// makes a wobble of its own, toward the middle, and watches once more.
+fn Brain.learn(edit self, wobble: Wobble) -> Lesson {
+  if edit @job is :clearing_up(scratch) { scratch.learn(wobble) } else { @memory.learn(wobble) }
+}
+
+// A heavy finger may start out bouncing off the box. Three jabs give that time to stop, but none
+// come before a watch that follows a hard bend, or a shaky jab that's given up in clearing up.
+fn Brain.watch_ticks(self) -> Int {
+  if @was_bent_hard or @is_clearing_up() { longest_watch_ticks } else { usual_watch_ticks }
+}
+
+// A hard bend can leave the finger hanging still, if the motor has tugged its way under the hand.
+// So it makes a wobble of its own, toward the middle, and watches once more.
+fn Brain.give_up_watching(edit self) {
+  if @was_bent_hard {
+    @begin(:twitching(twitch_speed.copysign(-@pose.angle)))
+  } else {
+    @begin(:ducking(@pose.angle))
+  }
+}
+
 fn Brain.twitch(edit self, speed: F64) {
   @was_bent_hard = false
   @pose.angle += speed
@@ -375,7 +394,7 @@ pub proof fn it_sets_off_for_the_next_switch(brain: Brain, senses: Senses) {
     == (brain.phase is :ready
       and senses.next is not none
       and senses.player is :out
-      and (senses.is_left_on or not brain.is_clearing_up())
+      and (senses.is_next_left_on or not brain.is_clearing_up())
       and not senses.is_held)
   claim if brain.phase is :ready and later.phase is :swinging(switch, move) {
     later.ticks == 0

@@ -302,7 +302,7 @@ pub fn Machine.advance(edit self, grip: Grip?) -> List<Event> {
     reach: old @finger.root.reach,
     is_held: grip is not none,
     player: @player(),
-    is_left_on: not @left_on.is_empty(),
+    is_next_left_on: not @left_on.is_empty(),
   }))
 
   // A finger that's held is never timed.
@@ -347,13 +347,12 @@ pub fn Machine.advance(edit self, grip: Grip?) -> List<Event> {
     reach: @finger.root.reach,
     is_held: grip is not none,
     player: @player(),
-    is_left_on: not @left_on.is_empty(),
+    is_next_left_on: not @left_on.is_empty(),
   }
 
-  prove if senses.is_left_on { senses.player is :out }
+  prove if senses.is_next_left_on { senses.player is :out }
 
-  // What it thinks while it clears up goes unreported.
-  if @brain.think(senses) is some(thought) and not @brain.is_clearing_up() {
+  if @brain.think(senses) is some(thought) {
     events.push(:thought(thought))
 
     // A try that's cut short, by a hold or a flip, doesn't use up the machine's turn.
