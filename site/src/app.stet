@@ -3,6 +3,8 @@ import ./commands
 import ./play
 import ./rules/hand { Hand }
 import ./rules/machine { Machine }
+import ./rules/report { Report }
+import ./rules/tape { Tape }
 import ./rules/weights { total_grams }
 import ./sound
 import ./views/button { Button }
@@ -57,6 +59,9 @@ claim never uses play.push except [PushButton, commands.press]
 claim never uses Machine.start_over except [play.start_over]
 claim never uses Hand.start_over except [play.start_over]
 claim never uses play.start_over except [StartOver]
+
+// Nothing draws on the pen chart but the report, which lifts the pen while it clears up.
+claim never uses Tape.record except [Report.record]
 
 view Page() {
   // These change seldom, so naming them saves redrawing the plan in every frame.

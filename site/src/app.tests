@@ -1,5 +1,8 @@
 import test_tabs { BrowserTab, becomes_true, css, wait }
-import ./helpers { Way, drawn_tip, is_held, is_pressed, number_in, open_muted, open_with, picture, press_by, press_keys, text_of, ticked, timed_wobble, tip_is_near, waiting, whole_presses }
+import ./helpers {
+  Way, drawn_tip, is_held, is_pressed, number_in, open_muted, open_with, picture, press_by,
+  press_keys, text_of, ticked, timed_wobble, tip_is_near, waiting, whole_presses,
+}
 
 with test_tabs
 

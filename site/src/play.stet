@@ -3,11 +3,12 @@ import storage
 import ./rules/blueprint { tick_seconds }
 import ./rules/diary { Diary }
 import ./rules/duel { Record }
+import ./rules/report { Report }
 import ./rules/stopwatch { Stopwatch }
 import ./rules/switches { Switch }
 import ./rules/tape { Tape }
 import ./rules/vector { Vector }
-import ./rules/voice { Voice, clearing_up }
+import ./rules/voice { Voice }
 import ./rules/weights { Weight }
 import ./sound
 import ./world
@@ -24,12 +25,13 @@ const push_lag_ms = 1000.0 / 30.0
 // A weight that's dropped this near any part of the finger is clipped to its tip.
 const clip_range = 80.0
 
-pub var notes = Diary()
-pub var chart = Tape()
+var report = Report {}
+pub live notes = @report.diary
+pub live chart = @report.tape
+pub live speech = @report.speech(world.toy)
 
-// What it has to say to the player waits while it clears up.
-var remark = Voice()
-pub live speech = if world.toy.brain.is_clearing_up() { clearing_up } else { @remark }
+// The page says so until the last switch that was left on has gone off, even through a hold.
+pub live is_starting_over = world.toy.clearing() != :done
 
 // How many times Start over has been pressed.
 pub var fresh_starts = 0
@@ -74,7 +76,7 @@ pub fn toggle_slow_motion() {
 
 pub fn toggle_duel() {
   world.toggle_duel()
-  @remark.toggle_duel(world.toy.duel.is_on())
+  @report.voice.toggle_duel(world.toy.duel.is_on())
 }
 
 // A press may be heard of late, so it goes by `time_ms`, which is when it was made.
@@ -95,18 +97,19 @@ pub fn push(time_ms: F64) {
 
 pub fn wipe_memory() {
   world.forget()
-  @remark.forget()
+  @report.voice.forget()
 }
 
 // All of this happens at the press, so nothing that's done afterward is ever undone.
 pub fn start_over() {
   claim world.start_over.calls.size == 1
-  claim @notes == Diary() and identical(@chart, Tape()) and identical(@remark, Voice())
+  claim @report.diary == Diary()
+  claim identical(@report.tape, Tape()) and identical(@report.voice, Voice())
   claim @carried.is_empty() and not @is_slow
 
   @saved_record.set(Record {})
   world.start_over()
-  (@notes, @chart, @remark) = (Diary(), Tape(), Voice())
+  @report = Report {}
   @carried = Map()
   @is_slow = false
   @fresh_starts += 1
@@ -156,21 +159,16 @@ task run_machine {
 
 // It waits a little before it dozes off, so that there's time to read its last remark.
 task doze {
-  run while @is_quiet and @remark.mood != :asleep
+  run while @is_quiet and @report.voice.mood != :asleep
 
   await sleep(2s)
-  @remark.doze(@notes, world.toy.duel.is_on())
+  @report.voice.doze(@report.diary, world.toy.duel.is_on())
 }
 
 fn tick() {
   before = copy world.toy.brain.phase
   events = world.advance()
-  @notes.record(events, world.toy, world.hand)
-  @chart.record(world.toy)
-  if not world.toy.brain.is_clearing_up() {
-    @remark.react(before, world.toy.brain.phase, events, @notes)
-  }
-
+  @report.record(before, events, world.toy, world.hand)
   for event in events {
     if event is :duel_ended(outcome) { @saved_record.change(record => record.add(outcome)) }
   }

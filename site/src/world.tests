@@ -2,7 +2,9 @@
 // function in world.stet that had no claims.
 import random
 import test_tabs { BrowserTab, css, wait }
-import ./helpers { is_held, is_pressed, make_wary, open_muted, picture, press_keys, text_of, timed_wobble, waiting }
+import ./helpers {
+  is_held, is_pressed, make_wary, open_muted, picture, press_keys, text_of, timed_wobble, waiting,
+}
 import ./rules/switches { switch_count }
 
 with test_tabs

@@ -63,8 +63,7 @@ pub fn Diary.record(edit self, events: [Event], machine: Machine, hand: Hand) {
   }
 
   // Switches that were left on by someone else are no mischief of this player's.
-  is_all_on = machine.panel.waiting.size == switch_count and machine.left_on.is_empty()
-  if is_all_on { @managed.add(:all_on) }
+  if machine.in_play().size == switch_count { @managed.add(:all_on) }
   if machine.brain.memory.style() is :three_pushes(_) { @managed.add(:wary) }
   if machine.brain.phase is :struggling { @was_held = true }
 

@@ -4,15 +4,17 @@ import ./rig { Rig }
 import ./vector { Vector }
 import ./weights { Weight }
 
-fn managed(rig: Rig) -> List<Mischief> { Mischief.all.filter(it => rig.diary.managed.has(it)) }
+fn managed(rig: Rig) -> List<Mischief> {
+  Mischief.all.filter(it => rig.report.diary.managed.has(it))
+}
 
 test "a first switch takes a wild swing and a steady one" {
   var rig = Rig {}
   rig.pester([5])
-  expect rig.diary.swings.map(it => (it.number, it.pushes, it.is_hit, it.is_steady()))
+  expect rig.report.diary.swings.map(it => (it.number, it.pushes, it.is_hit, it.is_steady()))
     == [(1, 1, false, false), (2, 2, true, true)]
-  expect rig.diary.switched_off == 1 and rig.diary.misses == 3
-  expect managed(rig) == [:miss, :steady] and rig.diary.next_mischief() == :fooled
+  expect rig.report.diary.switched_off == 1 and rig.report.diary.misses == 3
+  expect managed(rig) == [:miss, :steady] and rig.report.diary.next_mischief() == :fooled
 }
 
 test "changing the weight twice fools it into three pushes" {
@@ -24,7 +26,7 @@ test "changing the weight twice fools it into three pushes" {
   rig.machine.set_clipped(:duck, false)
   rig.pester([5])
   expect managed(rig) == [:miss, :steady, :fooled, :wary]
-  expect rig.diary.swings.last()?.pushes == 3
+  expect rig.report.diary.swings.last()?.pushes == 3
 }
 
 test "a switch that the player turns off isn't a hit" {
@@ -32,8 +34,8 @@ test "a switch that the player turns off isn't a hit" {
   rig.machine.flip(0)
   rig.run(100)
   rig.pester([0])
-  expect rig.diary.swings is [Entry { is_hit: false, .. }]
-  expect rig.diary.switched_off == 0 and rig.diary.misses == 0
+  expect rig.report.diary.swings is [Entry { is_hit: false, .. }]
+  expect rig.report.diary.switched_off == 0 and rig.report.diary.misses == 0
 }
 
 test "working the finger by hand earns mischief, but no score for the machine" {
@@ -47,7 +49,7 @@ test "working the finger by hand earns mischief, but no score for the machine" {
 
   rig.hand.release(1)
   rig.pester([])
-  expect managed(rig) == [:twanged, :puppet] and rig.diary.switched_off == 0
+  expect managed(rig) == [:twanged, :puppet] and rig.report.diary.switched_off == 0
 }
 
 // A way to take hold, and how it's then moved, which may be not at all.
@@ -99,15 +101,15 @@ test "a timing after a hold is a twang just if that hold pulled, and is never a 
     if round.switch is some(switch) { rig.machine.flip(switch) }
     has_pulled = handle(edit rig, round.handling, 1 + 2 * Int(round.ticks))
 
-    rig.diary.managed = Set()
+    rig.report.diary.managed = Set()
     var is_timed = false
     for _ in 0..(round.pause.map(ticks => Int(ticks)) else 1000) {
       if rig.tick().any(event => event is :thought(:measured(_, _))) { is_timed = true }
       if rig.machine.brain.phase is not :watching { break }
     }
 
-    expect rig.diary.managed.has(:twanged) == (is_timed and has_pulled)
-    expect not rig.diary.managed.has(:fooled)
+    expect rig.report.diary.managed.has(:twanged) == (is_timed and has_pulled)
+    expect not rig.report.diary.managed.has(:fooled)
   }
 }
 
@@ -116,8 +118,8 @@ test "with every switch on, a wild finger can flip the wrong one" {
   for first in 0..switch_count {
     var rig = Rig {}
     rig.pester(List.filled_by(switch_count, i => (first + i) % switch_count))
-    expect rig.diary.switched_off == switch_count and rig.diary.managed.has(:all_on)
-    if rig.diary.managed.has(:accident) { accidents += 1 }
+    expect rig.report.diary.switched_off == switch_count and rig.report.diary.managed.has(:all_on)
+    if rig.report.diary.managed.has(:accident) { accidents += 1 }
   }
 
   expect accidents > 0
@@ -126,5 +128,5 @@ test "with every switch on, a wild finger can flip the wrong one" {
 test "only the latest swings are kept" {
   var rig = Rig {}
   for _ in 0..14 { rig.pester([5]) }
-  expect rig.diary.swings.map(it => it.number) == List.filled_by(12, i => i + 4)
+  expect rig.report.diary.swings.map(it => it.number) == List.filled_by(12, i => i + 4)
 }

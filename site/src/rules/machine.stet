@@ -20,6 +20,10 @@ pub type Event =
   | switch_won(Side)
   | duel_ended(Outcome)
 
+// How far it has got with clearing up after Start over. A hold interrupts that, and if any switches
+// are still left on, it's taken up again afterward.
+pub type Clearing = under_way | interrupted | done
+
 pub type Machine {
   pub readonly panel: Panel = Panel(),
   pub readonly finger: Finger = Finger(),
@@ -29,7 +33,7 @@ pub type Machine {
   // The player's latest swing, which is kept when it's over.
   pub readonly stroke: Stroke? = none,
   // The switches that have been on since before Start over. They're at the front of the line.
-  pub readonly left_on: List<Switch> = [],
+  left_on: List<Switch> = [],
   // A fingertip that has got behind a knob rides over it, and pushes nothing until it's clear.
   is_riding: Bool = false,
 }
@@ -76,10 +80,10 @@ pub fn Machine.is_asleep(self) -> Bool {
     every switch: Switch { not @panel.is_on(switch) }
   }
 
-  claim if result { not @is_starting_over() }
+  claim if result { @clearing() == :done }
 
   @brain.phase is :resting
-    and not @brain.is_clearing_up()
+    and @clearing() == :done
     and @panel.waiting.is_empty()
     and @panel.is_still()
     and @finger.is_still()
@@ -125,7 +129,27 @@ pub fn Machine.start_over(edit self) {
   @brain.start_over()
 }
 
-pub fn Machine.is_starting_over(self) -> Bool { @brain.is_clearing_up() or not @left_on.is_empty() }
+pub fn Machine.clearing(self) -> Clearing {
+  if @brain.is_clearing_up() {
+    :under_way
+  } else if @left_on.is_empty() {
+    :done
+  } else {
+    :interrupted
+  }
+}
+
+// The switches in the line that this player turned on, and not someone before Start over.
+pub fn Machine.in_play(self) -> [Switch] {
+  claim @left_on + result == @panel.waiting
+
+  @panel.waiting[@left_on.size..]
+}
+
+// The front of the line, unless that was left on.
+pub fn Machine.next_in_play(self) -> Switch? {
+  if @left_on.is_empty() { @panel.waiting.first() } else { none }
+}
 
 // Clips a weight to the fingertip or takes it off, without the machine being told.
 pub fn Machine.set_clipped(edit self, weight: Weight, is_clipped: Bool) {
@@ -153,8 +177,8 @@ pub fn Machine.toggle_duel(edit self) {
 
 pub fn Machine.player(self) -> Player {
   if @stroke is some(stroke) and stroke.stage != :over { return :swinging(stroke.pose) }
-  switch = @panel.waiting.first() else return :out
-  if @duel.standings[switch] == :turn(:player) and @left_on.is_empty() { :up } else { :out }
+  switch = @next_in_play() else return :out
+  if @duel.standings[switch] == :turn(:player) { :up } else { :out }
 }
 
 // The switch that a press would now start a swing at.
@@ -288,7 +312,7 @@ pub fn Machine.advance(edit self, grip: Grip?) -> List<Event> {
   }
 
   // Once it has settled it stays so, and a duel that was dropped can't end.
-  claim old @is_starting_over() or not @is_starting_over()
+  claim if old @clearing() == :done { @clearing() == :done }
   claim every event in result {
     if event is :duel_ended(_) { old @duel.is_on() }
   }

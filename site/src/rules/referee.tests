@@ -170,7 +170,7 @@ fn Game.settle(edit self) {
     expect ticks < 60 * 240
   }
 
-  expect @line == [] and not @machine.is_starting_over()
+  expect @line == [] and @machine.clearing() == :done
 }
 
 type Move =

@@ -1,22 +1,18 @@
 // The whole machine, driven a tick at a time as the page drives it, for the tests of the rules.
 // referee.tests doesn't use this, so that it shares no mistake with the other tests.
 import ./blueprint { ticks_a_second }
-import ./diary { Diary }
 import ./finger { Grip }
 import ./hand { Hand }
 import ./machine { Event, Machine }
+import ./report { Report }
 import ./switches { Switch }
-import ./tape { Tape }
 import ./vector { Vector, polar }
-import ./voice { Voice }
 import ./weights { Weight }
 
 pub data Rig {
   machine: Machine = Machine(),
   hand: Hand = Hand(),
-  diary: Diary = Diary(),
-  tape: Tape = Tape(),
-  voice: Voice = Voice(),
+  report: Report = Report {},
   // What has happened since the latest `pester` or `start_over`.
   events: List<Event> = [],
 }
@@ -50,12 +46,7 @@ pub fn Rig.tick(edit self, grip: Grip? = none) -> List<Event> {
   before = copy @machine.brain.phase
   events = @machine.advance(if grip is none { @hand.grip } else { grip })
   @hand.advance()
-  @diary.record(events, @machine, @hand)
-  @tape.record(@machine)
-  if not @machine.brain.is_clearing_up() {
-    @voice.react(before, @machine.brain.phase, events, @diary)
-  }
-
+  @report.record(before, events, @machine, @hand)
   @events.extend(events)
   events
 }

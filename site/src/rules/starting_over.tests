@@ -38,7 +38,7 @@ test "from any moment, it pushes off what was left on, in order, and ends up as 
     var rig = copy owner
     rig.start_over()
     var ticks = 0
-    while rig.machine.is_starting_over() {
+    while rig.machine.clearing() != :done {
       rig.run(1)
       ticks += 1
       expect ticks < 14 * 240
@@ -51,7 +51,7 @@ test "from any moment, it pushes off what was left on, in order, and ends up as 
 
     // The page may run a few more ticks before it stops its clock.
     rig.run(24)
-    expect rig.diary == Diary() and rig.tape == Tape()
+    expect rig.report.diary == Diary() and rig.report.tape == Tape()
     owner.run(37)
   }
 }
@@ -68,7 +68,7 @@ test "at any tick of a twitch, it pushes off what was left on, and reports nothi
     rig.start_over()
     rig.run(8 * 240)
     expect rig.events == cleared([3]) and rig.machine.is_asleep()
-    expect rig.machine.brain.memory.wobble is none and rig.diary == Diary()
+    expect rig.machine.brain.memory.wobble is none and rig.report.diary == Diary()
     owner.run(1)
   }
 }
@@ -102,15 +102,17 @@ test "a newcomer's switch is tried as on a new machine, whenever it comes, under
   fresh.flip([switch])
   fresh.settle()
 
-  while clearing.machine.is_starting_over() {
+  while clearing.machine.clearing() != :done {
     var rig = copy clearing
     for weight in weights { rig.machine.set_clipped(weight, true) }
     rig.flip([switch])
     rig.settle()
     expect rig.events[..3] == cleared([5, 0, 3]) and story(rig.events) == story(fresh.events)
     expect rig.machine.brain.memory == fresh.machine.brain.memory
-    expect (rig.diary.switched_off, rig.diary.misses) == (1, fresh.diary.misses)
-    expect rig.diary.managed == fresh.diary.managed and rig.tape.marks.size == fresh.tape.marks.size
+    expect (rig.report.diary.switched_off, rig.report.diary.misses)
+      == (1, fresh.report.diary.misses)
+    expect rig.report.diary.managed == fresh.report.diary.managed
+      and rig.report.tape.marks.size == fresh.report.tape.marks.size
     clearing.run(41)
   }
 }
@@ -140,7 +142,7 @@ test "a switch that's flipped straight into the fingertip goes off again, and is
   rig.flip([1])
   rig.settle()
   expect rig.events.last() == :pushed_over(1, :in_passing)
-  expect rig.diary.switched_off == 1 and rig.diary.managed.size == 0
+  expect rig.report.diary.switched_off == 1 and rig.report.diary.managed.size == 0
 }
 
 test "a newcomer's pull is timed and remembered, and the clearing up goes on after it" {
@@ -148,7 +150,7 @@ test "a newcomer's pull is timed and remembered, and the clearing up goes on aft
   rig.start_over()
   rig.run(300)
   rig.pull()
-  expect rig.machine.is_starting_over()
+  expect rig.machine.clearing() == :interrupted
   rig.settle()
   expect rig.events[0] is :thought(:measured(_, :first)) and rig.events[1..] == cleared([5, 0])
   expect rig.machine.brain.memory.wobble?.half_period == 70
@@ -159,8 +161,8 @@ test "a newcomer's hold puts no old peak or switch on the pen chart" {
   rig.start_over()
   rig.run(each(0, 300))
   rig.pull()
-  expect rig.tape.now == 200 and rig.tape.marks.is_empty()
-  expect rig.tape.samples.all(sample => sample.goal is none)
+  expect rig.report.tape.now == 200 and rig.report.tape.marks.is_empty()
+  expect rig.report.tape.samples.all(sample => sample.goal is none)
 }
 
 test "all six switches are ticked only once the newcomer has turned them all on" {
@@ -169,12 +171,12 @@ test "all six switches are ticked only once the newcomer has turned them all on"
   rig.flip([5])
   for switch in 0..5 {
     rig.run(1)
-    expect not rig.diary.managed.has(:all_on)
+    expect not rig.report.diary.managed.has(:all_on)
     rig.flip([switch, switch])
   }
 
   rig.run(1)
-  expect rig.diary.managed.has(:all_on)
+  expect rig.report.diary.managed.has(:all_on)
 }
 
 test "a newcomer's duel gets no score from the switches that were left on, and then offers them" {

@@ -22,10 +22,8 @@ pub type Tape {
 pub fn Tape.new() -> Tape { Tape {} }
 
 pub fn Tape.record(edit self, machine: Machine) {
-  claim if machine.brain.is_clearing_up() { identical(self, old self) }
-
-  // The pen starts when the machine wakes, and lifts while it clears up.
-  if machine.brain.is_clearing_up() or (@now == 0 and machine.brain.phase is :resting) { return }
+  // The pen starts when the machine wakes.
+  if @now == 0 and machine.brain.phase is :resting { return }
 
   @now += 1
   root = machine.finger.root.angle
@@ -41,12 +39,7 @@ pub fn Tape.record(edit self, machine: Machine) {
   @gauge_ticks = gauge.ticks
 
   if @now % ticks_a_sample != 0 { return }
-  goal = if machine.left_on.is_empty() {
-    machine.panel.waiting.first().map(switch_angle)
-  } else {
-    none
-  }
-
+  goal = machine.next_in_play().map(switch_angle)
   @samples.push(Sample { tick: @now, root, tip, goal })
   oldest = @now - tape_ticks
   @samples.retain(sample => sample.tick >= oldest)

@@ -68,7 +68,7 @@ pub type Voice {
 
 pub fn Voice.new() -> Voice { Voice {} }
 
-pub const clearing_up = Voice { words: "Starting over. Let me just tidy up.", mood: :thoughtful }
+pub const tidying = Voice { words: "Starting over. Let me just tidy up.", mood: :thoughtful }
 
 // Reacts to a tick, in which the machine went from one phase to another, or stayed in the same one.
 pub fn Voice.react(edit self, before: Phase, after: Phase, events: [Event], diary: Diary) {

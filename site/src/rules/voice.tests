@@ -17,7 +17,9 @@ fn overheard(gaps: [Int]) -> List<(Text, Mood)> {
       since_push += 1
 
       rig.run(1)
-      if remarks.last()?.0 != rig.voice.words { remarks.push((rig.voice.words, rig.voice.mood)) }
+      if remarks.last()?.0 != rig.report.voice.words {
+        remarks.push((rig.report.voice.words, rig.report.voice.mood))
+      }
     }
   }
 

@@ -1,5 +1,8 @@
 import test_tabs { css, wait }
-import ../helpers { is_held, is_pressed, open_muted, open_with, picture, press_by, teach, text_of, timed_wobble, whole_presses }
+import ../helpers {
+  is_held, is_pressed, open_muted, open_with, picture, press_by, teach, text_of, timed_wobble,
+  whole_presses,
+}
 
 with test_tabs
 

@@ -12,7 +12,7 @@ import ./trinkets { Clipped, Trinket }
 pub view Scene() {
   <svg id="scene" viewBox={view_box} role="group" aria-label="The box">
     <Arch/>
-    if world.toy.is_starting_over() {
+    if play.is_starting_over {
       <g class="invitation"><text class="large" y="-168">"Starting over…"</text></g>
     } else if play.chart.now == 0 {
       <Invitation/>

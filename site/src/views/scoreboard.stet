@@ -30,8 +30,7 @@ fn headline(machine: Machine) -> Text {
 
   if machine.stroke?.stage == :first_push { return "Your turn: push again!" }
   if machine.duel.standings.has(:in_stroke) { return "Your swing…" }
-  switch = machine.panel.waiting.first_where(it => not machine.left_on.has(it))
-    else return "Flip a switch to play for it."
+  switch = machine.in_play().first() else return "Flip a switch to play for it."
   match machine.duel.standings[switch] {
     :turn(:player) if machine.offered() is none => "You're next. Get ready…"
     :turn(:player) => "Your turn at switch {switch + 1}"

@@ -1,5 +1,8 @@
 import test_tabs { BrowserTab, becomes_true, css, wait }
-import ../helpers { figures, is_pressed, line, open_muted, open_with, play_for, press_by, press_keys, swing_with, teach, text_of, ticked, timed_wobble, wait_for_turn, waiting, whole_presses }
+import ../helpers {
+  figures, is_pressed, line, open_muted, open_with, play_for, press_by, press_keys, swing_with,
+  teach, text_of, ticked, timed_wobble, wait_for_turn, waiting, whole_presses,
+}
 
 with test_tabs
 

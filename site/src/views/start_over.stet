@@ -8,7 +8,7 @@ import ./button { Button }
 pub view StartOver() {
   <div class="start-over">
     <p class="note">
-      if world.toy.is_starting_over() { "Starting over…" } else { "Handing it to a friend?" }
+      if play.is_starting_over { "Starting over…" } else { "Handing it to a friend?" }
     </p>
     <Button is_costly={true} on.press={play.start_over()}>
       <Icon name={icons.rotate_ccw}/>"Start over"

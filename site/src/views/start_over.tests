@@ -1,5 +1,9 @@
 import test_tabs { BrowserTab, becomes_true, css, open_tab, wait }
-import ../helpers { drawn_tip, is_held, is_pressed, line, make_wary, open_muted, open_with, picture, play_for, press_by, press_keys, swing_with, tab_to, text_of, timed_wobble, wait_for_turn, waiting, whole_presses }
+import ../helpers {
+  drawn_tip, is_held, is_pressed, line, make_wary, open_muted, open_with, picture, play_for,
+  press_by, press_keys, swing_with, tab_to, text_of, timed_wobble, wait_for_turn, waiting,
+  whole_presses,
+}
 
 with test_tabs
 

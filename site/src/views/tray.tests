@@ -1,5 +1,8 @@
 import test_tabs { BrowserTab, css, wait }
-import ../helpers { figures, is_held, make_wary, open_muted, open_with, picture, press_by, teach, text_of, timed_wobble, waiting }
+import ../helpers {
+  figures, is_held, make_wary, open_muted, open_with, picture, press_by, teach, text_of,
+  timed_wobble, waiting,
+}
 
 with test_tabs
 
