@@ -1,11 +1,11 @@
 // The whole machine: a brain, a finger and a panel of switches, which meet only here.
 import ./brain { Brain, Player, Senses, Thought, jabs_a_try }
-import ./contact
+import ./contact { Contact }
 import ./duel { Duel, Outcome, Side, Standing, next_standing }
 import ./finger { Finger, Grip }
 import ./memory { Memory }
 import ./stroke { Beat, Stroke }
-import ./switches { Panel, Switch }
+import ./switches { Panel, Press, Switch }
 import ./weights { Weight, total_grams }
 
 // What was pushing the finger when it flipped a switch: the machine's jab at that switch or at
@@ -53,17 +53,17 @@ pub type Machine {
     or @brain.is_clearing_up()
     or @brain.phase is :struggling | :watching | :twitching(_) | :ducking(_) | :resting
   // Each part has only these ways to change, whatever methods are added later.
-  claim every method except [flip, advance] { identical(@panel, old @panel) }
-  claim every method except [advance] {
+  claim every pub method except [flip, advance] { identical(@panel, old @panel) }
+  claim every pub method except [advance] {
     identical(@finger, old @finger) and @is_riding == old @is_riding
   }
-  claim every method except [forget, start_over, advance] { identical(@brain, old @brain) }
-  claim every method except [flip, start_over, advance] { @left_on == old @left_on }
-  claim every method except [set_clipped, start_over] { @weights == old @weights }
-  claim every method except [toggle_duel, first_push, start_over, advance] {
+  claim every pub method except [forget, start_over, advance] { identical(@brain, old @brain) }
+  claim every pub method except [flip, start_over, advance] { @left_on == old @left_on }
+  claim every pub method except [set_clipped, start_over] { @weights == old @weights }
+  claim every pub method except [toggle_duel, first_push, start_over, advance] {
     identical(@duel, old @duel)
   }
-  claim every method except [toggle_duel, first_push, second_push, start_over, advance] {
+  claim every pub method except [toggle_duel, first_push, second_push, start_over, advance] {
     identical(@stroke, old @stroke)
   }
 
@@ -223,6 +223,10 @@ pub fn Machine.second_push(edit self, gap: Size) {
 }
 
 // Moves everything on by a tick, while the player holds the finger by `grip`, or doesn't.
+//
+// Its body is five steps, each of which has a method below that says what it may change. The claims
+// here are about the whole tick. They cover the switches, the line, the duel, the clearing up, the
+// brain and the finger, in that order.
 pub fn Machine.advance(edit self, grip: Grip?) -> List<Event> {
   // A switch changes only by going off, and only while the fingertip is touching its knob.
   spec touched = contact.touched(old @finger.tip(), old @panel)
@@ -342,20 +346,47 @@ pub fn Machine.advance(edit self, grip: Grip?) -> List<Event> {
     (old @finger).after_nudge(skid).after_advance(@brain.pose, total_grams(@weights), grip),
   )
 
+  var events = List<Event>()
+  touch = @meet_knob()
+  @move_levers(touch?.press, edit events)
+  @move_stroke(grip, edit events)
+  @think(grip, edit events)
+  @move_finger(touch?.skid else 0.0, grip)
+  events
+}
+
+fn Machine.meet_knob(edit self) -> Contact? {
+  claim identical(self, Machine { ..old self, is_riding: @is_riding })
+
   tip = @finger.tip()
   @is_riding =
     contact.is_behind(tip, @panel) or (@is_riding and contact.touched(tip, @panel) is not none)
-  touch = if @is_riding { none } else { contact.find(tip, @panel) }
+  if @is_riding { none } else { contact.find(tip, @panel) }
+}
 
-  var events = List<Event>()
-  if @panel.advance(touch?.press) is some(switch) {
-    proof it_still_heads(@left_on, old @panel.waiting, switch)
-    was_left_on = @left_on.has(switch)
-    @left_on.retain(other => other != switch)
-    cause = @cause_of(switch, was_left_on)
-    events.push(:pushed_over(switch, cause))
-    if cause == :aim { events += score(edit @duel, switch, :machine) }
-    if cause == :stroke { events += score(edit @duel, switch, :player) }
+// A switch that goes over is reported, and scored if a jab at it did that.
+fn Machine.move_levers(edit self, press: Press?, edit events: List<Event>) {
+  claim identical(self, Machine { ..old self, panel: @panel, left_on: @left_on, duel: @duel })
+  claim if old @clearing() != :done { identical(@duel, old @duel) }
+
+  switch = @panel.advance(press) else return
+  proof it_still_heads(@left_on, old @panel.waiting, switch)
+  was_left_on = @left_on.has(switch)
+  @left_on.retain(other => other != switch)
+  cause = @cause_of(switch, was_left_on)
+  events.push(:pushed_over(switch, cause))
+  if cause == :aim { events += score(edit @duel, switch, :machine) }
+  if cause == :stroke { events += score(edit @duel, switch, :player) }
+}
+
+// The player's swing moves on unless a hold stops it, and their turn ends with it.
+fn Machine.move_stroke(edit self, grip: Grip?, edit events: List<Event>) {
+  claim identical(self, Machine { ..old self, stroke: @stroke, duel: @duel })
+  claim if grip is not none { @player() is not :swinging(_) }
+  claim if old @clearing() != :done { identical(@duel, old @duel) }
+  claim every switch: Switch {
+    (was, now) = (old @duel.standings[switch], @duel.standings[switch])
+    now == was or (was == :in_stroke and now == :turn(:machine))
   }
 
   if edit @stroke is some(stroke) and stroke.stage != :over {
@@ -363,6 +394,16 @@ pub fn Machine.advance(edit self, grip: Grip?) -> List<Event> {
     beat = stroke.advance(@panel.waiting.first(), @finger.bend())
     if beat is some(it) { events.push(:stroke(it)) }
     if stroke.stage == :over { @duel.note(stroke.switch, :stroke_ended) }
+  }
+}
+
+fn Machine.think(edit self, grip: Grip?, edit events: List<Event>) {
+  proved require grip is none or @player() is not :swinging(_)
+  claim identical(self, Machine { ..old self, brain: @brain, duel: @duel })
+  claim if old @clearing() != :done { identical(@duel, old @duel) }
+  claim every switch: Switch {
+    (was, now) = (old @duel.standings[switch], @duel.standings[switch])
+    now == was or (was == :turn(:machine) and now == :turn(:player))
   }
 
   senses = Senses {
@@ -376,18 +417,20 @@ pub fn Machine.advance(edit self, grip: Grip?) -> List<Event> {
 
   prove if senses.is_next_left_on { senses.player is :out }
 
-  if @brain.think(senses) is some(thought) {
-    events.push(:thought(thought))
+  thought = @brain.think(senses) else return
+  events.push(:thought(thought))
 
-    // A try that's cut short, by a hold or a flip, doesn't use up the machine's turn.
-    if thought is :tried(attempt) and attempt.misses == jabs_a_try {
-      @duel.note(attempt.switch, :three_misses)
-    }
+  // A try that's cut short, by a hold or a flip, doesn't use up the machine's turn.
+  if thought is :tried(attempt) and attempt.misses == jabs_a_try {
+    @duel.note(attempt.switch, :three_misses)
   }
+}
 
-  @finger.nudge(touch?.skid else 0.0)
+fn Machine.move_finger(edit self, skid: F64, grip: Grip?) {
+  claim identical(self, Machine { ..old self, finger: @finger })
+
+  @finger.nudge(skid)
   @finger.advance(@brain.pose, total_grams(@weights), grip)
-  events
 }
 
 fn Machine.cause_of(self, switch: Switch, was_left_on: Bool) -> Cause {
