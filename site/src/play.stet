@@ -30,7 +30,7 @@ pub live notes = @report.diary
 pub live chart = @report.tape
 pub live speech = @report.speech(world.toy)
 
-// The page says so until the last switch that was left on has gone off, even through a hold.
+// The page says so even while a hold has interrupted the clearing up, since there's more to come.
 pub live is_starting_over = world.toy.clearing() != :done
 
 // How many times Start over has been pressed.

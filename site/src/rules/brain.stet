@@ -65,8 +65,8 @@ pub type Phase =
 
 pub type Thought = pushed | missed(Try) | tried(Try) | measured(Wobble, Lesson)
 
-// After Start over it clears up: it pushes off the switches that were left on, and settles. It then
-// plans from a scratch memory and learns into that, so that the real one stays blank.
+// After Start over it clears up: it pushes off the switches that were left on, and settles.
+// Meanwhile it plans from a scratch memory and learns into that, so that the real one stays blank.
 pub type Job = playing | clearing_up(scratch: Memory)
 
 pub type Brain {
