@@ -1,265 +1,262 @@
 # The Floppy Off Switch
 
-A desk machine that wants only to be left off. Flip a switch, and a limp rubber finger comes out to
-flip it back. Its first swing is one big shove, so it wobbles and usually misses. Then it times the
-wobble, and splits its next move into pushes that cancel the shaking, until you change the weight.
+This is a toy for a web browser: a desk machine that wants only to be left off. When you flip one of
+its switches, a limp rubber finger comes out to flip it back. Its first swing is one big shove, so
+it wobbles and usually misses. Then it times the wobble, and splits its next move into pushes that
+cancel the shaking, until you change the weight on its tip. Engineers call this input shaping, and
+use it to steady cranes.
 
-- **Flip a switch** by clicking it, or with the keys 1 to 6.
-- **Bend or hold the finger** by dragging it, or with Twang it and Hold it. While Hold it has
-  it, the arrow keys steer it.
-- **Clip on a weight** by clicking it, or by dragging it onto the finger.
-- **Duel it,** and time the pushes yourself (see below).
-- **Start over** when you hand it to a friend (see below).
-- The sheets beside the machine show what it has timed, what its pushes will really do, and where the
-  finger went. There's also slow motion, a memory wipe, and a list of mischief to get up to.
+## How to run it
 
-It fits a phone from 320 pixels wide. Held sideways, the speech and the desk go beside the box, so
-that you can play without scrolling, and the sheets go below. A whole duel fits on one screen at 1280
-by 800, 390 by 800 and 844 by 390. On a phone the weights lose their pictures to make room for the
-scoreboard, and a smaller one may have to scroll. On a laptop of 1366 by 650, the switches and the
-whole desk are in sight. In high contrast, the bars, the charts and their legends keep their colors.
+The toy is written in Stet. You need the `stet` command and Node 22.15 or later, and the tests also
+need Chromium. Run the first of these commands in this folder, and open http://127.0.0.1:8080.
 
-It's written in Stet, whose pages are experimental. It has been tried only in Chromium.
-
-    stet run --watch       # serves it at http://127.0.0.1:8080, and needs Node 22.15 or later
-    stet test --scripts    # runs the tests, and those in test/, which drive Chromium
+    stet run --watch       # serves the page
+    stet test --scripts    # runs all the tests
     stet prove             # proves the claims
-    stet release           # writes the site to site/dist
+    stet release           # writes the finished site to site/dist
 
-## The duel
+## How to play
 
-Duel (V) starts one, and you flip switches on as usual. Each of the six is won once, by whoever's jab
-at it pushes it off. One that goes off otherwise is still to be won, and one that's already won is
-left to the machine.
+Try this on a fresh page.
 
-- **Turns.** You swing first at each switch. If you miss, the machine has one try, and then it's you
-  again. Flipping the switch off and on doesn't change whose turn it is. A try from before the duel
-  scores nothing.
-- **Your swing.** The finger waits in the middle. Press Push (N) once for each of two pushes, which
-  are sized for the real load at your first press. The second comes by itself after 1.5 s. The best gap
-  is half the real wobble. The finger then jabs once, and ducks without being timed.
-- **How you did** shows until your next swing: your gap, the best gap, how early or late you were, and
-  a chart. Your swings get bars marked "You", and leave the machine's tally and the first eight
-  mischiefs alone. Winning a duel ticks the ninth.
-- **Dirty tricks** all work. A hold ends a swing, yours or its own, and the machine swings next. A hold
-  before your first press leaves the turn yours.
-- **The end** comes when all six are won, and the result stays until the next duel. Your count of duels
-  outlasts a reload. Pressing Duel midway, or reloading, abandons one uncounted.
+1. Press **1**, and wait 12 seconds. The finger misses three times, stops to time its wobble, and
+   then hits. The tally says "1 switched off, 3 jabs missed", and it has timed 0.58 s.
+2. Press **D** to clip on the rubber duck, press **1** again, and wait 12 seconds. The duck has
+   spoiled its timing, so it has to learn afresh. The tally says "2 switched off, 6 jabs missed",
+   and it has timed 0.92 s.
+3. Look under "How far off it was". The bars are 38°, 0°, 30° and 0°, which is a wild swing and a
+   steady one for each load. The list of mischief says "3 of 9", and suggests what to try next.
 
-## Starting over
+These are all the things that you can do.
 
-Start over is under the list of mischief. It has no key, asks no question and works at any moment. It
-leaves the toy as a first-time visitor finds it, and keeps only the sound setting.
+- You flip a switch by clicking it, or with the keys 1 to 6.
+- You clip on a weight by clicking it, by dragging it onto the finger, or with C, D or P.
+- You bend the finger by dragging it, or with Twang it (T). Hold it (H) keeps hold of the finger,
+  and the arrow keys then steer it.
+- Slow-mo (S) slows everything down, and Wipe memory makes the machine forget what it has timed.
+- Duel (V) challenges it to [a duel](#the-duel), in which you time the pushes yourself with Push
+  (N).
+- [Start over](#starting-over), under the list of mischief, gets the toy ready for a friend.
 
-- **At once,** the weights come off, any hold ends, Slow-mo stops, the memory is wiped and the sheets
-  are emptied. A duel is dropped uncounted, and your count of duels goes back to zero.
-- **Switches that were left on** still go off only by a real push. The machine clears them with its
-  finger, in their order, and the page says "Starting over…" until it has settled. That takes about
-  3 s with none on, and 11 s with all six.
-- **Clearing up leaves no trace.** The machine times its pushes on a scratch copy of its memory, which
-  it then throws away. Nothing goes on the sheets, and nothing scores.
-- **Play that comes before it has settled** counts, and stays. A new switch waits behind those that
-  were left on, and is then tried as on a fresh page. A new hold interrupts the clearing up, and is
-  timed as usual. In a new duel, a switch that was left on is nobody's turn until it has gone off.
+The sheets beside the machine show what it has timed, what its pushes will really do, and where the
+finger went.
 
-## What counts as a press
+## What is proved, and what is only tested
 
-- **A touch that only stops the page gliding** presses no button and no weight. The switches, the
-  finger and Push answer as a touch lands, even then. Any button can be tapped while another touch
-  holds the finger.
-- **Start over, Duel and Wipe memory** don't keep the focus after a click or a tap, so Space and Enter
-  press one only when Tab has reached it.
-- **On the box, the middle of a press decides,** however wide it is. On a switch's knob, plate, lamp or
-  number it flips that switch, even under the finger. Anywhere else on the finger, as it's drawn, it
-  takes hold and flips nothing. One that's on neither goes to whichever is near, with switches first.
-- **Your gap is the time between your two presses,** to a tick, by touch, mouse or key. Your swing runs
-  1/30 s behind them, to give each time to reach the page. A slow device has a limit (see below).
+Stet's prover checks a claim for every possible input. It has proved that a switch flips only when
+something pushes it over, that switches are tried in order, and that the machine times its pushes
+from its own measurements and never reads the weights. It has also proved who can win a switch in a
+duel, what Start over resets, and which controls can change what. Under [The rules](#the-rules),
+each item that begins **Proved** says just how much.
 
-## Known limits
+Only tests check the other rules. The proved ones also rest on some things that are only tested.
 
-- If a device takes over 60 ms to tell the page of your second press, that push may be swung more than
-  a tick late, though the gap that's shown is still right. Past about 30 ms, a gap that only just wins
-  may miss.
-- About one twang in 30,000 grazes the box, and is timed about 0.01 s short.
-- At 1280 by 800, with both a touch screen and a scrollbar, Slow-mo and Wipe memory are mostly below
-  the window's edge. So are Push and the four buttons in a duel at 960 by 650.
-- The pushes' shares are rounded one by one, and can show 101% in all.
-- A drag stays stuck if the mouse's release is lost.
-- On a French keyboard the digits need Shift, and on a Russian one the letters may do nothing.
-- Nothing checks that every other control leaves the weights alone, though today's do.
+- The physics is only tested, including where the knobs are, which side of one is behind it, how
+  deep a touch presses, and whether a swing is aimed the right way.
+- The machine is only tested to miss no peak of a wobble, to find how fast they fade, and to turn
+  its pushes into the right angles.
+- Only tests show that each control and key does the right thing, that a hold starts and ends when
+  it should, and that the list of mischief is told of your real hold.
+- All that the page draws and says is only tested, including that the fingertip and the knobs are
+  drawn where the rules have them. Its layout is tested on seven phones' screens, both ways up, and
+  on five short laptops'.
 
-## The rules that it keeps
+A referee with its own line, measurements and scorecard also checks every tick of generated play. A
+test runs the sounds, but nothing checks how they sound.
+
+**Where the proofs stop.** They cover calls that return, and don't show that nothing panics. Those
+about the page rest on Stet's experimental model of pages. They cover controls that are added later,
+with two gaps, where the tests might notice a slip on one of today's controls, but not on a new one.
+Nothing proves that only a weight's own controls and Start over move it. And a new function in
+world.stet, if it had no claims, could swap the machine or the hand for an earlier one. No rule is
+left to a check at run time.
+
+## The rules
 
 The machine runs in steps of 1/240 s, called ticks.
 
-**A switch flips only when something really pushes it over.**
+### The switches
 
-- Proved: your flip changes just that switch. Otherwise a lever moves only as time passes, and never
-  jumps, even at Start over. One that's on moves toward its middle only while the fingertip overlaps
-  its knob. It goes off exactly when it's pressed all the way there, and never comes on by itself. A
-  fingertip that has got behind a knob presses nothing until it's clear of it.
-- Proved of the page: only the six toggles, a pointer that lands on or by the finger, and a switch's
-  own shortcut can flip one, and only the page's clock moves time on. As a pointer lands, it takes
-  hold or flips one switch, and never both.
-- Only tested: where the knobs are, which side is behind, how deep a touch presses, and that the
-  fingertip and the knobs are drawn where the rules have them. So is that your own straight push flips
-  a switch at any speed, that no pull away does, and that each toggle and key reaches the right switch.
-  So is which of the two a pointer does, and that the click that follows it flips nothing.
+- **Proved:** Your flip changes just that switch. Otherwise a lever moves only as time passes, and
+  never jumps. One that's on moves toward its middle only while the fingertip overlaps its knob. It
+  goes off exactly when it's pressed all the way there, and never comes on by itself. A fingertip
+  that has got behind a knob presses nothing until it's clear of it.
+- **Proved:** The line holds each switch that's on just once. A new one joins at the back, and the
+  others keep their places. A swing, the machine's or yours, begins only for the switch at the
+  front, and jabs only for that one, while it's still there. The machine isn't asleep while a switch
+  is on.
+- After any pranks it gets every switch off, unless it's waiting for your turn in a duel.
+- A wild swing may knock off a switch out of turn, and you can push one off with the finger
+  yourself. Your straight push works at any speed, and no pull away does. Near the switches, you can
+  stretch the finger no faster than a lever gives way.
+- Only the fingertip pushes. The rest of the finger passes over the knobs.
 
-**Waiting switches are tried in the order they were turned on.**
+### The wobble
 
-- Proved: the line holds each switch that's on just once, a new one joins at the back, and the others
-  keep their places. The machine begins a swing only for the switch at the front, and jabs only for
-  the one that it swung for, while that's still at the front. It isn't asleep while a switch is on.
-  Your own swing also begins only for the switch at the front, and jabs only while that's still there.
-- Only tested: that either of you is aiming the right way, and that after any pranks it does get every
-  switch off, unless it's waiting for your turn.
-
-**In a duel, a switch is won only by the side whose jab really pushed it off, and only once.**
-
-- Proved: a switch is won only in the tick that pushes it off, by the side that's jabbing at it or
-  drawing back from that jab. If it's that side's turn, it does win it. It then stays won until Duel
-  or Start over is pressed. The machine starts no swing on your turn, and you start none on its turn.
-  (A switch that was left on at Start over is nobody's turn yet.) Your swing has at most one jab, and
-  any press but the first and the second does nothing. A duel has a result just when all six are won.
-- Proved of the page: only Duel, Push and their own shortcuts start a duel, abandon one or push,
-  except that Start over drops one.
-- Only tested: that you do get your turn, when it passes, the sizes of your pushes, that the second
-  comes by itself, and the figures. So is adding up the score, and with it who wins the duel and what
-  goes in your saved count. So is that the best gap lands a steady hit at each switch under each load,
-  even a tick out.
-- Proved: your second push is set to follow the first by the gap that the rules are given, up to
-  1.5 s, however far the swing has got. Working that gap out from your presses is only tested, and so
-  is the swing when a press is heard of late.
-
-**The machine times its pushes from wobbles that it has measured, and never reads the weights.**
-
-- Proved, of the weights: a weight changes only how the finger swings. The machine decides from just
-  the front of the line, the finger's bend and reach, whether you have hold, and whether a switch was
-  left on at Start over. In a duel, it's also told whether it's your turn, or where your swing puts
-  the motors.
-- Proved, of the timing: its memory changes only by a wipe, or to what it has just measured. Each
-  measurement starts afresh, with the finger's root still and nobody holding it. It notes a peak only
-  where the bend turned back, and the timing is within a tick of each of the last three gaps between
-  those peaks. Its scratch memory starts as a copy, and learns in the same way.
-- Proved, of the pushes: a swing's pushes come from that memory, or the scratch one while it clears
-  up, and there are three just when it has been fooled twice. They add up to the whole move, come half
-  a measured wobble apart, and cancel that wobble on paper to within 0.3%. Unless you take hold, the
-  motor follows the planned move to its end.
-- Proved, of your swings, which are sized from the weights: it learns nothing during one. Unless you
-  take hold, the next thing that it does is to duck, and not to time the wobble or swing on. That the
-  duck brings it back to the middle, with no trace of your swing, is only tested.
-- Proved of the page: only Wipe memory and Start over wipe the memory, and only Twang it, Hold it
-  and a pointer on the finger or a switch can take hold, so handling a weight does neither.
-- Only tested: the finger's physics, that it misses no peak and finds how fast they fade, and how its
-  pushes become angles. So is that it gets a timing at all: left alone after a twang or a hard pull,
-  it has one before it swings again, with any load and any switch on.
-- Only tested, of its aim: once it has timed any of the eight loads, it swings from any switch to any
-  other and hits at the first jab, with two pushes or three. A change of load costs it at most one
-  shaky try. A small one may go unnoticed: taught 30 g, it hits switch 3 steadily with 45 g. Whenever
-  it times a new load, it says rightly whether that's slower or quicker.
-
-**Each control changes only what it's for.**
-
-- Proved: the switches, the memory, your hold and the duel each answer only to their own controls,
-  to Start over and to time passing. So handling a weight changes none of them, and neither a flip nor
-  a wipe ends your hold.
-- Proved: the finger is held just while a pointer, Hold it or a twang has it, and the machine feels
-  that at its next tick. Time ends no hold but a twang.
-- Only tested: which key does what, that a hold starts and ends when it should, how long a twang
-  lasts, and that a weight is never both in your hand and on the finger.
-- Not proved, and only partly tested: that the other controls leave the weights alone.
-
-**The list of mischief ticks off a twang only after a pull.**
-
-- Proved: a pull is Twang it, or a drag or an arrow that moves the hold. Just taking hold isn't one.
-  The list ticks off no twang unless it's told of a pull.
-- Only tested: that the page tells it of your real hold, that a timing after a pull is ticked off and
-  no other is, and that no timing after a hold ticks off "Spoil its timing with a weight".
-
-**Start over leaves nothing from before, and undoes nothing that comes after.**
-
-- Proved, of the press: it wipes the memory, takes off the weights, lets go of the finger, drops the
-  duel and your last swing, ends Slow-mo, and puts the tally, the bars, the mischief, the pen chart
-  and the machine's remarks back as they began. It moves no lever, and not the finger. Only its own
-  button does this. It has no shortcut.
-- Proved, of the clearing up: it jabs only while a switch that was left on heads the line. It changes
-  neither the real memory, the weights nor a duel, and the pen stays up. Clearing a switch that was
-  left on adds nothing to the tally or the bars. Unless a hold interrupts it, the machine ends up
-  knowing only what a newcomer has taught it. Once it has settled, it never starts over by itself.
-- Proved: only a duel that's on can end, so one that Start over dropped never does.
-- Only tested: that it does settle, with the finger too still to tell from a new one, and ticks no
-  mischief on the way. So is that a newcomer's switch, twang or duel then goes as on a fresh page,
-  that a weight in mid-drag goes back, that the saved count is zeroed and grows only at a duel's
-  end, and that the sound setting stays.
-
-All that the page draws and says is only tested, and its layout on seven sizes of phone, both ways up,
-and on five short laptop screens. So is what counts as a press of any control, where the focus goes,
-and what shows in high contrast. Touches, a screen reader's click and forced colors are only imitated,
-and no real phone was tried. A test runs the sounds, but nothing checks how they sound. A referee with
-its own line, measurements and scorecard checks every tick of generated play.
-
-**Where the proofs stop.** They cover calls that return, and don't show that nothing panics. Those of
-the page rest on Stet's experimental model of pages. They cover controls that are added later, with
-one gap: a new function in world.stet, if it had no claims, could swap the machine or the hand for an
-earlier one. The tests might notice that on one of today's controls, but not on a new one. No rule is
-left to a check at run time.
-
-## Where the brief was silent
-
-- The tally and the list of mischief start afresh at each visit, with an untaught machine. Only the
-  mute setting and your count of duels outlast a reload.
-- A wild swing may knock off a switch out of turn, and you can push one off with the finger yourself.
-  Both are real pushes, so they count, though they win nothing in a duel.
-- Only the fingertip pushes, and only toward off. The rest of the finger passes over the knobs. Near
-  the switches, your hand can stretch it no faster than a lever gives way.
-- A twang takes the finger from whatever was holding it.
-- After three missed jabs, or a hit that was shaky, it stops to time the wobble. It then ducks into
-  its sleeve to stop the shaking, and tries the switch at the front of the line.
-- After a steady hit it doesn't time the wobble again, even if the load has changed. So the sheet can
-  show an old timing beside the real one.
-- It watches a wobble for up to 4 s, or 8 s after a twang or a hard pull, which is any hold that bends
-  it by more than about 11°. If one of those leaves no wobble to time, it twitches to make one.
-- It learns from a twang too. It has been fooled when a wobble's time is more than a sixtieth of a
-  second from the last one. Once that has happened twice, it uses three pushes in place of two.
-- The list of mischief ticks a twang only for a timing that follows a pull: Twang it, or a hold that
-  a drag or an arrow moved, however little. A timing after a hold that never moved ticks neither that
-  nor "Spoil its timing with a weight". Only the latest hold counts, and catching a twang before it
-  lets go starts a new one.
+- **Proved:** A weight changes only how the finger swings. The machine decides from just the front
+  of the line, the finger's bend and reach, whether you have hold, and whether a switch was left on
+  at Start over. In a duel, it's also told whether it's your turn, or where your swing puts the
+  motors.
+- **Proved:** Its memory changes only by a wipe, or to what it has just measured. Each measurement
+  starts afresh, with the finger's root still and nobody holding it. It notes a peak only where the
+  bend turned back, and the timing is within a tick of each of the last three gaps between peaks.
+- **Proved:** A swing's pushes come from that memory, or a copy of it while it clears up. They add
+  up to the whole move, come half a measured wobble apart, and cancel that wobble on paper to within
+  0.3%. Unless you take hold, the motor follows the planned move to its end.
+- **Proved:** It has been fooled when a wobble's time is more than a sixtieth of a second from the
+  last one. It uses three pushes in place of two just when that has happened twice.
+- After three missed jabs, or a shaky hit, it stops to time the wobble. It then ducks into its
+  sleeve to stop the shaking, and tries the switch at the front of the line. After a steady hit it
+  doesn't time it again, so the sheet can show an old timing beside the real one.
+- It also times the wobble after any hold. It watches for up to 4 s, or 8 s after a twang or any
+  hold that bends it by more than about 11°. Left alone after one of those, it always has a timing
+  before it swings again, since it twitches to make a wobble if there's none.
+- Once it has timed any of the eight loads, it swings from any switch to any other and hits at the
+  first jab, with two pushes or three. Whenever it times a new load, it says rightly whether that's
+  slower or quicker. A change of load costs it at most one shaky try. A small change may go
+  unnoticed: taught 30 g, it hits switch 3 steadily with 45 g.
 - It allows for the finger's droop from the wobble's period alone.
 - The finger is a model with two ways to bend, and its period doesn't depend on how far out it is,
   except near the sleeve. The weights' dangling is only drawn.
 
-In a duel:
+### Holds and mischief
 
-- Your first press uses up your turn. If you then flip the switch off, your swing finishes without a
-  jab, and the machine is next, so you can't dodge a miss. The machine's turn is used up only by three
-  missed jabs, so you can't flip that away either.
-- The scoreboard says "Your turn" only once the finger is waiting. An earlier press does nothing.
-- A hold during a try from before the duel leaves the first swing yours.
-- A hold that ends your swing is timed afterward, like any hold. That swing gets no bar, and has no
-  figures unless its second push had come.
-- Abandoning a duel ends your swing, unless its jab has begun. That finishes, and scores nothing.
-- How early or late you were is the difference of the two gaps as they're shown.
+- **Proved:** The finger is held just while a pointer, Hold it or a twang has it, and the machine
+  feels that at its next tick. Time ends no hold but a twang.
+- **Proved:** A pull is Twang it, or a drag or an arrow that moves the hold, however little. The
+  list of mischief ticks off no twang unless it's told of a pull.
+- A timing that follows a pull is ticked off as a twang, and no other is. No timing after a hold
+  ticks off "Spoil its timing with a weight". Only the latest hold counts.
+- A twang takes the finger from whatever was holding it, and catching a twang starts a new hold.
+- The machine, the tally and the mischief start afresh at each visit. Only the sound setting and
+  your count of duels outlast a reload.
 
-In starting over:
+### The duel
 
-- A swing of the machine's that has begun plays out. Anything else stops, and the finger ducks.
-- It gives up a shaky jab while it clears up, so that it can't knock off a newcomer's switch. One
+In a duel you flip switches on as usual, and you and the machine each try to push them off.
+
+- **Proved:** A switch is won only in the tick that pushes it off, by the side that's jabbing at it
+  or drawing back from that jab. If it's that side's turn, it does win it. It then stays won until
+  Duel or Start over is pressed. A duel has a result just when all six are won.
+- **Proved:** Neither side starts a swing on the other's turn. Your swing has at most one jab, and
+  any press but the first and the second does nothing. The machine learns nothing during your swing,
+  and then ducks unless you take hold.
+- **Proved:** Your second push is set to follow the first by the gap that the rules are given, up to
+  1.5 s, however far the swing has got.
+- You swing first at each switch, and your first press uses up your turn. If you miss, the machine
+  has one try, and after three missed jabs it's you again. Flipping the switch off and on doesn't
+  change whose turn it is. If you flip it off during your swing, that finishes without a jab.
+- A switch that goes off in any other way is still to be won, and one that's already won is left to
+  the machine. A try from before the duel scores nothing.
+- The scoreboard says "Your turn" once the finger is waiting in the middle, and an earlier press
+  does nothing. Your two pushes are sized for the real load at your first press, and the second
+  comes by itself after 1.5 s. The duck afterward brings it back to the middle, with no trace of
+  your swing.
+- Your gap is the time between your two presses, to a tick, by touch, mouse or key. Your swing runs
+  1/30 s behind them, to give each time to reach the page. The best gap is half the real wobble, and
+  it lands a steady hit at any switch under any load, even a tick out.
+- Your gap, the best gap, the difference between those as they're shown, and a chart stay until your
+  next swing. Your swings get bars marked "You", and leave the tally and the first eight mischiefs
+  alone. Winning a duel ticks the ninth.
+- Dirty tricks all work. A hold ends a swing, yours or its own, and the machine times the wobble and
+  swings next. A swing of yours that's ended so gets no bar, and has no figures unless its second
+  push had come. A hold before your first press leaves the turn yours, even during a try from before
+  the duel.
+- Whoever wins more switches wins the duel, which goes in your count. The result stays until the
+  next duel. Pressing Duel midway, or reloading, abandons one uncounted. Duel then also ends your
+  swing, unless its jab has begun, which finishes and scores nothing.
+
+### Starting over
+
+Start over asks no question, and works at any moment. It leaves the toy as a first-time visitor
+finds it, apart from the sound setting.
+
+- **Proved:** The press wipes the memory, takes off the weights, lets go of the finger, ends
+  Slow-mo, and drops your last swing and the duel, which then never ends. It puts the tally, the
+  bars, the mischief, the pen chart and the machine's remarks back as they began. It moves no lever,
+  and not the finger.
+- **Proved:** The machine then clears up, and jabs only while a switch that was left on heads the
+  line. It times its pushes from a scratch copy of its memory, which learns as the real one does.
+  Clearing up changes neither the real memory, the weights nor a duel, and the pen stays up.
+  Clearing a switch that was left on adds nothing to the tally or the bars, and such a switch is
+  nobody's turn in a new duel.
+- **Proved:** Unless a hold interrupts it, the machine ends up knowing only what a newcomer has
+  taught it. Once it has settled, it never starts over by itself.
+- The press also puts back a weight in mid-drag, and zeroes your count of duels in every tab. Other
+  tabs' machines are left alone. The page doesn't scroll back up, so that a second press can't land
+  on a switch.
+- A swing of the machine's that has begun plays out. Anything else stops, and the finger ducks. The
+  page says "Starting over…" until it has settled, with the finger too still to tell from a new one.
+  That takes about 3 s with no switch on, and 11 s with all six, and ticks no mischief.
+- Play that comes before it has settled counts, and stays. A new switch waits behind those that were
+  left on, and is then tried as on a fresh page. A new hold interrupts the clearing up, and is timed
+  as usual.
+- While it clears up it gives up a shaky jab, so that it can't knock off a newcomer's switch. One
   that's flipped straight into the fingertip does go off again, and is tallied without a bar.
 - A switch that was left on becomes the newcomer's if they flip it off and on. Until then it doesn't
   help toward "Get all six switches on at once". Pushing it off with the finger is their mischief.
-- The page doesn't scroll back up, so that a second press can't land on a switch.
-- Every tab shares the count of duels, so that goes to zero in all. Their machines are left alone.
+
+### The controls
+
+- **Proved:** Only the six toggles, a pointer that lands on or by the finger, and a switch's own key
+  can flip a switch. Only Twang it, Hold it, their keys and a pointer on the finger or a switch can
+  take hold. As a pointer lands, it takes hold or flips one switch, and never both.
+- **Proved:** Only Wipe memory and Start over wipe the memory. Only Duel, Push and their keys start
+  a duel, abandon one or push, though Start over drops one. Only its own button starts over, and
+  only the page's clock moves time on.
+- **Proved:** The switches, the memory, your hold and the duel each answer only to their own
+  controls, to Start over and to time passing. So handling a weight changes none of them, and
+  neither a flip nor a wipe ends your hold.
+- A weight is never both in your hand and on the finger.
+- The switches, the finger and Push answer as a touch lands, even one that only stops the page
+  gliding. Such a touch presses no other button and no weight. Any button can be tapped while
+  another touch holds the finger.
+- On the box, the middle of a press decides, however wide it is. On a switch's knob, plate, lamp or
+  number it flips that switch, even under the finger. Anywhere else on the finger, as it's drawn, it
+  takes hold. One that's on neither goes to whichever is near, with switches first. The click that
+  follows flips nothing.
+- Start over, Duel and Wipe memory don't keep the focus after a click or a tap, so Space and Enter
+  press one only when Tab has reached it.
+
+### The screen
+
+- The page fits a phone from 320 pixels wide. Held sideways, the speech and the desk go beside the
+  box, so that you can play without scrolling, and the sheets go below.
+- A whole duel fits on one screen at 1280 by 800, 390 by 800 and 844 by 390. On a phone the weights
+  lose their pictures to make room for the scoreboard. On a laptop of 1366 by 650, the switches and
+  the whole desk are in sight.
+- In high contrast, the bars, the charts and their legends keep their colors.
+
+## Known limits
+
+- Stet's pages are experimental, and this one has been tried only in Chromium. Touches, a screen
+  reader's click and high contrast were only imitated, and no real phone was tried.
+- If a device takes over 60 ms to tell the page of your second press, that push may be swung more
+  than a tick late, though the gap that's shown is still right. Past about 30 ms, a gap that only
+  just wins may miss.
+- About one twang in 30,000 grazes the box, and is timed about 0.01 s short.
+- Some screens have to scroll. A duel may on a small phone, and at 960 by 650 it puts Push and the
+  four buttons below the window's edge. Slow-mo and Wipe memory are mostly below it at 1280 by 800,
+  if there's both a touch screen and a scrollbar.
+- The pushes' shares are rounded one by one, and can show 101% in all.
+- A drag stays stuck if the mouse's release is lost.
+- On a French keyboard the digits need Shift, and on a Russian one the letters may do nothing.
 
 ## The code
 
-site/src/rules/ has no vars or views. machine.stet joins the switches, the finger and the brain, which
-measures with gauge.stet and plans with moves.stet. In a duel, duel.stet keeps the score, and the
-brain lends the motors to stroke.stet, which is your swing. site/src/world.stet holds the machine and
-the player's hand, and alone can change them. site/src/play.stet has the rest of the page's state and
-its loop, and site/src/views/ has the drawings. The claims about the whole page are in
-site/src/app.stet. test/ has the tests that need more of a browser than a page test has.
+The page is in site/src/, and the claims about the whole of it are in app.stet.
+
+- rules/ has no vars or views. machine.stet joins the switches, the finger and the brain, which
+  measures with gauge.stet and plans with moves.stet. duel.stet keeps a duel's score, and your swing
+  is a `Stroke`, to which the brain lends the motors. report.stet has what the page tells of all
+  that. A method such as `after_advance` runs `advance` on a copy, for claims to use.
+- world.stet holds the machine and the player's hand, and alone can change them. play.stet has the
+  rest of the page's state, and its loop.
+- views/ has the drawings and the controls. press.stet says what counts as a press of each, and
+  scene_controls.stet answers those on the box.
+- Tests of the rules drive the machine with rules/rig.tests, and page tests share helpers.tests. The
+  project's test/ folder has the scripts that need more of a browser than a page test has.
 
 The page uses Stet's look, icons and shortcuts. It leaves out widgets/toasts, since the machine's
 speech bubble already reports what happens, and a toast would cover the charts or the weights. It
