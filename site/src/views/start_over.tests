@@ -1,7 +1,7 @@
 import test_tabs { BrowserTab, becomes_true, css, open_tab, wait }
 import ../helpers {
   drawn_tip, is_held, is_pressed, line, make_wary, open_muted, open_with, picture, play_for,
-  press_by, press_keys, swing_with, tab_to, text_of, timed_wobble, wait_for_turn, waiting,
+  press_by, press_keys, swing_with, tab_to, text_of, ticked, timed_wobble, wait_for_turn, waiting,
   whole_presses,
 }
 
@@ -203,7 +203,7 @@ test "a twang that comes before it has settled is timed and ticked" {
   press_keys(tab, "p t")
   wait(15s)
   expect waiting(tab) == [] and timed_wobble(tab) == "1.10 s"
-  expect text_of(tab, ".done") == "Teach it its wobble with a twang (done)"
+  expect ticked(tab) == ["Teach it its wobble with a twang (done)"]
   expect tab.is_visible("0 switched off, 0 jabs missed") and tab.count(css(".bars li")) == 0
 }
 
