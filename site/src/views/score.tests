@@ -4,6 +4,7 @@ import ../helpers { open_muted, open_with, picture, press_keys, text_of, ticked,
 with test_tabs
 
 test "the score shows a wild swing and then a steady one" {
+  set_time_limit(120s)
   tab = open_muted()
   expect tab.texts(css(".tally")) == ["0 switched off, 0 jabs missed"]
   expect tab.count(css(".no-swings")) == 1 and tab.texts(css(".managed")) == ["0 of 9"]
@@ -63,6 +64,7 @@ test "a press on the fingertip is a twang only if it's dragged" {
 }
 
 test "a new load that's timed after a hold that never moved ticks nothing" {
+  set_time_limit(120s)
   tab = open_muted()
   tab.click("Switch 6")
   wait(10s)

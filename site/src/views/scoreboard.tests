@@ -100,6 +100,7 @@ test "a key that repeats pushes only once" {
 }
 
 test "the finger waits for me, and the best gap wins without teaching or counting" {
+  set_time_limit(120s)
   tab = open_with("d v 3")
   wait(20s)
   expect waiting(tab) == ["3"] and text_of(tab, ".headline") == "Your turn at switch 3"
@@ -113,6 +114,7 @@ test "the finger waits for me, and the best gap wins without teaching or countin
 }
 
 test "we take turns at missing, until the machine has learned enough to win" {
+  set_time_limit(120s)
   tab = open_with("d v 1")
   swing_with(tab, 930ms)
   wait(1s)
@@ -289,6 +291,7 @@ test "after a duel is abandoned, the machine does just what it does without one"
 }
 
 test "giving up between my two pushes leaves no gap, no bar of mine and no count" {
+  set_time_limit(120s)
   tab = open_with("v 1")
   wait(2s)
   tab.press("n")

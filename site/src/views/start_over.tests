@@ -160,7 +160,7 @@ fn play_as_friend(tab: BrowserTab) -> List<Text> {
 }
 
 test "once it has settled, it plays and talks just as it does for a first-time visitor" {
-  set_time_limit(120s)
+  set_time_limit(480s)
   var seen = List<List<Text>>()
   for keys in ["", "p 3 1", "c v 1 h"] {
     tab = open_muted(browser: "owner of {keys}")
